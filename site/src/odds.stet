@@ -1,0 +1,103 @@
+// Counts the ways in which some dice can fall. Nothing here is sampled or rounded.
+import ./rope { Sides }
+
+part proofs/odds
+
+// The number of rolls of these dice that add up to `total`.
+pub spec fn ways(dice: [Sides], total: Int) -> Int {
+  decreases (dice.size, 0)
+
+  if dice.size > 0 {
+    return ways_with(dice[..dice.size - 1], dice[dice.size - 1], total)
+  }
+
+  if total == 0 { 1 } else { 0 }
+}
+
+// The same, for these dice and one more, which shows anything from 1 to `face`.
+spec fn ways_with(dice: [Sides], face: Int, total: Int) -> Int {
+  decreases (dice.size, max(face, 0))
+
+  if face < 1 { return 0 }
+  ways(dice, total - face) + ways_with(dice, face - 1, total)
+}
+
+// `counts` has the number of rolls that give each total, from 0 up to the highest. The other fields
+// say how many rolls fall below a range, inside it and above it.
+pub data Odds { counts: List<Int>, short: Int = 0, fitting: Int = 0, long: Int = 0 }
+
+pub fn Odds.new(dice: [Sides], low: Int, high: Int) -> Odds {
+  require low <= high
+  claim result.counts.size == dice.sum() + 1
+  claim every total, count in result.counts { count == ways(dice, total) }
+  claim result.short == ways_between(dice, 0, low - 1, dice.sum())
+  claim result.fitting == ways_between(dice, low, high, dice.sum())
+  claim result.long == ways_between(dice, high + 1, dice.sum(), dice.sum())
+
+  counts = count_rolls(dice)
+  var short = 0, fitting = 0, long = 0
+  for total, count in counts {
+    invariant short == ways_between(dice, 0, low - 1, total - 1)
+    invariant fitting == ways_between(dice, low, high, total - 1)
+    invariant long == ways_between(dice, high + 1, dice.sum(), total - 1)
+
+    if total < low {
+      short += count
+    } else if total <= high {
+      fitting += count
+    } else {
+      long += count
+    }
+  }
+
+  Odds { counts, short, fitting, long }
+}
+
+// Adds up the ways to roll each total from 0 to `last` that lies between `low` and `high`.
+pub spec fn ways_between(dice: [Sides], low: Int, high: Int, last: Int) -> Int {
+  if last < 0 { return 0 }
+  ways_between(dice, low, high, last - 1) + (if low <= last <= high { ways(dice, last) } else { 0 })
+}
+
+pub fn Odds.rolls(self) -> Int { @short + @fitting + @long }
+
+fn count_rolls(dice: [Sides]) -> List<Int> {
+  claim result.size == dice.sum() + 1
+  claim every total, count in result { count == ways(dice, total) }
+
+  var counts: List<Int> = [1]
+  for at, sides in dice {
+    invariant counts.size == dice[..at].sum() + 1
+    invariant every total, count in counts { count == ways(dice[..at], total) }
+
+    prove every total in 0..counts.size + sides {
+      window(counts, sides, total) == ways(dice[..at + 1], total)
+    } by {
+      window_is_ways(dice[..at], counts, sides, total)
+    }
+
+    counts = with_die(counts, sides)
+  }
+
+  counts
+}
+
+fn with_die(counts: [Int], sides: Sides) -> List<Int> {
+  claim result.size == counts.size + sides
+  claim every total, count in result { count == window(counts, sides, total) }
+
+  List.filled_by(counts.size + sides, total => ways_to_reach(counts, sides, total))
+}
+
+fn ways_to_reach(counts: [Int], sides: Sides, total: Int) -> Int {
+  claim result == window(counts, sides, total)
+
+  var found = 0
+  for face in 1..sides + 1 {
+    invariant found == window(counts, face - 1, total)
+
+    found += counts.get(total - face) else 0
+  }
+
+  found
+}
