@@ -1,0 +1,93 @@
+// The needles of a day's work, and what it takes to thread one.
+import ./rope { Strand, total_sides }
+
+// A day goes through these in order. `width` is how many totals fit the eye.
+pub table Kind | title: Str | job: Str                       | width: Int | coins: Int {
+  sail         | "Sail"     | "the trawler's mainsail"       | 8          | 6
+  sack         | "Sack"     | "the miller's flour sack"      | 7          | 8
+  saddle       | "Saddle"   | "the courier's saddle"         | 6          | 10
+  darning      | "Darning"  | "the lighthouse keeper's sock" | 5          | 13
+  quilting     | "Quilting" | "the baby's quilt"             | 4          | 16
+  silk         | "Silk"     | "the admiral's sash"           | 3          | 21
+  pearl        | "Pearl"    | "the queen's veil"             | 2          | 26
+}
+
+// Each eye is narrower than those before it, and pays more.
+claim every earlier: Kind {
+  every later: Kind {
+    if Int(earlier) < Int(later) { earlier.width > later.width and earlier.coins < later.coins }
+  }
+}
+
+// With eyes that begin here, the rope can't make a good thread for every needle.
+pub const lowest_eye = 6
+pub const highest_eye = 12
+pub type EyeStart = Int where lowest_eye <= it <= highest_eye
+
+pub data Needle { kind: Kind, low: EyeStart }
+
+pub fn Needle.high(self) -> Int {
+  claim result >= @low
+
+  @low + @kind.width - 1
+}
+
+pub type Fit = short | through | long
+
+pub fn Needle.fit(self, total: Int) -> Fit {
+  if total < @low { :short } else if total <= @high() { :through } else { :long }
+}
+
+pub fn Needle.is_in_reach(self, strands: [Strand]) -> Bool { @low <= total_sides(strands) }
+
+// A roll has a face for each strand, or 0 for one that's left out of the thread.
+pub spec fn is_roll(faces: [Int], strands: [Strand]) -> Bool {
+  faces.size == strands.size and every at, face in faces { 0 <= face <= strands[at].sides }
+}
+
+pub spec fn some_roll_fits(needle: Needle, strands: [Strand]) -> Bool {
+  any faces: List<Int> {
+    is_roll(faces, strands) and needle.low <= faces.sum() <= needle.high()
+  }
+}
+
+// Comparing two numbers is enough to tell whether any roll could fit.
+pub proof fn reach_is_exact(needle: Needle, strands: [Strand]) {
+  claim needle.is_in_reach(strands) == some_roll_fits(needle, strands)
+
+  if needle.is_in_reach(strands) {
+    faces = roll_for(strands, needle.low)
+    prove is_roll(faces, strands) and needle.low <= faces.sum() <= needle.high()
+  } else {
+    prove every faces: List<Int> {
+      if is_roll(faces, strands) { faces.sum() < needle.low }
+    } by {
+      no_roll_is_longer(faces, strands)
+    }
+  }
+}
+
+// Only the proof calls this, to show a roll that has the total.
+fn roll_for(strands: [Strand], total: Int) -> List<Int> {
+  proved require 0 <= total <= total_sides(strands)
+  claim is_roll(result, strands) and result.sum() == total
+
+  var faces = List<Int>(), missing = total
+  for at, strand in strands {
+    invariant is_roll(faces, strands[..at]) and faces.sum() + missing == total
+    invariant missing == max(0, total - total_sides(strands[..at]))
+
+    face = min(missing, strand.sides)
+    faces.push(face)
+    missing -= face
+  }
+
+  faces
+}
+
+proof fn no_roll_is_longer(faces: [Int], strands: [Strand]) {
+  require is_roll(faces, strands)
+  claim faces.sum() <= total_sides(strands)
+
+  if faces.size > 0 { no_roll_is_longer(faces[1..], strands[1..]) }
+}

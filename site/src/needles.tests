@@ -1,0 +1,13 @@
+const silk = Needle { kind: :silk, low: 9 }
+
+test "both ends of the eye count as through" {
+  expect [8, 9, 11, 12].map(total => silk.fit(total)) == [:short, :through, :through, :long]
+}
+
+test "a needle is in reach if the top faces of all the strands would just make it" {
+  expect silk.is_in_reach([Strand { sides: 4 }, Strand { sides: 5 }])
+  expect not silk.is_in_reach([Strand { sides: 4 }, Strand { sides: 4 }])
+  expect not silk.is_in_reach([])
+}
+
+test "a perfect day pays 100 coins" { expect Kind.all.sum(kind => kind.coins) == 100 }
