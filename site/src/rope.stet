@@ -23,6 +23,12 @@ pub fn thread(strands: [Strand]) -> List<Sides> {
 
 pub fn spare(strands: [Strand]) -> List<Strand> { strands.filter(strand => not strand.is_picked) }
 
+pub proof fn thread_and_spare_are_all(strands: [Strand]) {
+  claim thread(strands).sum() + total_sides(spare(strands)) == total_sides(strands)
+
+  if strands.size > 0 { thread_and_spare_are_all(strands[..strands.size - 1]) }
+}
+
 // Returns the rope as the move would leave it, or none if the move can't be made.
 pub fn reworked(strands: [Strand], move: Move) -> List<Strand>? {
   claim if result is some(after) {

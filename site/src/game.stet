@@ -1,0 +1,119 @@
+// A day's work, from the first needle to the last. Only this file can change a Game.
+import ./needles { EyeStart, Kind, Needle }
+import ./rope { Move, Sides, Strand, total_sides }
+
+pub const starting_strands = 5
+pub const starting_sides = starting_strands * rope.most_sides
+pub const splits_per_needle = 3
+
+// A strand that has been rolled.
+pub data Die { sides: Sides, face: Int } where 1 <= face <= sides
+
+pub type Outcome = rolled(List<Die>) | passed | out_of_reach
+
+pub fn Outcome.sides_used(self) -> Int {
+  if self is :rolled(dice) { dice.sum(die => die.sides) } else { 0 }
+}
+
+pub type Refusal = day_is_over | impossible | no_splits | needle_out_of_reach
+
+// `outcomes` has one item for each needle that's done with, so the next needle is the one on offer.
+pub type Game {
+  pub readonly needles: List<Needle>,
+  pub readonly strands: List<Strand>,
+  pub readonly splits: Size,
+  pub readonly outcomes: List<Outcome>,
+}
+  claim @needles.size == Kind.all.size and @outcomes.size <= @needles.size
+  claim every at, needle in @needles { Int(needle.kind) == at }
+  // A needle is on offer only while the rope could fit it.
+  claim if @outcomes.size < @needles.size { @needles[@outcomes.size].is_in_reach(@strands) }
+  // However the rope is worked, nobody gets to roll more of it than the day began with.
+  claim total_sides(@strands) + @outcomes.sum(outcome => outcome.sides_used()) <= starting_sides
+
+// The first strand is already picked, so that there's a chart to look at.
+pub fn Game.new(eyes: [EyeStart]) -> Game {
+  require eyes.size == Kind.all.size
+
+  Game {
+    needles: List.filled_by(eyes.size, at => Needle { kind: Kind.all[at], low: eyes[at] }),
+    strands: List.filled_by(starting_strands, at => Strand {
+      sides: rope.most_sides,
+      is_picked: at == 0,
+    }),
+    splits: splits_per_needle,
+    outcomes: [],
+  }
+}
+
+// This is none once the day is over.
+pub fn Game.offered(self) -> Needle? {
+  claim if result is some(needle) { needles.some_roll_fits(needle, @strands) }
+
+  needle = try @needles.get(@outcomes.size)
+  proof needles.reach_is_exact(needle, @strands)
+  needle
+}
+
+pub fn Game.thread(self) -> List<Sides> { rope.thread(@strands) }
+
+pub fn Game.make(edit self, move: Move) fails Refusal {
+  claim if fails { identical(self, old self) }
+  claim if succeeds { rope.reworked(old @strands, move) == @strands }
+  claim if succeeds {
+    @splits == old @splits - (if move is :split(_, _) { 1 } else { 0 })
+  }
+
+  claim @needles == old @needles and @outcomes == old @outcomes
+
+  needle = @offered() else fail Refusal.day_is_over
+  strands = rope.reworked(@strands, move) else fail Refusal.impossible
+  if not needle.is_in_reach(strands) { fail Refusal.needle_out_of_reach }
+  if move is :split(_, _) {
+    if @splits == 0 { fail Refusal.no_splits }
+    @splits -= 1
+  }
+
+  @strands = strands
+}
+
+// Records how the thread fell. It's used up whether or not it went through.
+pub fn Game.roll(edit self, dice: List<Die>) {
+  require @outcomes.size < @needles.size
+  require dice.size > 0 and dice.map(die => die.sides) == @thread()
+  claim @strands == (old @strands).filter(strand => not strand.is_picked)
+  claim total_sides(@strands) == total_sides(old @strands) - dice.sum(die => die.sides)
+  claim @outcomes.get(old @outcomes.size) == Outcome.rolled(dice)
+
+  proof rope.thread_and_spare_are_all(@strands)
+  prove dice.map(die => die.sides).sum() == dice.sum(die => die.sides)
+  @finish_needle(:rolled(dice), rope.spare(@strands))
+}
+
+pub fn Game.pass(edit self) {
+  require @outcomes.size < @needles.size
+  claim @strands == old @strands
+  claim @outcomes.get(old @outcomes.size) == Outcome.passed
+
+  @finish_needle(:passed, copy @strands)
+}
+
+fn Game.finish_needle(edit self, take outcome: Outcome, take left: List<Strand>) {
+  proved require @outcomes.size < @needles.size
+  proved require total_sides(left) + outcome.sides_used() == total_sides(@strands)
+  claim @strands == old left and @needles == old @needles
+  claim @outcomes.get(old @outcomes.size) == old outcome
+
+  // Nobody loses a needle that they could have threaded.
+  claim every at in old @outcomes.size + 1..@outcomes.size {
+    not @needles[at].is_in_reach(@strands)
+  }
+
+  @strands = left
+  @outcomes.push(outcome)
+  while @outcomes.size < @needles.size and not @needles[@outcomes.size].is_in_reach(@strands) {
+    @outcomes.push(:out_of_reach)
+  }
+
+  @splits += splits_per_needle
+}

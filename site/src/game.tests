@@ -1,0 +1,67 @@
+fn sample() -> Game { Game([7, 6, 12, 6, 11, 8, 10]) }
+
+fn sizes(game: Game) -> List<Sides> { game.strands.map(strand => strand.sides) }
+
+fn roll_ones(edit game: Game) {
+  game.roll(game.thread().map(sides => Die { sides, face: 1 }))
+}
+
+test "a day begins with five d20s, three splits and the widest needle" {
+  game = sample()
+  expect sizes(game) == [20, 20, 20, 20, 20] and game.thread() == [20] and game.splits == 3
+  expect game.offered() == Needle { kind: :sail, low: 7 }
+}
+
+test "a fourth split is refused, though twists and trims are free" {
+  var game = sample()
+  for at in 0..3 { game.make(:split(at, 5)) }
+
+  expect game.make(:split(4, 10)) fails Refusal.no_splits
+  game.make(:twist(0, 1))
+  game.make(:trim(1, 2))
+  expect game.thread() == [10, 2, 5] and game.splits == 0
+}
+
+test "a roll uses up just the thread, and unused splits carry over" {
+  var game = sample()
+  game.make(:split(0, 12))
+  game.make(:toggle(1))
+  roll_ones(edit game)
+  expect sizes(game) == [8, 20, 20, 20, 20] and game.splits == 5
+  expect game.offered() == Needle { kind: :sack, low: 6 }
+}
+
+// Spends four of the d20s on the first needle.
+fn down_to_one_strand() -> Game {
+  var game = sample()
+  for at in 1..4 { game.make(:toggle(at)) }
+
+  roll_ones(edit game)
+  game
+}
+
+test "a trim can't put the needle on offer out of reach" {
+  var game = down_to_one_strand()
+  expect game.make(:trim(0, 5)) fails Refusal.needle_out_of_reach
+  game.make(:trim(0, 6))
+  expect sizes(game) == [6]
+}
+
+test "needles out of reach are skipped and bring no splits, but later ones are still offered" {
+  var game = down_to_one_strand()
+  game.make(:trim(0, 6))
+  game.pass()
+  expect game.offered() == Needle { kind: :darning, low: 6 } and game.splits == 9
+  game.pass()
+  expect game.offered() is none
+  expect game.outcomes[1..4] == [:passed, :out_of_reach, :passed]
+  expect game.make(:toggle(0)) fails Refusal.day_is_over
+}
+
+test "rolling all the rope ends the day" {
+  var game = sample()
+  for at in 1..5 { game.make(:toggle(at)) }
+
+  roll_ones(edit game)
+  expect game.offered() is none and game.outcomes.count(it => it == :out_of_reach) == 6
+}
