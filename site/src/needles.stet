@@ -1,5 +1,6 @@
 // The needles of a day's work, and what it takes to thread one.
-import ./rope { Strand, total_sides }
+import ./odds { Odds }
+import ./rope { Sides, Strand, total_sides }
 
 // A day goes through these in order. `width` is how many totals fit the eye.
 pub table Kind | title: Str | job: Str                       | width: Int | coins: Int {
@@ -32,11 +33,15 @@ pub fn Needle.high(self) -> Int {
   @low + @kind.width - 1
 }
 
+pub fn Needle.eye(self) -> Text { "{@low}–{@high()}" }
+
 pub type Fit = short | through | long
 
 pub fn Needle.fit(self, total: Int) -> Fit {
   if total < @low { :short } else if total <= @high() { :through } else { :long }
 }
+
+pub fn Needle.odds(self, thread: [Sides]) -> Odds { Odds(thread, @low, @high()) }
 
 pub fn Needle.is_in_reach(self, strands: [Strand]) -> Bool { @low <= total_sides(strands) }
 

@@ -1,0 +1,15 @@
+main {
+  display: grid;
+  grid-template-columns: minmax(0, 5fr) minmax(0, 7fr);
+  gap: 0.7rem;
+  max-width: 78rem;
+  margin: auto;
+  padding: 0.6rem 1rem 1rem;
+}
+
+.masthead { display: flex; align-items: center; gap: 0.3rem; grid-column: 1 / -1 }
+h1 { flex: 1; font-size: clamp(1.1rem, 3.4vw, 1.9rem); font-style: italic; line-height: 1.1 }
+
+@media (max-width: 760px) {
+  main { grid-template-columns: minmax(0, 1fr); gap: 0.5rem; padding: 0.5rem }
+}

@@ -1,0 +1,73 @@
+.chart { display: flex; flex-direction: column }
+header { display: flex; justify-content: space-between; gap: 1rem; min-height: 4.2rem }
+#count { color: var(--muted-foreground) }
+#count b { color: var(--thread) }
+
+.chances { display: grid; align-content: start; text-align: end; white-space: nowrap }
+.chances span { color: var(--muted-foreground); line-height: 1.4rem }
+#chance { font: 700 2.3rem/1 var(--font-heading); color: var(--through) }
+#next-chance { color: var(--ink); font-weight: 700; font-size: 1.15rem }
+
+.short { --tone: var(--short) }
+.through { --tone: var(--through) }
+.long { --tone: var(--long) }
+
+.plot { position: relative; flex: 1; min-height: 6.5rem; margin: 0.5rem 0.3rem 0 2.1rem }
+.plot svg { position: absolute; inset: 0; width: 100%; height: 100%; overflow: visible }
+.gridline {
+  position: absolute;
+  inset-inline: 0;
+  border-top: 1px dashed var(--seam);
+  color: var(--muted-foreground);
+  font-size: 0.75rem;
+  line-height: 0;
+  text-indent: -2.1rem;
+}
+.gridline.half { top: 50% }
+.column { fill: transparent }
+g:hover .column { fill: #0000000d }
+.bar { fill: var(--tone); transition: y 0.3s, height 0.3s }
+.preview {
+  fill: #22303c1a;
+  stroke: var(--ink);
+  stroke-width: 2;
+  stroke-dasharray: 5 3;
+  vector-effect: non-scaling-stroke;
+  pointer-events: none;
+}
+
+.axis { position: relative; height: 3rem; margin: 0.25rem 0.3rem 0 2.1rem }
+.axis > * { position: absolute }
+.shaft {
+  inset: 8px -0.3rem auto -1rem;
+  height: 12px;
+  border-radius: 6px;
+  background: linear-gradient(#dfe6ea, #8d9ba5 55%, #5f6e79);
+  clip-path: polygon(0 0, 75% 0, 100% 50%, 75% 100%, 0 100%);
+}
+.eye {
+  top: 6px;
+  height: 16px;
+  border-radius: 8px;
+  background: #cdeadd;
+  box-shadow: inset 0 2px 3px #0004, 0 0 0 4px #a9b5bd, 0 1px 0 5px #66757f;
+}
+.tick { top: 1.85rem; translate: -50%; color: var(--muted-foreground); font-size: 0.75rem }
+
+.legend { display: flex; flex-wrap: wrap; justify-content: center; gap: 0 1.4rem; font-size: 0.85rem }
+.legend li::before {
+  content: "";
+  display: inline-block;
+  width: 0.7em;
+  height: 0.7em;
+  margin-inline-end: 0.4em;
+  border-radius: 2px;
+  background: var(--tone);
+}
+
+@media (max-width: 760px) {
+  header { min-height: 3.6rem }
+  #count { font-size: 0.85rem }
+  #chance { font-size: 1.7rem }
+  .legend { column-gap: 0.6rem; font-size: 0.72rem }
+}

@@ -1,0 +1,94 @@
+// The chart of a thread's odds. Its axis is the needle, with the eye under the totals that fit.
+import ./needles { Needle }
+import ./odds { Odds }
+import ./plot { Plot }
+import ./rope { Sides }
+import ./wording { notation, percent }
+
+// `preview` is the thread as it would be after the move that the player is considering.
+pub view Chart(needle: Needle, thread: List<Sides>, preview: List<Sides>) {
+  live odds = needle.odds(thread)
+  live next_odds = needle.odds(preview)
+  live plot = Plot(@odds, @next_odds)
+  live has_preview = @next_odds != @odds
+
+  <section class="chart panel" aria-label="Your odds">
+    <header>
+      <div>
+        <h2>"{needle.kind.title} needle: roll {needle.low} to {needle.high()}"</h2>
+        <p id="count">
+          if thread.is_empty() {
+            "The thread is empty. Pick a die below."
+          } else {
+            <b>{notation(thread)}</b>
+            " fits in {@odds.fitting.with_commas()} of {@odds.rolls().with_commas()} rolls"
+          }
+        </p>
+      </div>
+      <p class="chances">
+        <strong id="chance">{percent(@odds.fitting, @odds.rolls())}</strong>
+        if @has_preview {
+          <span id="next-chance">"→ {percent(@next_odds.fitting, @next_odds.rolls())}"</span>
+        } else {
+          <span>"to go through"</span>
+        }
+      </p>
+    </header>
+    <div class="plot">
+      <span class="gridline top">"{@plot.top_percent}%"</span>
+      <span class="gridline half">"{@plot.top_percent / 2}%"</span>
+      <svg
+        viewBox="0 0 100 100"
+        preserveAspectRatio="none"
+        role="img"
+        aria-label="The chance of each total"
+      >
+        for total in 1..=@plot.last_total {
+          <Bar plot={@plot} odds={@odds} needle={needle} total={total}/>
+        }
+        if @has_preview { <path class="preview" d={@plot.outline(@next_odds)}/> }
+      </svg>
+    </div>
+    <Axis plot={@plot} needle={needle}/>
+    <Legend odds={@odds}/>
+  </section>
+}
+
+view Bar(plot: Plot, odds: Odds, needle: Needle, total: Int) {
+  live count = odds.counts.get(total) else 0
+  live height = plot.height(odds, total)
+
+  <g data-tip="Total {total}: {@count.with_commas()} of {odds.rolls().with_commas()}">
+    <rect class="column" x={plot.left(total)} width={plot.width(1)} height="100"/>
+    <rect
+      class="bar {needle.fit(total).name}"
+      data-total={total}
+      x={plot.left(total) + plot.width(1) * 0.08}
+      y={100.0 - @height}
+      width={plot.width(1) * 0.84}
+      height={@height}
+    />
+  </g>
+}
+
+view Axis(plot: Plot, needle: Needle) {
+  <div class="axis" aria-hidden="true">
+    <div class="shaft"></div>
+    <div
+      class="eye"
+      style.left="{plot.left(needle.low)}%"
+      style.width="{plot.width(needle.kind.width)}%"
+    ></div>
+    for tick in plot.ticks() {
+      <span class="tick" style.left="{plot.middle(tick)}%">"{tick}"</span>
+    }
+  </div>
+}
+
+view Legend(odds: Odds) {
+  <ul class="legend">
+    <li class="short">"Too short " <b>{percent(odds.short, odds.rolls())}</b></li>
+    <li class="through">"Through " <b>{percent(odds.fitting, odds.rolls())}</b></li>
+    <li class="long">"Too long " <b>{percent(odds.long, odds.rolls())}</b></li>
+  </ul>
+}

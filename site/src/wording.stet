@@ -1,0 +1,32 @@
+// Turns counts and dice into the words that the page shows.
+import ./rope { Sides }
+
+// Rounds to a tenth of a percent, but keeps "0%" for the impossible and "100%" for the certain.
+pub fn percent(part: Int, whole: Int) -> Text {
+  require 0 <= part <= whole and whole > 0
+
+  tenths = Int((i128(part) * 2000 + whole) / (i128(whole) * 2))
+  if tenths == 0 and part > 0 { return "<0.1%" }
+  if tenths == 1000 and part < whole { return ">99.9%" }
+  if tenths % 10 == 0 { "{tenths / 10}%" } else { "{tenths / 10}.{tenths % 10}%" }
+}
+
+expect [percent(0, 7), percent(2, 3), percent(1, 16), percent(7, 7)]
+  == ["0%", "66.7%", "6.3%", "100%"]
+
+expect percent(1, 8000) == "<0.1%" and percent(7999, 8000) == ">99.9%"
+
+// Writes dice as players do, with the largest first, as in "d8 + 2d4".
+pub fn notation(dice: [Sides]) -> Text {
+  var groups = List<Text>()
+  for sides in reverse rope.fewest_sides..rope.most_sides + 1 {
+    count = dice.count(die => die == sides)
+    if count > 0 {
+      groups.push(if count == 1 { "d{sides}" } else { "{count}d{sides}" })
+    }
+  }
+
+  groups.join(" + ")
+}
+
+expect notation([2, 20, 4, 2]) == "d20 + d4 + 2d2"
