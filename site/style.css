@@ -4,6 +4,7 @@
 
 :root {
   --font-heading: "Iowan Old Style", "Palatino Linotype", Palatino, "Liberation Serif", serif;
+  --font-size: 0.95rem;
   --ink: #22303c;
   --linen: #eee2c8;
   --paper: #fffaee;
@@ -16,6 +17,7 @@
 }
 
 body {
+  min-height: 100dvh;
   background:
     repeating-linear-gradient(0deg, #7a5c2008 0 1px, transparent 1px 4px),
     repeating-linear-gradient(90deg, #7a5c2008 0 1px, transparent 1px 4px),
@@ -23,7 +25,7 @@ body {
   color: var(--ink);
 }
 
-h1, h2, h3 { font-weight: 700 }
+h1, h2, h3 { font-family: var(--font-heading); font-weight: 700 }
 h2 { font-size: clamp(1.1rem, 2.6vw, 1.5rem) }
 h1, h2, h3, p { margin: 0 }
 ul, ol { margin: 0; padding: 0; list-style: none }

@@ -5,6 +5,8 @@ main {
   max-width: 78rem;
   margin: auto;
   padding: 0.6rem 1rem 1rem;
+  background: none;
+  color: var(--ink);
 }
 
 .masthead { display: flex; align-items: center; gap: 0.3rem; grid-column: 1 / -1 }

@@ -14,7 +14,18 @@ header, footer { display: flex; flex-wrap: wrap; align-items: center; gap: 0.5re
   background: repeating-linear-gradient(45deg, #ffffff06 0 2px, transparent 2px 5px), #26404e;
 }
 
+.segmented [aria-pressed="true"] { background: var(--ink); color: white }
+#splits { padding: 0.15rem 0.7rem; border-radius: 1rem; background: #dcece3; color: #14583f; white-space: nowrap }
+#splits.spent { background: #f6ddd6; color: #962718 }
+#hint { flex: 1; color: var(--muted-foreground); font-size: 0.9rem; line-height: 1.15rem }
+#hint.refused { color: var(--thread) }
+.undo { margin-inline-start: auto }
 #cost { flex: 1 1 16rem }
+
+/* The hint keeps its height as its words change, so that the rope doesn't move under a finger. */
+@media (max-width: 900px) {
+  #hint { order: 1; flex-basis: 100%; height: 2.3rem }
+}
 
 @media (max-width: 760px) {
   .strands { gap: 0.25rem 0.9rem; padding: 0.8rem }

@@ -77,6 +77,12 @@ pub fn Game.make(edit self, move: Move) fails Refusal {
   @strands = strands
 }
 
+pub fn Game.after(self, move: Move) -> Game {
+  var next = self
+  next.make(move)
+  next
+}
+
 // Records how the thread fell. It's used up whether or not it went through.
 pub fn Game.roll(edit self, dice: List<Die>) {
   require @outcomes.size < @needles.size

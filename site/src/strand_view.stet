@@ -1,20 +1,96 @@
 // One strand on the bench: a die, which picks it, and a length of rope with a twist for each side.
 import ./die_shape { DieShape }
-import ./play
+import ./hands
 import ./rope { Strand }
 
+// How many pixels a press may stray from its rope before it's called off.
+const slack = 30.0
+
 pub view StrandView(index: Int, strand: Strand) {
-  <li class="strand" class.picked={strand.is_picked}>
+  <li class="strand" class.picked={strand.is_picked} class.held={hands.held == index}>
     <button
       class="plain die"
       aria-label="Strand {index + 1}, d{strand.sides}"
       aria-pressed={strand.is_picked}
-      on.click={play.make(:toggle(index))}
+      on.click={hands.attempt(:toggle(index))}
+      on.pointerenter={if not event.touch { hands.hover_die(index) }}
+      on.pointerleave={hands.hover_die(none)}
     >
       <DieShape sides={strand.sides} label="d{strand.sides}"/>
     </button>
-    <div class="rope"><Lays sides={strand.sides}/></div>
+    <Rope index={index} sides={strand.sides}/>
   </li>
+}
+
+// The tool acts when a press ends, so a finger can slide along the rope and watch the chart first.
+view Rope(index: Int, sides: Int) {
+  var is_pressed = false
+  live aimed_cut: Int? = if hands.aim is some(spot) and spot.index == index {
+    spot.cut
+  } else {
+    none
+  }
+
+  live cut = @aimed_cut else hands.tool.nearest_cut(sides, sides / 2)
+
+  fn follow(event: PointerEvent) {
+    if -slack <= event.x <= event.width + slack and -slack <= event.y <= event.height + slack {
+      hands.aim_at(index, (event.x / event.width * F64(sides)).round().to_int_clamped(0, sides))
+    } else {
+      hands.stop_aiming(index)
+    }
+  }
+
+  fn release() {
+    if @is_pressed and @aimed_cut is not none { hands.use_tool() }
+    call_off()
+  }
+
+  fn call_off() {
+    @is_pressed = false
+    hands.stop_aiming(index)
+  }
+
+  fn press_by_key() {
+    hands.aim_at(index, @cut)
+    hands.use_tool()
+  }
+
+  <button
+    class="plain rope"
+    aria-label={match hands.tool {
+      :split => "Split strand {index + 1} after {@cut} of its {sides} sides"
+      :trim => "Trim strand {index + 1} to {@cut} of its {sides} sides"
+      :twist => "Twist strand {index + 1}"
+    }}
+    on.pointerdown={
+      @is_pressed = event.button == 0
+      follow(event)
+    }
+    on.pointermove={follow(event)}
+    on.pointerup={release()}
+    on.pointerleave={call_off()}
+    on.pointercancel={call_off()}
+    on.blur={hands.stop_aiming(index)}
+    on.keydown.left.prevent={hands.aim_at(index, @cut - 1)}
+    on.keydown.right.prevent={hands.aim_at(index, @cut + 1)}
+    on.click={if event.click_count == 0 { press_by_key() }}
+  >
+    <Lays sides={sides} key={sides}/>
+    if @aimed_cut is not none and hands.tool != :twist and not hands.is_refused {
+      <CutMark sides={sides} cut={@cut}/>
+    }
+  </button>
+}
+
+view CutMark(sides: Int, cut: Int) {
+  live is_trim = hands.tool == :trim
+
+  <span class="cut" class.offcut={@is_trim} style.left="{cut}em">
+    <span>
+      if @is_trim { "d{cut}, lose {sides - cut}" } else { "d{cut} + d{sides - cut}" }
+    </span>
+  </span>
 }
 
 view Lays(sides: Int) {

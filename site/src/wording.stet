@@ -1,5 +1,6 @@
 // Turns counts and dice into the words that the page shows.
-import ./rope { Sides }
+import ./game { Refusal }
+import ./rope { Move, Sides }
 
 // Rounds to a tenth of a percent, but keeps "0%" for the impossible and "100%" for the certain.
 pub fn percent(part: Int, whole: Int) -> Text {
@@ -30,3 +31,13 @@ pub fn notation(dice: [Sides]) -> Text {
 }
 
 expect notation([2, 20, 4, 2]) == "d20 + d4 + 2d2"
+
+pub table explain(refusal: Refusal, move: Move) -> Str {
+  :day_is_over         | _            => "The day's work is done."
+  :no_splits           | _            => "You're out of splits for this needle. You can still trim or twist."
+  :needle_out_of_reach | _            => "That would leave too little rope to reach this needle."
+  :impossible          | :split(_, _) => "That's too fine to split. Each strand needs at least 2 sides."
+  :impossible          | :trim(_, _)  => "That's too fine to trim. A strand needs at least 2 sides."
+  :impossible          | :twist(_, _) => "Those are too thick together. A strand has at most 20 sides."
+  :impossible          | :toggle(_)   => "That strand is gone."
+}

@@ -1,0 +1,103 @@
+import test_tabs { css, open_blank_tab, open_tab }
+import ./helpers { aim, press_rope, rope_of, strands, text }
+
+with test_tabs
+
+test "a split is previewed under the pointer, and then gives the odds that it promised" {
+  tab = open_tab("/")
+  aim(tab, 1, 8)
+  expect text(tab, ".cut") == "d8 + d12" and text(tab, "#next-chance") == "→ 62.5%"
+  expect text(tab, "#chance") == "40%"
+
+  // A total of 2 has one roll in 96, and the chart is 20% high.
+  outline = tab.attribute(css("path.preview"), "d") else ""
+  expect outline.starts_with("M 0 100 V 100.00 H 3.33 V 94.79 H 6.67 V 89.58 H 10.00")
+  press_rope(tab, 1, 8)
+  expect strands(tab) == "d8 d12 d20 d20 d20 d20" and text(tab, "#splits") == "2 splits left"
+  expect text(tab, "#count") == "d12 + d8 fits in 60 of 96 rolls"
+}
+
+test "a die under the pointer previews picking it" {
+  tab = open_tab("/")
+  tab.hover("Strand 2, d20")
+  expect text(tab, "#next-chance") == "→ 19%"
+  tab.hover("Split")
+  expect text(tab, "#next-chance") == ""
+}
+
+test "a trim loses rope but no split, and Undo brings the rope back" {
+  tab = open_tab("/")
+  tab.click("Trim")
+  aim(tab, 1, 14)
+  expect text(tab, ".cut") == "d14, lose 6"
+  press_rope(tab, 1, 14)
+  expect text(tab, "#cost") == "This thread uses 14 of your 94 sides of rope."
+  expect text(tab, "#splits") == "3 splits left"
+  tab.click("Undo")
+  expect strands(tab) == "d20 d20 d20 d20 d20" and tab.is_disabled("Undo")
+}
+
+test "a twist joins two strands, unless they're too thick" {
+  tab = open_tab("/")
+  press_rope(tab, 1, 5)
+  press_rope(tab, 3, 7)
+  tab.click("Twist")
+  press_rope(tab, 3)
+  press_rope(tab, 2)
+  expect text(tab, "#hint") == "Those are too thick together. A strand has at most 20 sides."
+  press_rope(tab, 1)
+  expect strands(tab) == "d12 d15 d13 d20 d20 d20" and tab.count(css(".held")) == 0
+}
+
+test "half a twist is dropped by a second press, another tool or Undo" {
+  tab = open_tab("/")
+  press_rope(tab, 1, 5)
+  tab.click("Twist")
+  press_rope(tab, 6)
+  expect tab.count(css(".held")) == 1
+  tab.click(each("Twist strand 6", "Trim", "Undo"))
+  expect tab.count(css(".held")) == 0
+}
+
+test "a split that can't be made says why" {
+  tab = open_tab("/")
+  press_rope(tab, 1, 3)
+  press_rope(tab, 1)
+  expect text(tab, "#hint") == "That's too fine to split. Each strand needs at least 2 sides."
+  for strand in 2..=4 { press_rope(tab, strand) }
+
+  expect strands(tab) == "d3 d2 d2 d13 d20 d20 d20 d20"
+  expect text(tab, "#hint") == "You're out of splits for this needle. You can still trim or twist."
+}
+
+test "a press cuts nothing if it ends away from its rope, or began elsewhere" {
+  tab = open_tab("/")
+  aim(tab, 1, 8)
+  tab.pointer_down()
+  tab.point_at(css("#splits"), 5.0, 5.0)
+  tab.pointer_up()
+  tab.pointer_down()
+  aim(tab, 1, 8)
+  tab.pointer_up()
+  expect strands(tab) == "d20 d20 d20 d20 d20"
+}
+
+test "the arrow keys move the cut, and Enter makes it" {
+  tab = open_tab("/")
+  tab.focus("Split strand 2 after 10 of its 20 sides")
+  for key in ["left", "left", "left", "right", "enter"] { tab.press(key) }
+
+  expect strands(tab) == "d20 d8 d12 d20 d20 d20"
+}
+
+test "a finger cuts where it lifts, and a tap cuts just once" {
+  tab = open_blank_tab()
+  tab.add_touch_screen()
+  tab.visit("/")
+  tab.finger_down(css(rope_of(1)), 200.0, 20.0)
+  tab.finger_move(css(rope_of(1)), 90.0, 20.0)
+  expect text(tab, ".cut") == "d6 + d14"
+  tab.finger_up()
+  tab.tap(css(rope_of(3)))
+  expect strands(tab) == "d6 d14 d10 d10 d20 d20 d20"
+}

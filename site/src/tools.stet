@@ -1,0 +1,31 @@
+// The three tools, and which move each makes at a place on the rope.
+import ./rope { Move, Sides }
+
+pub table Tool | label: Str | hint: Str {
+  split        | "Split"    | "Press a rope to part it in two. More strands roll closer to their middle."
+  twist        | "Twist"    | "Press two ropes to join them. One thick strand spreads wider."
+  trim         | "Trim"     | "Press a rope to cut off its end. It costs no split, but the end is lost."
+}
+
+// A place on the rope, after `cut` of a strand's sides.
+pub data Spot { index: Int, cut: Int }
+
+// Moves a cut in from the strand's ends, so that a press near one still makes a legal move. A
+// strand that's too fine for the tool has no legal cut, and the rules refuse the one that this
+// returns.
+pub fn Tool.nearest_cut(self, sides: Sides, wanted: Int) -> Int {
+  last = if self == :split { sides - rope.fewest_sides } else { sides - 1 }
+  max(rope.fewest_sides, min(wanted, last))
+}
+
+expect [0, 5, 9].map(cut => Tool.split.nearest_cut(9, cut)) == [2, 5, 7]
+expect [0, 5, 9].map(cut => Tool.trim.nearest_cut(9, cut)) == [2, 5, 8]
+
+// A twist makes no move until another strand is `held`.
+pub fn Tool.move_at(self, spot: Spot, held: Int?) -> Move? {
+  match self {
+    :split => Move.split(spot.index, spot.cut)
+    :trim => Move.trim(spot.index, spot.cut)
+    :twist => if held == spot.index { none } else { Move.twist(try held, spot.index) }
+  }
+}
