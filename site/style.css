@@ -31,6 +31,8 @@ h1, h2, h3, p { margin: 0 }
 ul, ol { margin: 0; padding: 0; list-style: none }
 li { margin: 0 }
 
+button.big { min-width: 11rem; min-height: 2.6rem; font-weight: 700 }
+
 .panel {
   padding: 0.8rem 1rem;
   border: 1px solid var(--seam);

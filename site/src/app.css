@@ -12,6 +12,9 @@ main {
 .masthead { display: flex; align-items: center; gap: 0.3rem; grid-column: 1 / -1 }
 h1 { flex: 1; font-size: clamp(1.1rem, 3.4vw, 1.9rem); font-style: italic; line-height: 1.1 }
 
+.worktop { display: grid; grid-column: 1 / -1; grid-template-columns: minmax(0, 1fr) }
+.worktop > :global(section) { grid-area: 1 / 1 }
+
 @media (max-width: 760px) {
   main { grid-template-columns: minmax(0, 1fr); gap: 0.5rem; padding: 0.5rem }
 }

@@ -1,4 +1,8 @@
-.bench { display: grid; gap: 0.6rem; grid-column: 1 / -1 }
+.bench { display: grid; gap: 0.6rem }
+
+/* The bench keeps its place under the dice tray, so that the page doesn't jump at a roll. */
+.covered { visibility: hidden }
+
 header, footer { display: flex; flex-wrap: wrap; align-items: center; gap: 0.5rem 0.8rem }
 
 .strands {
@@ -28,5 +32,7 @@ header, footer { display: flex; flex-wrap: wrap; align-items: center; gap: 0.5re
 }
 
 @media (max-width: 760px) {
+  footer button { flex: 1; min-width: 0; min-height: 2.6rem }
+  #cost { flex-basis: 100% }
   .strands { gap: 0.25rem 0.9rem; padding: 0.8rem }
 }

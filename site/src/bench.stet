@@ -7,18 +7,27 @@ import ./strand_view { StrandView }
 import ./tools { Tool }
 
 pub view Bench() {
-  <section class="bench panel" aria-label="Your rope">
+  <section class="bench panel" aria-label="Your rope" class.covered={not play.is_at_bench}>
     <Toolbar/>
-    <ul class="strands" tabindex="-1">
-      for index, strand in play.day.strands key index {
+    <ul id="strands" class="strands" tabindex="-1">
+      for index, strand in play.shown.strands key index {
         <StrandView index={index} strand={strand}/>
       }
     </ul>
     <footer>
       <p id="cost">
-        "This thread uses " <b>"{play.day.thread().sum()}"</b> " of your "
-        <b>"{rope.total_sides(play.day.strands)}"</b> " sides of rope."
+        "This thread uses " <b>"{play.shown.thread().sum()}"</b> " of your "
+        <b>"{rope.total_sides(play.shown.strands)}"</b> " sides of rope."
       </p>
+      <button
+        data-tip="Keep your rope and splits, and go on to the next needle"
+        on.click={play.pass()}
+      >
+        "Pass this needle"
+      </button>
+      <button class="primary big" disabled={not play.can_roll} on.click={play.roll()}>
+        <Icon name={icons.dices}/>"Roll the thread"
+      </button>
     </footer>
   </section>
 }
@@ -37,8 +46,8 @@ view Toolbar() {
         </button>
       }
     </div>
-    <b id="splits" class.spent={play.day.splits == 0}>
-      "{play.day.splits.with_noun("split", "splits")} left"
+    <b id="splits" class.spent={play.shown.splits == 0}>
+      "{play.shown.splits.with_noun("split", "splits")} left"
     </b>
     <p id="hint" role="status" class.refused={hands.is_refused}>{hands.hint}</p>
     <button class="ghost undo" disabled={not play.can_undo} on.click={play.take_back()}>

@@ -36,6 +36,30 @@ g:hover .column { fill: #0000000d }
   pointer-events: none;
 }
 
+/* The total that was rolled hangs down as a thread, into the eye or onto the steel. */
+.rolled {
+  position: absolute;
+  z-index: 1;
+  inset-block: 0 -1.3rem;
+  width: 3px;
+  border-radius: 2px;
+  background: var(--thread);
+  box-shadow: 0 0 0 1px var(--paper);
+  translate: -50%;
+  animation: drop 0.35s ease-in;
+}
+.rolled b {
+  position: absolute;
+  width: 1.9rem;
+  border-radius: 50%;
+  background: var(--thread);
+  color: white;
+  line-height: 1.9rem;
+  text-align: center;
+  translate: calc(1.5px - 50%) -40%;
+}
+@keyframes drop { from { bottom: 100% } }
+
 .axis { position: relative; height: 3rem; margin: 0.25rem 0.3rem 0 2.1rem }
 .axis > * { position: absolute }
 .shaft {

@@ -6,7 +6,7 @@ import ./rope { Sides }
 import ./wording { notation, percent }
 
 // `preview` is the thread as it would be after the move that the player is considering.
-pub view Chart(needle: Needle, thread: List<Sides>, preview: List<Sides>) {
+pub view Chart(needle: Needle, thread: List<Sides>, preview: List<Sides>, rolled: Int?) {
   live odds = needle.odds(thread)
   live next_odds = needle.odds(preview)
   live plot = Plot(@odds, @next_odds)
@@ -48,6 +48,9 @@ pub view Chart(needle: Needle, thread: List<Sides>, preview: List<Sides>) {
         }
         if @has_preview { <path class="preview" d={@plot.outline(@next_odds)}/> }
       </svg>
+      if rolled is some(total) {
+        <div class="rolled" style.left="{@plot.middle(total)}%"><b>"{total}"</b></div>
+      }
     </div>
     <Axis plot={@plot} needle={needle}/>
     <Legend odds={@odds}/>

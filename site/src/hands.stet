@@ -31,7 +31,7 @@ pub live hint: Text = @objection
 pub live preview = if @considered is some(move) {
   play.day.after(move).thread() catch _ { play.day.thread() }
 } else {
-  play.day.thread()
+  play.shown.thread()
 }
 
 fn objection_to(move: Move) -> Text? {

@@ -1,18 +1,67 @@
 // The game that's being played, and everything that changes it.
 import extra/undo
-import ./game { Game }
+import ./game { Die, Game }
 import ./hands
+import ./ledger { Attempt }
 import ./rope { Move }
 
 pub var day = Game([7, 6, 9, 6, 11, 8, 10])
 var history = undo.History<Game>.new()
 
+// A roll counts as soon as it's made, but the page lingers on it until the player moves on.
+data Replay { before: Game, attempt: Attempt }
+var replay: Replay? = none
+
+pub live attempt: Attempt? = @replay?.attempt
+pub live landed: Attempt? = if tumble.running { none } else { @attempt }
+
+// The game that the bench and the chart show.
+pub live shown: Game = @replay?.before else @day
+
+// The game that the score comes from, which doesn't give a roll away while the dice are tumbling.
+pub live settled: Game = if tumble.running { @shown } else { @day }
+
+pub live is_at_bench = @replay is none and @day.offered() is not none
 pub live can_undo = @history.can_undo()
+
+// A thread that can't fit would only waste rope, so the page doesn't let it be rolled.
+pub live can_roll =
+  @is_at_bench and @day.offered() is some(needle) and needle.odds(@day.thread()).fitting > 0
 
 pub fn make(move: Move) {
   next = @day.after(move)
   @history.record(@day)
   go_to(next)
+}
+
+pub fn pass() {
+  if not @is_at_bench { return }
+  var next = copy @day
+  next.pass()
+  @history.record(@day)
+  go_to(next)
+}
+
+pub fn roll() {
+  if not @can_roll { return }
+  needle = @day.offered() else return
+  dice = @day.thread().map(sides => Die { sides, face: 1 + Random.below(sides) })
+  var next = copy @day
+  next.roll(dice)
+  @replay = Replay { before: @day, attempt: Attempt { needle, dice } }
+  @history.clear()
+  go_to(next)
+  tumble()
+}
+
+action tumble() {
+  restart if running
+
+  await sleep(1100ms)
+}
+
+pub fn move_on() {
+  if @landed is not none { @replay = none }
 }
 
 pub fn take_back() {

@@ -1,5 +1,6 @@
 // Turns counts and dice into the words that the page shows.
 import ./game { Refusal }
+import ./ledger { Attempt }
 import ./rope { Move, Sides }
 
 // Rounds to a tenth of a percent, but keeps "0%" for the impossible and "100%" for the certain.
@@ -40,4 +41,12 @@ pub table explain(refusal: Refusal, move: Move) -> Str {
   :impossible          | :trim(_, _)  => "That's too fine to trim. A strand needs at least 2 sides."
   :impossible          | :twist(_, _) => "Those are too thick together. A strand has at most 20 sides."
   :impossible          | :toggle(_)   => "That strand is gone."
+}
+
+pub fn verdict(attempt: Attempt) -> Text {
+  match attempt.fit() {
+    :short => "Too short by {attempt.needle.low - attempt.total()}."
+    :through => "Through the eye! You earn {attempt.coins()} coins."
+    :long => "Too long by {attempt.total() - attempt.needle.high()}."
+  }
 }

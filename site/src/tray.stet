@@ -1,0 +1,61 @@
+// The tray that the thread's dice are rolled in.
+import ./die_shape { DieShape }
+import ./ledger { Attempt }
+import ./play
+import ./wording
+
+pub view Tray(attempt: Attempt) {
+  var blur = 0
+  live has_landed = play.landed is not none
+
+  task flicker {
+    run while not @has_landed
+
+    loop {
+      await sleep(110ms)
+      @blur += 1
+    }
+  }
+
+  fn move_on() {
+    play.move_on()
+    Window.focus("strands")
+  }
+
+  <section
+    class="tray panel"
+    aria-label="Your roll"
+    class.tumbling={not @has_landed}
+    class.won={play.landed?.fit() == :through}
+  >
+    <h2 id="verdict" role="status">
+      if @has_landed { {wording.verdict(attempt)} } else { "Steady…" }
+    </h2>
+    <div class="felt">
+      for at, die in attempt.dice key at {
+        // 23 shares no factor with any die's sides, so the blur visits every face.
+        face = if @has_landed { die.face } else { (@blur + at) * 23 % die.sides + 1 }
+        <figure>
+          <div class="face" style.animation-delay="{at * -130}ms" role="img" aria-label="{face}">
+            <DieShape sides={die.sides} label="{face}"/>
+          </div>
+          <figcaption>"d{die.sides}"</figcaption>
+        </figure>
+      }
+      <b id="total">
+        if @has_landed { "= {attempt.total()}" }
+      </b>
+    </div>
+    <footer>
+      <p id="used">"{attempt.thread().sum()} sides of rope are used up."</p>
+      <button
+        class="primary big"
+        disabled={not @has_landed}
+        autofocus={@has_landed}
+        on.click={move_on()}
+      >
+        if play.day.offered() is none { "Count the coins" } else { "Next needle" }
+      </button>
+    </footer>
+  </section>
+}

@@ -1,0 +1,59 @@
+import test_tabs { css, open_tab, wait }
+import ./helpers { strands, text }
+
+with test_tabs
+
+test "each roll gets the verdict that its face deserves, and uses up its strand" {
+  tab = open_tab("/")
+  tab.click("Strand 1, d20")
+  for at, (low, high, coins) in [(7, 14, 6), (6, 12, 8), (9, 14, 10), (6, 10, 13)] {
+    tab.click("Strand 1, d20")
+    tab.click("Roll the thread")
+    wait(2s)
+    face = text(tab, ".face text").to_int() else panic("the die has no face")
+    expected = if face < low {
+      "Too short by {low - face}."
+    } else if face > high {
+      "Too long by {face - high}."
+    } else {
+      "Through the eye! You earn {coins} coins."
+    }
+
+    expect text(tab, "#verdict") == expected and text(tab, ".rolled") == "{face}"
+    tab.click("Next needle")
+    expect text(tab, "#cost") == "This thread uses 0 of your {80 - 20 * at} sides of rope."
+  }
+}
+
+test "the total is the sum of the faces, and the chart stays on the thread that was rolled" {
+  tab = open_tab("/")
+  tab.click("Strand 2, d20")
+  tab.click("Roll the thread")
+  wait(2s)
+  faces = tab.texts(css(".face text")).filter_map(face => face.to_int())
+  expect faces.size == 2 and text(tab, "#total") == "= {faces.sum()}"
+  expect text(tab, "#count") == "2d20 fits in 76 of 400 rolls" and text(tab, "#next-chance") == ""
+  expect text(tab, "#used") == "40 sides of rope are used up."
+}
+
+test "a roll happens once, can't be hurried and can't be undone" {
+  tab = open_tab("/")
+  tab.click("Strand 2, d20")
+  tab.double_click("Roll the thread")
+  expect text(tab, "#verdict") == "Steady…" and tab.is_disabled("Next needle")
+  wait(2s)
+  expect tab.is_focused("Next needle")
+  tab.press("enter")
+  expect strands(tab) == "d20 d20 d20" and tab.is_focused(css("#strands"))
+  expect tab.is_disabled("Undo") and tab.is_disabled("Roll the thread")
+}
+
+test "a pass keeps the rope, brings more splits and can be undone" {
+  tab = open_tab("/")
+  tab.click("Pass this needle")
+  expect text(tab, ".chart h2") == "Sack needle: roll 6 to 12"
+  expect strands(tab) == "d20 d20 d20 d20 d20" and text(tab, "#splits") == "6 splits left"
+  tab.click("Undo")
+  expect text(tab, ".chart h2") == "Sail needle: roll 7 to 14"
+    and text(tab, "#splits") == "3 splits left"
+}
