@@ -1,4 +1,5 @@
 // A day's work, from the first needle to the last. Only this file can change a Game.
+import json { Json }
 import ./needles { EyeStart, Kind, Needle }
 import ./rope { Move, Sides, Strand, total_sides }
 
@@ -30,6 +31,9 @@ pub type Game {
   claim if @outcomes.size < @needles.size { @needles[@outcomes.size].is_in_reach(@strands) }
   // However the rope is worked, nobody gets to roll more of it than the day began with.
   claim total_sides(@strands) + @outcomes.sum(outcome => outcome.sides_used()) <= starting_sides
+
+// A saved game is checked against those claims as it's read.
+pub Game is Json
 
 // The first strand is already picked, so that there's a chart to look at.
 pub fn Game.new(eyes: [EyeStart]) -> Game {

@@ -1,5 +1,26 @@
 // Steps and questions that the page tests share.
-import test_tabs { BrowserTab, css }
+import json
+import test_tabs { BrowserTab, css, open_tab }
+import ./game { Die, Game }
+
+pub fn new_day() -> Game { Game([7, 6, 12, 6, 11, 8, 10]) }
+
+// Rolls just the strands at these positions, which land on these faces.
+pub fn roll(edit day: Game, positions: [Int], faces: [Int]) {
+  for at in 0..day.strands.size {
+    if day.strands[at].is_picked != positions.has(at) { day.make(:toggle(at)) }
+  }
+
+  thread = day.thread()
+  day.roll(List.filled_by(faces.size, at => Die { sides: thread[at], face: faces[at] }))
+}
+
+pub fn open_with(day: Game) -> BrowserTab {
+  tab = open_tab("/")
+  tab.store(:local, "day", json.encode(day))
+  tab.reload()
+  tab
+}
 
 pub fn text(tab: BrowserTab, selector: Str) -> Text { tab.texts(css(selector)).join(" | ") }
 

@@ -1,4 +1,5 @@
 // The needles of a day's work, and what it takes to thread one.
+import json { Json }
 import ./odds { Odds }
 import ./rope { Sides, Strand, total_sides }
 
@@ -26,6 +27,7 @@ pub const highest_eye = 12
 pub type EyeStart = Int where lowest_eye <= it <= highest_eye
 
 pub data Needle { kind: Kind, low: EyeStart }
+Needle is Json
 
 pub fn Needle.high(self) -> Int {
   claim result >= @low

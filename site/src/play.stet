@@ -1,11 +1,16 @@
 // The game that's being played, and everything that changes it.
+import storage
 import extra/undo
 import ./game { Die, Game }
 import ./hands
 import ./ledger { Attempt }
 import ./rope { Move }
 
-pub var day = Game([7, 6, 9, 6, 11, 8, 10])
+// Everyone's first day is the same, and opens with an eye that one split of a d20 suits.
+const first_day = Game([7, 6, 9, 6, 11, 8, 10])
+
+live saved_day = storage.slot("day", first_day, on.outside_change: forget_past())
+pub live day: Game = @saved_day.value
 var history = undo.History<Game>.new()
 
 // A roll counts as soon as it's made, but the page lingers on it until the player moves on.
@@ -70,6 +75,13 @@ pub fn take_back() {
 }
 
 fn go_to(next: Game) {
-  @day = next
+  @saved_day.set(next)
+  hands.let_go()
+}
+
+fn forget_past() {
+  @history.clear()
+  @replay = none
+  tumble.stop()
   hands.let_go()
 }

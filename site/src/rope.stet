@@ -1,4 +1,5 @@
 // The giant's rope is a list of strands, each of which is a die. This has the ways to rework it.
+import json { Json }
 
 pub const fewest_sides = 2
 pub const most_sides = 20
@@ -7,6 +8,7 @@ pub type Sides = Int where fewest_sides <= it <= most_sides
 
 // The strands that are picked make up the thread, which is what gets rolled.
 pub data Strand { sides: Sides, is_picked: Bool = false }
+Strand is Json
 
 // Strands are named by their positions in the rope.
 pub type Move =
