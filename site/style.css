@@ -33,6 +33,18 @@ li { margin: 0 }
 
 button.big { min-width: 11rem; min-height: 2.6rem; font-weight: 700 }
 
+.coin {
+  display: inline-grid;
+  place-items: center;
+  width: 2.2em;
+  height: 2.2em;
+  border-radius: 50%;
+  background: radial-gradient(circle at 35% 30%, #fbe08d, var(--gold));
+  box-shadow: inset 0 0 0 2px #c58f1f, 0 1px 1px #0003;
+  color: #4a3205;
+  font: 700 0.9rem/1 var(--font-sans);
+}
+
 .panel {
   padding: 0.8rem 1rem;
   border: 1px solid var(--seam);

@@ -2,12 +2,15 @@ import widgets/tooltips
 import ./bench { Bench }
 import ./chart { Chart }
 import ./hands
+import ./ledger
+import ./needle_case { NeedleCase }
 import ./play
 import ./tray { Tray }
 
 view Page() {
   <main class="light">
-    <header class="masthead"><h1>"The Giant Threads a Needle"</h1></header>
+    <Masthead/>
+    <NeedleCase day={play.settled}/>
     if play.shown.offered() is some(needle) {
       <Chart
         needle={needle}
@@ -22,4 +25,15 @@ view Page() {
     }
     <tooltips.Tooltips/>
   </main>
+}
+
+view Masthead() {
+  live coins = ledger.coins(play.settled)
+
+  <header class="masthead">
+    <h1>"The Giant Threads a Needle"</h1>
+    <p class="purse">
+      <b id="purse" class="coin" key={@coins}>"{@coins}"</b><span>"coins earned"</span>
+    </p>
+  </header>
 }

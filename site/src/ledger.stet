@@ -1,5 +1,5 @@
 // Works out what each needle earned from how its dice fell.
-import ./game { Die, Game }
+import ./game { Die, Game, Outcome }
 import ./needles { Fit, Needle }
 import ./odds { Odds }
 import ./rope { Sides }
@@ -31,3 +31,32 @@ pub fn attempts(day: Game) -> List<Attempt> {
 }
 
 pub fn coins(day: Game) -> Int { attempts(day).sum(attempt => attempt.coins()) }
+
+// A needle is `at_risk` if rolling the thread as it stands would put it out of reach.
+pub type Standing =
+  | offered
+  | waiting
+  | at_risk
+  | out_of_reach
+  | passed
+  | threaded(total: Int)
+  | missed(total: Int)
+
+pub fn standing(day: Game, at: Int) -> Standing {
+  needle = day.needles[at]
+  if day.outcomes.get(at) is some(outcome) { return final_standing(needle, outcome) }
+  if at == day.outcomes.size { return :offered }
+  if not needle.is_in_reach(day.strands) { return :out_of_reach }
+  if needle.is_in_reach(rope.spare(day.strands)) { :waiting } else { :at_risk }
+}
+
+fn final_standing(needle: Needle, outcome: Outcome) -> Standing {
+  match outcome {
+    :passed => :passed
+    :out_of_reach => :out_of_reach
+    :rolled(dice) => {
+      attempt = Attempt { needle, dice }
+      if attempt.fit() == :through { :threaded(attempt.total()) } else { :missed(attempt.total()) }
+    }
+  }
+}

@@ -1,6 +1,6 @@
 // Turns counts and dice into the words that the page shows.
 import ./game { Refusal }
-import ./ledger { Attempt }
+import ./ledger { Attempt, Standing }
 import ./rope { Move, Sides }
 
 // Rounds to a tenth of a percent, but keeps "0%" for the impossible and "100%" for the certain.
@@ -48,5 +48,17 @@ pub fn verdict(attempt: Attempt) -> Text {
     :short => "Too short by {attempt.needle.low - attempt.total()}."
     :through => "Through the eye! You earn {attempt.coins()} coins."
     :long => "Too long by {attempt.total() - attempt.needle.high()}."
+  }
+}
+
+pub fn describe(standing: Standing) -> Text {
+  match standing {
+    :offered => "In hand"
+    :waiting => "To come"
+    :at_risk => "Lost if you roll"
+    :out_of_reach => "Out of reach"
+    :passed => "Passed"
+    :threaded(total) => "Threaded, {total}"
+    :missed(total) => "Missed, {total}"
   }
 }

@@ -1,0 +1,40 @@
+import test_tabs { open_tab, wait }
+import ./helpers { new_day, open_with, roll, text }
+
+with test_tabs
+
+test "every needle is listed with its eye and its pay" {
+  tab = open_tab("/")
+  expect text(tab, ".slot .range") == "7–14 | 6–12 | 9–14 | 6–10 | 11–14 | 8–10 | 10–11"
+  expect text(tab, ".slot .coin")
+    == "6 coins | 8 coins | 10 coins | 13 coins | 16 coins | 21 coins | 26 coins"
+}
+
+test "each needle says what became of it, or what this roll would do to it" {
+  var day = new_day()
+  roll(edit day, [0, 1], [7, 8])
+  roll(edit day, [0, 1], [7, 5])
+  day.pass()
+  day.make(:trim(0, 10))
+  day.make(:split(0, 2))
+  tab = open_with(day)
+  past = "Missed, 15 | Threaded, 12 | Passed | In hand | Out of reach"
+  expect text(tab, ".slot small") == "{past} | To come | To come" and text(tab, "#purse") == "8"
+  tab.click("Strand 1, d2")
+  expect text(tab, ".slot small") == "{past} | To come | Lost if you roll"
+  expect text(tab, "#chance") == "0%" and tab.is_disabled("Roll the thread")
+}
+
+test "the purse and the needles wait for the dice to land" {
+  var day = new_day()
+  day.pass()
+  day.make(:trim(0, 12))
+  for at in 0..5 { day.make(:split(at, 2)) }
+
+  tab = open_with(day)
+  expect text(tab, "#count") == "6d2 fits in 64 of 64 rolls" and text(tab, "#chance") == "100%"
+  tab.click("Roll the thread")
+  expect text(tab, "#purse") == "0" and text(tab, ".slot.threaded .name") == ""
+  wait(2s)
+  expect text(tab, "#purse") == "8" and text(tab, ".slot.threaded .name") == "Sack"
+}
