@@ -1,3 +1,5 @@
+import icons { Icon }
+import widgets/dialog
 import widgets/tooltips
 import ./bench { Bench }
 import ./chart { Chart }
@@ -5,6 +7,7 @@ import ./hands
 import ./ledger
 import ./needle_case { NeedleCase }
 import ./play
+import ./summary { Summary }
 import ./tray { Tray }
 
 view Page() {
@@ -22,7 +25,10 @@ view Page() {
         <Bench/>
         if play.attempt is some(attempt) { <Tray attempt={attempt}/> }
       </div>
+    } else {
+      <Summary day={play.day}/>
     }
+    <dialog.ConfirmDialog/>
     <tooltips.Tooltips/>
   </main>
 }
@@ -30,10 +36,26 @@ view Page() {
 view Masthead() {
   live coins = ledger.coins(play.settled)
 
+  action ask_for_new_day() {
+    skip if running
+
+    is_sure = play.day.offered() is none
+      or await dialog.confirm(
+        "Give up on this day?",
+        detail: "You'll start over with new needles and fresh rope.",
+        accept: "Start over",
+        decline: "Keep playing",
+      )
+    if is_sure { play.start_new_day() }
+  }
+
   <header class="masthead">
     <h1>"The Giant Threads a Needle"</h1>
     <p class="purse">
       <b id="purse" class="coin" key={@coins}>"{@coins}"</b><span>"coins earned"</span>
     </p>
+    <button class="ghost icon" aria-label="New day" data-tip="New day" on.click={ask_for_new_day()}>
+      <Icon name={icons.sunrise}/>
+    </button>
   </header>
 }

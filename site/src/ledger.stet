@@ -32,6 +32,16 @@ pub fn attempts(day: Game) -> List<Attempt> {
 
 pub fn coins(day: Game) -> Int { attempts(day).sum(attempt => attempt.coins()) }
 
+// What the same threads would earn on average, which tells skill apart from luck.
+pub fn expected_coins(day: Game) -> F64 {
+  var expected = 0.0
+  for attempt in attempts(day) {
+    expected += attempt.odds().chance() * F64(attempt.needle.kind.coins)
+  }
+
+  expected
+}
+
 // A needle is `at_risk` if rolling the thread as it stands would put it out of reach.
 pub type Standing =
   | offered

@@ -1,5 +1,6 @@
 // The needles of a day's work, and what it takes to thread one.
 import json { Json }
+import random
 import ./odds { Odds }
 import ./rope { Sides, Strand, total_sides }
 
@@ -21,10 +22,18 @@ claim every earlier: Kind {
   }
 }
 
-// With eyes that begin here, the rope can't make a good thread for every needle.
 pub const lowest_eye = 6
 pub const highest_eye = 12
 pub type EyeStart = Int where lowest_eye <= it <= highest_eye
+
+// Each start comes up once, so every deal asks for about as much rope, and scores can be compared.
+pub fn deal_eyes(seed: Int) -> List<EyeStart> {
+  var eyes = List<EyeStart>(), generator = random.new(seed)
+  for start in lowest_eye..=highest_eye { eyes.push(start) }
+
+  generator.shuffle(edit eyes)
+  eyes
+}
 
 pub data Needle { kind: Kind, low: EyeStart }
 Needle is Json

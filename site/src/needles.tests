@@ -11,3 +11,7 @@ test "a needle is in reach if the top faces of all the strands would just make i
 }
 
 test "a perfect day pays 100 coins" { expect Kind.all.sum(kind => kind.coins) == 100 }
+
+test "a deal has one eye for each needle" (seed: Int) {
+  expect deal_eyes(seed).sorted() == [6, 7, 8, 9, 10, 11, 12] and Kind.all.size == 7
+}

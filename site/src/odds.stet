@@ -1,4 +1,4 @@
-// Counts the ways in which some dice can fall. Nothing here is sampled or rounded.
+// Counts the ways in which some dice can fall. The counts are exact, and nothing is sampled.
 import ./rope { Sides }
 
 part proofs/odds
@@ -60,6 +60,8 @@ pub spec fn ways_between(dice: [Sides], low: Int, high: Int, last: Int) -> Int {
 }
 
 pub fn Odds.rolls(self) -> Int { @short + @fitting + @long }
+
+pub fn Odds.chance(self) -> F64 { F64(@fitting) / F64(@rolls()) }
 
 fn count_rolls(dice: [Sides]) -> List<Int> {
   claim result.size == dice.sum() + 1

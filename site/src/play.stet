@@ -4,6 +4,7 @@ import extra/undo
 import ./game { Die, Game }
 import ./hands
 import ./ledger { Attempt }
+import ./needles { EyeStart }
 import ./rope { Move }
 
 // Everyone's first day is the same, and opens with an eye that one split of a d20 suits.
@@ -11,6 +12,8 @@ const first_day = Game([7, 6, 9, 6, 11, 8, 10])
 
 live saved_day = storage.slot("day", first_day, on.outside_change: forget_past())
 pub live day: Game = @saved_day.value
+live saved_best = storage.slot("best", 0)
+pub live best: Int = @saved_best.value
 var history = undo.History<Game>.new()
 
 // A roll counts as soon as it's made, but the page lingers on it until the player moves on.
@@ -74,8 +77,18 @@ pub fn take_back() {
   if @history.undo(edit earlier) { go_to(earlier) }
 }
 
+pub fn start_new_day() { start(needles.deal_eyes(Random.below(1 << 32))) }
+
+pub fn repeat_day() { start(@day.needles.map(needle => needle.low)) }
+
+fn start(eyes: [EyeStart]) {
+  forget_past()
+  go_to(Game(eyes))
+}
+
 fn go_to(next: Game) {
   @saved_day.set(next)
+  if next.offered() is none { @saved_best.set(max(@best, ledger.coins(next))) }
   hands.let_go()
 }
 

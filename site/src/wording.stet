@@ -62,3 +62,21 @@ pub fn describe(standing: Standing) -> Text {
     :missed(total) => "Missed, {total}"
   }
 }
+
+pub table rank(coins: Int) -> Str {
+  0..=19  => "All Thumbs"
+  20..=39 => "Net Mender"
+  40..=59 => "Journeyman"
+  60..=79 => "Master Tailor"
+  80..=99 => "Tailor to the Queen"
+  else    => "Legend of the Harbor"
+}
+
+pub fn luck(earned: Int, expected: F64) -> Str {
+  surplus = F64(earned) - expected
+  if surplus > 8.0 { return "The dice were kind." }
+  if surplus < -8.0 { "The dice were cruel." } else { "The dice were about fair." }
+}
+
+expect [50, 30, 45].map(earned => luck(earned, 40.0))
+  == ["The dice were kind.", "The dice were cruel.", "The dice were about fair."]

@@ -1,0 +1,67 @@
+import test_tabs { open_tab, wait }
+import ./game { Game }
+import ./helpers { new_day, open_with, roll, strands, text }
+
+with test_tabs
+
+fn at_last_needle() -> Game {
+  var day = new_day()
+  day.make(:split(0, 10))
+  roll(edit day, [0, 1], [4, 10])
+  day.pass()
+  roll(edit day, [0], [11])
+  day.pass()
+  roll(edit day, [0], [11])
+  day.pass()
+  day
+}
+
+test "the summary lists each roll, and sets the takings against the odds" {
+  tab = open_with(at_last_needle())
+  tab.click("Pass this needle")
+  expect text(tab, ".summary h2") == "22 coins of 100" and text(tab, "#rank") == "Net Mender"
+  expect text(tab, ".summary tbody td, .summary tbody th")
+    == [
+      "Sail 7–14 | 2d10 | 64% | 14 | 6",
+      "Saddle 12–17 | d20 | 30% | 11 | 0",
+      "Quilting 11–14 | d20 | 20% | 11 | 16",
+    ].join(" | ")
+
+  // That's 0.64 × 6 + 0.3 × 10 + 0.2 × 16, or 3.84 + 3 + 3.2.
+  expect text(tab, "#luck") == "On average, your threads would earn 10.0. The dice were kind."
+}
+
+test "the same needles come back with fresh rope, and a worse day leaves the best alone" {
+  tab = open_with(at_last_needle())
+  eyes = text(tab, ".slot .range")
+  tab.click("Pass this needle")
+  tab.click("Same needles again")
+  expect text(tab, ".slot .range") == eyes and strands(tab) == "d20 d20 d20 d20 d20"
+  expect text(tab, "#purse") == "0" and tab.is_disabled("Undo")
+  for _ in 0..7 { tab.click("Pass this needle") }
+
+  tab.reload()
+  expect text(tab, "#best") == "Best day: 22 coins"
+  expect text(tab, "#luck") == "You didn't roll a single thread."
+  tab.click("Start a new day")
+  expect text(tab, ".slot .range") != eyes and text(tab, "#splits") == "3 splits left"
+}
+
+test "passing the last needle by mistake can be undone" {
+  tab = open_with(at_last_needle())
+  tab.click("Pass this needle")
+  tab.click("Undo the pass")
+  expect text(tab, ".chart h2") == "Pearl needle: roll 10 to 11"
+}
+
+test "a day isn't given up without asking, and giving up in mid-roll leaves nothing behind" {
+  tab = open_tab("/")
+  tab.click("Roll the thread")
+  tab.click("New day")
+  tab.click("Keep playing")
+  expect text(tab, "#verdict") == "Steady…"
+  tab.click("New day")
+  tab.click("Start over")
+  wait(2s)
+  expect text(tab, "#verdict") == "" and strands(tab) == "d20 d20 d20 d20 d20"
+}
