@@ -7,6 +7,7 @@ import ./hands
 import ./ledger
 import ./needle_case { NeedleCase }
 import ./play
+import ./scene { Scene }
 import ./summary { Summary }
 import ./tray { Tray }
 
@@ -14,6 +15,7 @@ view Page() {
   <main class="light">
     <Masthead/>
     <NeedleCase day={play.settled}/>
+    <Scene/>
     if play.shown.offered() is some(needle) {
       <Chart
         needle={needle}

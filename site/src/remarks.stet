@@ -1,0 +1,78 @@
+// What the giant says and how he looks. He's the game's tutor, so he goes by the odds.
+import ./game { Game }
+import ./ledger { Attempt }
+import ./needles { Needle }
+
+pub type Mood = calm | worried | straining | glad | glum
+pub data Remark { mood: Mood, words: Text }
+
+fn say(mood: Mood, words: Str) -> Remark { Remark { mood, words } }
+
+pub const on_tumble = say(:straining, "Nobody breathe…")
+
+pub fn on_landing(attempt: Attempt) -> Remark {
+  job = attempt.needle.kind.job
+  if attempt.fit() == :through { return say(:glad, "Ha! That's {job} mended.") }
+  if attempt.odds().chance() >= 0.7 { return say(:glum, "And it was such a good thread, too.") }
+  say(:glum, "Blast these thumbs. So much for {job}.")
+}
+
+pub fn on_bench(day: Game) -> Remark {
+  needle = day.offered() else return on_takings(ledger.coins(day))
+  if day.thread().is_empty() {
+    return say(
+      :calm,
+      "{needle.kind.coins} coins to mend {needle.kind.job}. Which dice can I spare?",
+    )
+  }
+
+  if day.outcomes.is_empty() and day.thread() == [20] and day.splits > 0 {
+    return say(
+      :calm,
+      "Only ship's rope to sew with! Press the red rope to split it, and watch my odds.",
+    )
+  }
+
+  on_thread(day, needle)
+}
+
+fn on_thread(day: Game, needle: Needle) -> Remark {
+  odds = needle.odds(day.thread())
+  can_split = day.splits > 0 and day.thread().any(sides => sides >= 4)
+  has_spare = day.strands.any(strand => not strand.is_picked)
+
+  if odds.fitting == odds.rolls() { return say(:glad, "Even I can't miss with that.") }
+  if odds.long * 2 > odds.rolls() {
+    return say(:worried, "That runs long. It wants less rope in it.")
+  }
+
+  if odds.short * 2 > odds.rolls() {
+    return say(
+      :worried,
+      if has_spare {
+        "That falls short. Another die, perhaps?"
+      } else {
+        "That falls short, and it's all I have."
+      },
+    )
+  }
+
+  if odds.chance() >= 0.7 { return say(:calm, "Now that's a fine thread.") }
+  if can_split {
+    return say(:calm, "Still a bit frayed. Another split might tighten it.")
+  }
+
+  say(:calm, "It'll take some luck, but it could go through.")
+}
+
+fn on_takings(coins: Int) -> Remark {
+  if coins >= 60 {
+    return say(:glad, "Not bad for a man with thumbs like barrels!")
+  }
+
+  if coins >= 20 {
+    return say(:calm, "That buys supper. There's more rope on the morning tide.")
+  }
+
+  say(:glum, "Mother always said I should have been a lighthouse.")
+}

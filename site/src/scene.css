@@ -1,0 +1,18 @@
+.scene { display: flex; flex-direction: column; padding: 0; overflow: hidden }
+.sky { position: relative; flex: 1; min-height: clamp(14rem, 100dvh - 31.5rem, 24rem); overflow: hidden }
+svg { position: absolute; inset: 0; width: 100%; height: 100%; overflow: visible }
+
+#remark {
+  display: grid;
+  place-items: center;
+  height: 3.4rem;
+  padding-inline: 1rem;
+  font: italic 1.1rem/1.2 var(--font-heading);
+  text-align: center;
+  text-wrap: balance;
+}
+
+@media (max-width: 760px) {
+  .sky { min-height: 9.5rem }
+  #remark { height: 2.8rem; font-size: 0.95rem }
+}
