@@ -1,5 +1,9 @@
 .scene { display: flex; flex-direction: column; padding: 0; overflow: hidden }
 .sky { position: relative; flex: 1; min-height: clamp(14rem, 100dvh - 31.5rem, 24rem); overflow: hidden }
+.dawn { background: linear-gradient(#a9cfe0, #fbe0bd 80%) }
+.noon { background: linear-gradient(#86c1e3, #dff0f0 80%) }
+.evening { background: linear-gradient(#9db5d8, #fbcd8d 80%) }
+.dusk { background: linear-gradient(#4d5690, #c987a0 55%, #f9b878 85%) }
 svg { position: absolute; inset: 0; width: 100%; height: 100%; overflow: visible }
 
 #remark {

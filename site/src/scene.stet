@@ -1,7 +1,9 @@
 // The picture of the giant at work, with what he has to say.
 import ./giant { Giant }
+import ./harbor { Backdrop, Foreground }
 import ./play
 import ./remarks { Remark }
+import ./threading { Threading }
 
 live remark: Remark = if play.landed is some(attempt) {
   remarks.on_landing(attempt)
@@ -11,16 +13,35 @@ live remark: Remark = if play.landed is some(attempt) {
   remarks.on_bench(play.day)
 }
 
+table time_of_day(needles_done: Int) -> Literal {
+  0     => "dawn"
+  1..=4 => "noon"
+  5..=6 => "evening"
+  else  => "dusk"
+}
+
 pub view Scene() {
+  live done = play.shown.outcomes.size
+
   <section class="scene panel" aria-label="The giant">
-    <div class="sky">
+    <div class="sky {time_of_day(@done)}">
       <svg
         viewBox="0 0 500 340"
         preserveAspectRatio="xMidYMax meet"
         role="img"
         aria-label="The giant tailor looks {@remark.mood.name}"
       >
+        <Backdrop progress={F64(@done) / F64(play.shown.needles.size)}/>
         <Giant mood={@remark.mood}/>
+        if play.shown.offered() is some(needle) {
+          <Threading
+            needle={needle}
+            thread={play.shown.thread()}
+            rolled={play.landed?.total()}
+            is_trying={play.attempt is not none}
+          />
+        }
+        <Foreground/>
       </svg>
     </div>
     <p id="remark">"“{@remark.words}”"</p>
