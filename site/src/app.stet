@@ -4,6 +4,7 @@ import widgets/tooltips
 import ./bench { Bench }
 import ./chart { Chart }
 import ./hands
+import ./help { Help }
 import ./ledger
 import ./needle_case { NeedleCase }
 import ./play
@@ -12,7 +13,7 @@ import ./summary { Summary }
 import ./tray { Tray }
 
 view Page() {
-  <main class="light">
+  <main class="light" on.keydown={help.hear_key(event)}>
     <Masthead/>
     <NeedleCase day={play.settled}/>
     <Scene/>
@@ -30,6 +31,7 @@ view Page() {
     } else {
       <Summary day={play.day}/>
     }
+    <Help/>
     <dialog.ConfirmDialog/>
     <tooltips.Tooltips/>
   </main>
@@ -58,6 +60,9 @@ view Masthead() {
     </p>
     <button class="ghost icon" aria-label="New day" data-tip="New day" on.click={ask_for_new_day()}>
       <Icon name={icons.sunrise}/>
+    </button>
+    <button class="ghost" aria-label="How to play" on.click={help.open()}>
+      <Icon name={icons.circle_question_mark}/><span class="wide-only">"How to play"</span>
     </button>
   </header>
 }

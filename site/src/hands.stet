@@ -9,6 +9,9 @@ pub var aim: Spot? = none
 
 // The first strand of a twist, while the second is being chosen.
 pub var held: Int? = none
+
+// The rope that a pointer went down on, until it comes up or something interrupts it.
+var pressed: Int? = none
 var hovered_die: Int? = none
 
 // Why the last move was refused. A finger can't hover, so this stays after it lifts.
@@ -43,6 +46,7 @@ fn objection_to(move: Move) -> Text? {
 pub fn let_go() {
   @aim = none
   @held = none
+  @pressed = none
   @hovered_die = none
   @complaint = none
 }
@@ -55,12 +59,25 @@ pub fn choose(chosen: Tool) {
 pub fn hover_die(index: Int?) { @hovered_die = index }
 
 pub fn aim_at(index: Int, cut: Int) {
+  if not play.is_at_bench { return }
   strand = play.day.strands.get(index) else return
   @aim = Spot { index, cut: @tool.nearest_cut(strand.sides, cut) }
 }
 
 pub fn stop_aiming(index: Int) {
   if @aim?.index == index { @aim = none }
+}
+
+pub fn press(index: Int) { @pressed = index }
+
+pub fn release(index: Int) {
+  if @pressed == index and @aim?.index == index { use_tool() }
+  leave(index)
+}
+
+pub fn leave(index: Int) {
+  if @pressed == index { @pressed = none }
+  stop_aiming(index)
 }
 
 pub fn use_tool() {

@@ -1,13 +1,22 @@
-// The harbor that the giant stands in. It runs past the scene's edges, to fill a frame of any shape.
+// The harbor that the giant stands in. It runs past the scene's edges, to fill a frame of any
+// shape.
 import math { pi }
 
 // `progress` goes from 0 at the first needle to 1 after the last, and the sun crosses with it.
 pub view Backdrop(progress: F64) {
-  <circle class="sun" cx={35.0 + 430.0 * progress} cy={170.0 - 135.0 * (progress * pi).sin()} r="26"/>
+  <circle
+    class="sun"
+    cx={35.0 + 430.0 * progress}
+    cy={170.0 - 135.0 * (progress * pi).sin()}
+    r="26"
+  />
   <g class="clouds">
     <path d="M 20 84 h 80 M 45 72 h 30 M 385 62 h 85 M 405 50 h 36 M -130 120 h 70 M 560 130 h 70"/>
   </g>
-  <path fill="#8fb2a4" d="M -900 320 L -200 250 Q -40 170 120 270 H 380 Q 520 190 700 260 L 1400 320 Z"/>
+  <path
+    fill="#8fb2a4"
+    d="M -900 320 L -200 250 Q -40 170 120 270 H 380 Q 520 190 700 260 L 1400 320 Z"
+  />
 }
 
 pub view Foreground() {
@@ -23,7 +32,10 @@ pub view Foreground() {
   <g transform="translate(477 307)">
     <path fill="#fffaee" d="M -9 0 l 3 -44 h 12 l 3 44 Z"/>
     <path fill="#ffe08a" d="M -5 -44 v -8 h 10 v 8 Z"/>
-    <path fill="#c4432f" d="M -8 -10 v -9 h 16 v 9 Z M -7 -28 v -8 h 14 v 8 Z M -8 -52 l 8 -8 l 8 8 Z"/>
+    <path
+      fill="#c4432f"
+      d="M -8 -10 v -9 h 16 v 9 Z M -7 -28 v -8 h 14 v 8 Z M -8 -52 l 8 -8 l 8 8 Z"
+    />
   </g>
   <g transform="translate(232 320)">
     <g class="ship">

@@ -37,6 +37,7 @@ pub live can_roll =
   @is_at_bench and @day.offered() is some(needle) and needle.odds(@day.thread()).fitting > 0
 
 pub fn make(move: Move) {
+  if not @is_at_bench { return }
   next = @day.after(move)
   @history.record(@day)
   go_to(next)

@@ -24,7 +24,6 @@ pub view StrandView(index: Int, strand: Strand) {
 
 // The tool acts when a press ends, so a finger can slide along the rope and watch the chart first.
 view Rope(index: Int, sides: Int) {
-  var is_pressed = false
   live aimed_cut: Int? = if hands.aim is some(spot) and spot.index == index {
     spot.cut
   } else {
@@ -41,16 +40,6 @@ view Rope(index: Int, sides: Int) {
     }
   }
 
-  fn release() {
-    if @is_pressed and @aimed_cut is not none { hands.use_tool() }
-    call_off()
-  }
-
-  fn call_off() {
-    @is_pressed = false
-    hands.stop_aiming(index)
-  }
-
   fn press_by_key() {
     hands.aim_at(index, @cut)
     hands.use_tool()
@@ -64,13 +53,13 @@ view Rope(index: Int, sides: Int) {
       :twist => "Twist strand {index + 1}"
     }}
     on.pointerdown={
-      @is_pressed = event.button == 0
+      if event.button == 0 { hands.press(index) }
       follow(event)
     }
     on.pointermove={follow(event)}
-    on.pointerup={release()}
-    on.pointerleave={call_off()}
-    on.pointercancel={call_off()}
+    on.pointerup={hands.release(index)}
+    on.pointerleave={hands.leave(index)}
+    on.pointercancel={hands.leave(index)}
     on.blur={hands.stop_aiming(index)}
     on.keydown.left.prevent={hands.aim_at(index, @cut - 1)}
     on.keydown.right.prevent={hands.aim_at(index, @cut + 1)}

@@ -40,7 +40,10 @@ pub view Threading(needle: Needle, thread: List<Sides>, rolled: Int?, is_trying:
       // The near side of the eye is drawn again, so that the thread passes behind it.
       half = eye_length(needle) / 2.0
       <path class="steel" d="M 6 {-half + 2.0} V {half - 2.0}"/>
-      <path class="sparkle" d="M 22 -24 l 12 -12 M 22 24 l 12 12 M -22 -24 l -12 -12 M -22 24 l -12 12 M 0 -34 v -14"/>
+      <path
+        class="sparkle"
+        d="M 22 -24 l 12 -12 M 22 24 l 12 12 M -22 -24 l -12 -12 M -22 24 l -12 12 M 0 -34 v -14"
+      />
     }
   </g>
 }
@@ -63,7 +66,11 @@ view Thread(thread: List<Sides>, is_smooth: Bool) {
   } else {
     for fiber in -3..=3 {
       share = F64(fiber) / 3.0
-      <path class="yarn" d="M 52 {share * @fray * 0.2} Q 80 {share * @fray * 0.2} 94 {share * @fray}" stroke-width="2"/>
+      <path
+        class="yarn"
+        d="M 52 {share * @fray * 0.2} Q 80 {share * @fray * 0.2} 94 {share * @fray}"
+        stroke-width="2"
+      />
     }
     <path class="yarn" d="M -5 0 H 52" stroke-width={2.0 + @fray * 0.5}/>
     <path class="twists" d="M 0 0 H 56" stroke-width={2.0 + @fray * 0.5} transform="skewX(-25)"/>
