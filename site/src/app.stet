@@ -9,6 +9,7 @@ import ./ledger
 import ./needle_case { NeedleCase }
 import ./play
 import ./scene { Scene }
+import ./sound
 import ./summary { Summary }
 import ./tray { Tray }
 
@@ -58,6 +59,15 @@ view Masthead() {
     <p class="purse">
       <b id="purse" class="coin" key={@coins}>"{@coins}"</b><span>"coins earned"</span>
     </p>
+    <button
+      class="ghost icon"
+      aria-label="Mute"
+      aria-pressed={sound.is_muted}
+      data-tip="Mute"
+      on.click={sound.toggle_muting()}
+    >
+      <Icon name={if sound.is_muted { icons.volume_x } else { icons.volume_2 }}/>
+    </button>
     <button class="ghost icon" aria-label="New day" data-tip="New day" on.click={ask_for_new_day()}>
       <Icon name={icons.sunrise}/>
     </button>

@@ -6,6 +6,7 @@ import ./hands
 import ./ledger { Attempt }
 import ./needles { EyeStart }
 import ./rope { Move }
+import ./sound
 
 // Everyone's first day is the same, and opens with an eye that one split of a d20 suits.
 const first_day = Game([7, 6, 9, 6, 11, 8, 10])
@@ -41,6 +42,7 @@ pub fn make(move: Move) {
   next = @day.after(move)
   @history.record(@day)
   go_to(next)
+  sound.strum(next.thread())
 }
 
 pub fn pass() {
@@ -66,7 +68,9 @@ pub fn roll() {
 action tumble() {
   restart if running
 
+  sound.rattle()
   await sleep(1100ms)
+  if @attempt?.fit() == :through { sound.cheer() } else { sound.sigh() }
 }
 
 pub fn move_on() {
