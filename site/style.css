@@ -54,6 +54,7 @@ button.big { min-width: 11rem; min-height: 2.6rem; font-weight: 700 }
 }
 
 @media (max-width: 760px) {
+  html { scroll-padding-top: 17rem }
   .panel { padding: 0.6rem }
 }
 

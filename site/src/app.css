@@ -20,7 +20,7 @@ h1 { flex: 1; font-size: clamp(1.1rem, 3.4vw, 1.9rem); font-style: italic; line-
 .worktop > :global(section) { grid-area: 1 / 1 }
 
 @media (max-width: 760px) {
-  main { grid-template-columns: minmax(0, 1fr); gap: 0.5rem; padding: 0.5rem }
+  main { display: flex; flex-direction: column; gap: 0.5rem; padding: 0.5rem }
   .purse { margin: 0 }
   .purse span { position: absolute; width: 1px; overflow: hidden; clip-path: inset(50%) }
 }

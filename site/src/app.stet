@@ -1,5 +1,6 @@
 import icons { Icon }
 import widgets/dialog
+import widgets/floating
 import widgets/tooltips
 import ./bench { Bench }
 import ./chart { Chart }
@@ -34,7 +35,7 @@ view Page() {
     }
     <Help/>
     <dialog.ConfirmDialog/>
-    <tooltips.Tooltips/>
+    <tooltips.Tooltips placement={floating.Placement { side: :top, align: :center }}/>
   </main>
 }
 

@@ -1,4 +1,4 @@
-import test_tabs { open_tab }
+import test_tabs { css, open_tab, wait }
 
 with test_tabs
 
@@ -8,4 +8,19 @@ test "the page remembers that it was muted" {
   tab.click("Mute")
   tab.reload()
   expect tab.attribute("Mute", "aria-pressed") == "true"
+}
+
+test "every screen fits a small phone" {
+  set_time_limit(120s)
+  tab = open_tab("/")
+  tab.resize(320, 640)
+  expect not tab.overflows_horizontally(css("html"))
+    and not tab.overflows_horizontally(css(".bench"))
+  tab.click("Roll the thread")
+  wait(2s)
+  expect not tab.overflows_horizontally(css("html"))
+  tab.click("Next needle")
+  for _ in 0..6 { tab.click("Pass this needle") }
+
+  expect tab.is_visible("Start a new day") and not tab.overflows_horizontally(css("html"))
 }

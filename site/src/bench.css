@@ -24,15 +24,27 @@ header, footer { display: flex; flex-wrap: wrap; align-items: center; gap: 0.5re
 #hint { flex: 1; color: var(--muted-foreground); font-size: 0.9rem; line-height: 1.15rem }
 #hint.refused { color: var(--thread) }
 .undo { margin-inline-start: auto }
-#cost { flex: 1 1 16rem }
+.budget { flex: 1 1 16rem; line-height: 1.3 }
+#left { color: var(--muted-foreground); font-size: 0.85rem }
 
 /* The hint keeps its height as its words change, so that the rope doesn't move under a finger. */
 @media (max-width: 900px) {
-  #hint { order: 1; flex-basis: 100%; height: 2.3rem }
+  header { display: grid; grid-template-columns: auto 1fr auto }
+  #splits, #hint { grid-column: span 2 }
+  #splits { justify-self: end }
+  #hint { align-content: center; height: 2.3rem }
 }
 
 @media (max-width: 760px) {
   footer button { flex: 1; min-width: 0; min-height: 2.6rem }
-  #cost { flex-basis: 100% }
+  header { gap: 0.3rem }
+  .segmented button, .undo { gap: 0.25rem; padding-inline: 0.45rem }
+  #splits { font-size: 0.85rem }
+  #hint { font-size: 0.8rem }
+  .budget { flex-basis: 100% }
   .strands { gap: 0.25rem 0.9rem; padding: 0.8rem }
+}
+
+@media (max-width: 359px) {
+  header :global(svg) { display: none }
 }

@@ -1,5 +1,6 @@
 // The workbench, where the rope is laid out.
 import icons { Icon }
+import ./game { Game }
 import ./hands
 import ./play
 import ./rope
@@ -15,10 +16,7 @@ pub view Bench() {
       }
     </ul>
     <footer>
-      <p id="cost">
-        "This thread uses " <b>"{play.shown.thread().sum()}"</b> " of your "
-        <b>"{rope.total_sides(play.shown.strands)}"</b> " sides of rope."
-      </p>
+      <Budget day={play.shown}/>
       <button
         data-tip="Keep your rope and splits, and go on to the next needle"
         on.click={play.pass()}
@@ -30,6 +28,25 @@ pub view Bench() {
       </button>
     </footer>
   </section>
+}
+
+view Budget(day: Game) {
+  live used = day.thread().sum()
+  live owned = rope.total_sides(day.strands)
+  live to_come = day.needles.size - day.outcomes.size - 1
+
+  <div class="budget">
+    <p id="cost">
+      "This thread uses " <b>"{@used}"</b> " of your " <b>"{@owned}"</b> " sides of rope."
+    </p>
+    <p id="left">
+      if @to_come == 0 {
+        "It's the last needle, so there's no need to save any."
+      } else {
+        "That leaves {@owned - @used} for {@to_come.with_noun("more needle", "more needles")}."
+      }
+    </p>
+  </div>
 }
 
 view Toolbar() {

@@ -3,7 +3,7 @@ header { display: flex; justify-content: space-between; gap: 1rem; min-height: 4
 #count { color: var(--muted-foreground) }
 #count b { color: var(--thread) }
 
-.chances { display: grid; align-content: start; text-align: end; white-space: nowrap }
+.chances { display: grid; flex: 0 0 7rem; align-content: start; text-align: end; white-space: nowrap }
 .chances span { color: var(--muted-foreground); line-height: 1.4rem }
 #chance { font: 700 2.3rem/1 var(--font-heading); color: var(--through) }
 #next-chance { color: var(--ink); font-weight: 700; font-size: 1.15rem }
@@ -70,15 +70,21 @@ g:hover .column { fill: #0000000d }
   clip-path: polygon(0 0, 75% 0, 100% 50%, 75% 100%, 0 100%);
 }
 .eye {
+  display: flex;
   top: 6px;
   height: 16px;
   border-radius: 8px;
   background: #cdeadd;
   box-shadow: inset 0 2px 3px #0004, 0 0 0 4px #a9b5bd, 0 1px 0 5px #66757f;
 }
+.eye span { flex: 1; container-type: inline-size; color: #14583f; font: 700 0.68rem/17px var(--font-sans); text-align: center }
+@container (max-width: 14px) {
+  .eye b { display: none }
+}
 .tick { top: 1.85rem; translate: -50%; color: var(--muted-foreground); font-size: 0.75rem }
 
 .legend { display: flex; flex-wrap: wrap; justify-content: center; gap: 0 1.4rem; font-size: 0.85rem }
+.legend.unused { visibility: hidden }
 .legend li::before {
   content: "";
   display: inline-block;
@@ -90,8 +96,14 @@ g:hover .column { fill: #0000000d }
 }
 
 @media (max-width: 760px) {
-  header { min-height: 3.6rem }
+  header { gap: 0.3rem; min-height: 3.9rem }
+  .chances { flex-basis: 6rem }
   #count { font-size: 0.85rem }
   #chance { font-size: 1.7rem }
   .legend { column-gap: 0.6rem; font-size: 0.72rem }
+}
+
+/* On a phone the bench can be long, so the chart stays in sight above it if there's room. */
+@media (max-width: 760px) and (min-height: 640px) {
+  .chart { position: sticky; z-index: 2; top: 0 }
 }

@@ -81,7 +81,9 @@ view Axis(plot: Plot, needle: Needle) {
       class="eye"
       style.left="{plot.left(needle.low)}%"
       style.width="{plot.width(needle.kind.width)}%"
-    ></div>
+    >
+      for total in needle.low..=needle.high() { <span><b>"{total}"</b></span> }
+    </div>
     for tick in plot.ticks() {
       <span class="tick" style.left="{plot.middle(tick)}%">"{tick}"</span>
     }
@@ -89,7 +91,7 @@ view Axis(plot: Plot, needle: Needle) {
 }
 
 view Legend(odds: Odds) {
-  <ul class="legend">
+  <ul class="legend" class.unused={odds.counts.size == 1}>
     <li class="short">"Too short " <b>{percent(odds.short, odds.rolls())}</b></li>
     <li class="through">"Through " <b>{percent(odds.fitting, odds.rolls())}</b></li>
     <li class="long">"Too long " <b>{percent(odds.long, odds.rolls())}</b></li>

@@ -20,6 +20,7 @@ test "the eye lies under just the bars that fit" {
   tab = open_tab("/")
   expect tab.count(css(".bar.short")) == 6 and tab.count(css(".bar.through")) == 8
   expect number(tab, ".bar.through[data-total='7']", "x") == "20.3"
+  expect text(tab, ".axis .eye b") == "7 | 8 | 9 | 10 | 11 | 12 | 13 | 14"
   style = tab.attribute(css(".axis .eye"), "style") else ""
   expect style.contains("left: 20%") and style.contains("width: 26.66")
 }
@@ -32,6 +33,7 @@ test "a second d20 makes a triangle, and the axis grows to hold it" {
   expect heights(tab, [1, 3, 21, 39]) == ["0.0", "2.5", "25.0", "2.5"]
   expect text(tab, ".tick") == "1 | 5 | 10 | 15 | 20 | 25 | 30 | 35 | 40"
   expect text(tab, "#cost") == "This thread uses 40 of your 100 sides of rope."
+  expect text(tab, "#left") == "That leaves 60 for 6 more needles."
 }
 
 test "an empty thread has no bars, and says what to do" {

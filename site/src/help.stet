@@ -3,6 +3,7 @@ import widgets/dialog
 import widgets/shortcuts { Command }
 import ./game
 import ./hands
+import ./needles { Kind }
 import ./play
 import ./tools { Tool }
 
@@ -39,7 +40,7 @@ pub view Help() {
     <dialog.Dialog class="help" aria-label="Instructions" on.close={@is_open = false}>
       <h2 tabindex="-1" autofocus>"How to thread a needle"</h2>
       <p>
-        "The giant has {game.starting_strands} lengths of ship's rope to last seven needles. "
+        "The giant has {game.starting_strands} lengths of ship's rope to last {Kind.all.size} needles. "
         "Each strand is a die, so a d20 rolls 1 to 20. "
         "Land the thread's total inside a needle's eye, and you earn its coins."
       </p>

@@ -18,7 +18,7 @@ test "each needle says what became of it, or what this roll would do to it" {
   day.make(:trim(0, 10))
   day.make(:split(0, 2))
   tab = open_with(day)
-  past = "Missed, 15 | Threaded, 12 | Passed | In hand | Out of reach"
+  past = "Missed, 15 | Threaded, 12 | Passed | On offer | Out of reach"
   expect text(tab, ".slot small") == "{past} | To come | To come" and text(tab, "#purse") == "8"
   tab.click("Strand 1, d2")
   expect text(tab, ".slot small") == "{past} | To come | Lost if you roll"

@@ -1,5 +1,5 @@
 .scene { display: flex; flex-direction: column; padding: 0; overflow: hidden }
-.sky { position: relative; flex: 1; min-height: clamp(14rem, 100dvh - 31.5rem, 24rem); overflow: hidden }
+.sky { position: relative; flex: 1; min-height: clamp(14rem, 100dvh - 31.5rem, min(24rem, 30vw)); overflow: hidden }
 .dawn { background: linear-gradient(#a9cfe0, #fbe0bd 80%) }
 .noon { background: linear-gradient(#86c1e3, #dff0f0 80%) }
 .evening { background: linear-gradient(#9db5d8, #fbcd8d 80%) }

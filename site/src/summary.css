@@ -1,4 +1,11 @@
-.summary { display: flex; flex-direction: column; justify-content: space-between; gap: 1rem; min-height: 28rem }
+.summary {
+  --background: var(--paper);
+  display: flex;
+  flex-direction: column;
+  justify-content: space-between;
+  gap: 1rem;
+  min-height: 30rem;
+}
 header { padding-top: 0.6rem; text-align: center }
 h2 { font-size: 2.6rem; outline: none }
 #rank { margin-bottom: 0.3rem; color: var(--thread); font: italic 700 1.6rem var(--font-heading) }
@@ -8,6 +15,7 @@ footer { display: flex; flex-wrap: wrap; align-items: center; justify-content: e
 
 @media (max-width: 760px) {
   .summary { min-height: 0 }
+  .summary :global(:is(td, th)) { padding-inline: 0.25rem; font-size: 0.8rem; white-space: normal }
   #best { flex-basis: 100% }
   footer button { flex: 1 }
 }

@@ -58,5 +58,5 @@ view Rolls(attempts: List<Attempt>) {
   ]
   live table = data_table.table(attempts.map(line_for), line => line.needle, @columns)
 
-  <data_table.Table table={@table} label="Your rolls"/>
+  <data_table.Table table={@table} label="Your rolls" cards={false}/>
 }

@@ -2,7 +2,7 @@
 import ./rope { Move, Sides }
 
 pub table Tool | label: Str | hint: Str {
-  split        | "Split"    | "Press a rope to part it in two. More strands roll closer to their middle."
+  split        | "Split"    | "Press a rope to split it there. Press a die to put it in the thread, or take it out."
   twist        | "Twist"    | "Press two ropes to join them. One thick strand spreads wider."
   trim         | "Trim"     | "Press a rope to cut off its end. It costs no split, but the end is lost."
 }

@@ -29,3 +29,11 @@ figcaption { margin: 0.2rem 0 0; color: #ffffffc0; font-size: 0.8rem; text-align
   50% { translate: 0 -0.9rem }
   to { rotate: 1turn }
 }
+
+/* The verdict goes by the button, where the chart can't cover it. */
+@media (max-width: 760px) {
+  .tray { grid-template-rows: 1fr auto auto }
+  .felt { order: -1 }
+  #used { text-align: center }
+  button { width: 100% }
+}

@@ -19,7 +19,7 @@ pub view Tray(attempt: Attempt) {
 
   fn move_on() {
     play.move_on()
-    Window.focus("strands")
+    if play.is_at_bench { Window.focus("strands") }
   }
 
   <section

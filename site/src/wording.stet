@@ -53,7 +53,7 @@ pub fn verdict(attempt: Attempt) -> Text {
 
 pub fn describe(standing: Standing) -> Text {
   match standing {
-    :offered => "In hand"
+    :offered => "On offer"
     :waiting => "To come"
     :at_risk => "Lost if you roll"
     :out_of_reach => "Out of reach"
