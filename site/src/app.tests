@@ -24,3 +24,8 @@ test "every screen fits a small phone" {
 
   expect tab.is_visible("Start a new day") and not tab.overflows_horizontally(css("html"))
 }
+
+test "pressing things at random never breaks the page" {
+  set_time_limit(180s)
+  open_tab("/").run_random_steps(100)
+}

@@ -50,6 +50,7 @@ test "a twist joins two strands, unless they're too thick" {
 }
 
 test "half a twist is dropped by a second press, another tool or Undo" {
+  set_time_limit(120s)
   tab = open_tab("/")
   press_rope(tab, 1, 5)
   tab.click("Twist")

@@ -1,5 +1,5 @@
-import test_tabs { BrowserTab, css, open_tab }
-import ./helpers { number, text }
+import test_tabs { BrowserTab, css, open_tab, wait }
+import ./helpers { new_day, number, open_with, text }
 
 with test_tabs
 
@@ -41,4 +41,37 @@ test "an empty thread has no bars, and says what to do" {
   tab.click("Strand 1, d20")
   expect text(tab, "#count") == "The thread is empty. Pick a die below."
   expect text(tab, "#chance") == "0%" and heights(tab, [1]) == ["0.0"]
+}
+
+test "the scale grows for a tall bar, which gives its count in a tip" {
+  tab = open_with(new_day().after(:trim(0, 7)).after(:split(0, 3)))
+  expect text(tab, ".gridline") == "30% | 15%"
+  expect heights(tab, [1, 2, 4, 7, 8]) == ["0.0", "27.8", "83.3", "27.8", "0.0"]
+  expect tab.attribute(css(".plot g:nth-child(3)"), "data-tip") == "Total 3: 2 of 12"
+  tab.click("Strand 2, d4")
+  expect text(tab, ".gridline") == "50% | 25%" and heights(tab, [3]) == ["66.7"]
+}
+
+test "the finest thread of a day is counted to the last roll" {
+  var day = new_day()
+  for _ in 0..6 { day.pass() }
+
+  for at in 1..5 { day.make(:toggle(at)) }
+
+  for at in 0..25 {
+    if at % 5 != 4 { day.make(:split(at, 4)) }
+  }
+
+  tab = open_with(day)
+  expect text(tab, "#count") == "25d4 fits in 0 of 1,125,899,906,842,624 rolls"
+  expect tab.count(css(".bar")) == 100
+}
+
+test "a roll is marked in the middle of its own bar" {
+  tab = open_with(new_day().after(:toggle(1)))
+  tab.click("Roll the thread")
+  wait(2s)
+  total = text(tab, ".rolled").to_float() else panic("no roll is marked")
+  style = tab.attribute(css(".rolled"), "style") else ""
+  expect style.contains("left: {total * 2.5 - 1.25}%")
 }

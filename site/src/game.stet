@@ -62,6 +62,11 @@ pub fn Game.offered(self) -> Needle? {
 pub fn Game.thread(self) -> List<Sides> { rope.thread(@strands) }
 
 pub fn Game.make(edit self, move: Move) fails Refusal {
+  spec is_affordable = move is not :split(_, _) or old @splits > 0
+  spec keeps_reach = (old self).offered() is some(next)
+    and rope.reworked(old @strands, move) is some(after)
+    and next.is_in_reach(after)
+  claim succeeds == (is_affordable and keeps_reach)
   claim if fails { identical(self, old self) }
   claim if succeeds { rope.reworked(old @strands, move) == @strands }
   claim if succeeds {

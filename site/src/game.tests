@@ -1,3 +1,6 @@
+import json
+import random
+
 fn sample() -> Game { Game([7, 6, 12, 6, 11, 8, 10]) }
 
 fn sizes(game: Game) -> List<Sides> { game.strands.map(strand => strand.sides) }
@@ -64,4 +67,29 @@ test "rolling all the rope ends the day" {
 
   roll_ones(edit game)
   expect game.offered() is none and game.outcomes.count(it => it == :out_of_reach) == 6
+}
+
+fn random_move(edit generator: random.Rng, strands: Int) -> Move {
+  index = generator.below(strands)
+  match generator.below(4) {
+    0 => :toggle(index)
+    1 => :split(index, generator.below(12))
+    2 => :trim(index, generator.below(20))
+    else => :twist(index, generator.below(strands))
+  }
+}
+
+test "any day can be played to its end, and saved and read back along the way" (seed: Int) {
+  var game = Game(needles.deal_eyes(seed)), generator = random.new(seed)
+  for _ in 0..7 {
+    if game.offered() is none { break }
+    for _ in 0..8 {
+      _ = game.make(random_move(edit generator, game.strands.size)) catch _ { continue }
+    }
+
+    if game.thread().is_empty() { game.pass() } else { roll_ones(edit game) }
+    expect json.try_decode<Game>(json.encode(game)) == game
+  }
+
+  expect game.offered() is none
 }

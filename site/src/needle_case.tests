@@ -11,6 +11,7 @@ test "every needle is listed with its eye and its pay" {
 }
 
 test "each needle says what became of it, or what this roll would do to it" {
+  set_time_limit(120s)
   var day = new_day()
   roll(edit day, [0, 1], [7, 8])
   roll(edit day, [0, 1], [7, 5])

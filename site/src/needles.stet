@@ -52,7 +52,12 @@ pub fn Needle.fit(self, total: Int) -> Fit {
   if total < @low { :short } else if total <= @high() { :through } else { :long }
 }
 
-pub fn Needle.odds(self, thread: [Sides]) -> Odds { Odds(thread, @low, @high()) }
+pub fn Needle.odds(self, thread: [Sides]) -> Odds {
+  // The odds count the same totals that `Attempt.coins` pays for.
+  claim result.fitting == odds.ways_between(thread, @low, @low + @kind.width - 1, thread.sum())
+
+  Odds(thread, @low, @high())
+}
 
 pub fn Needle.is_in_reach(self, strands: [Strand]) -> Bool { @low <= total_sides(strands) }
 

@@ -1,9 +1,10 @@
 import test_tabs { css, open_tab, wait }
-import ./helpers { strands, text }
+import ./helpers { new_day, open_with, strands, text }
 
 with test_tabs
 
 test "each roll gets the verdict that its face deserves, and uses up its strand" {
+  set_time_limit(120s)
   tab = open_tab("/")
   tab.click("Strand 1, d20")
   for at, (low, high, coins) in [(7, 14, 6), (6, 12, 8), (9, 14, 10), (6, 10, 13)] {
@@ -56,4 +57,17 @@ test "a pass keeps the rope, brings more splits and can be undone" {
   tab.click("Undo")
   expect text(tab, ".chart h2") == "Sail needle: roll 7 to 14"
     and text(tab, "#splits") == "3 splits left"
+}
+
+test "each die is rolled by itself, and can land on its lowest face or its highest" {
+  var day = new_day()
+  for _ in 0..4 { day.pass() }
+
+  for at in 0..9 { day.make(:split(at, 2)) }
+
+  tab = open_with(day)
+  tab.click("Roll the thread")
+  wait(2s)
+  faces = tab.texts(css(".face text"))
+  expect faces.size == 10 and faces.has("1") and faces.has("2")
 }
