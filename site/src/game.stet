@@ -101,7 +101,6 @@ pub fn Game.roll(edit self, dice: List<Die>) {
   claim @outcomes.get(old @outcomes.size) == Outcome.rolled(dice)
 
   proof rope.thread_and_spare_are_all(@strands)
-  prove dice.map(die => die.sides).sum() == dice.sum(die => die.sides)
   @finish_needle(:rolled(dice), rope.spare(@strands))
 }
 

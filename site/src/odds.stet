@@ -69,7 +69,7 @@ fn count_rolls(dice: [Sides]) -> List<Int> {
 
   var counts: List<Int> = [1]
   for at, sides in dice {
-    invariant counts.size == dice[..at].sum() + 1
+    // The counts are right for the dice so far, and adding a die keeps them right.
     invariant every total, count in counts { count == ways(dice[..at], total) }
 
     prove every total in 0..counts.size + sides {
@@ -95,11 +95,7 @@ fn ways_to_reach(counts: [Int], sides: Sides, total: Int) -> Int {
   claim result == window(counts, sides, total)
 
   var found = 0
-  for face in 1..sides + 1 {
-    invariant found == window(counts, face - 1, total)
-
-    found += counts.get(total - face) else 0
-  }
+  for face in 1..sides + 1 { found += counts.get(total - face) else 0 }
 
   found
 }

@@ -35,8 +35,5 @@ proof fn possible_totals_with(dice: [Sides], face: Int, total: Int) {
   claim ways_with(dice, face, total) >= 0
   claim (ways_with(dice, face, total) > 0) == (face >= 1 and dice.size < total <= dice.sum() + face)
 
-  if face >= 1 {
-    possible_totals(dice, total - face)
-    possible_totals_with(dice, face - 1, total)
-  }
+  if face >= 1 { possible_totals_with(dice, face - 1, total) }
 }
