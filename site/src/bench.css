@@ -36,6 +36,8 @@ header, footer { display: flex; flex-wrap: wrap; align-items: center; gap: 0.5re
 }
 
 @media (max-width: 760px) {
+  /* Here the bench does make way, which brings the giant back into sight for the roll. */
+  .covered { display: none }
   footer button { flex: 1; min-width: 0; min-height: 2.6rem }
   header { gap: 0.3rem }
   .segmented button, .undo { gap: 0.25rem; padding-inline: 0.45rem }

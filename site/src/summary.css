@@ -1,11 +1,11 @@
 .summary {
-  --background: var(--paper);
   display: flex;
   flex-direction: column;
   justify-content: space-between;
   gap: 1rem;
   min-height: 30rem;
 }
+.summary :global(:is(td, th)) { background: var(--paper) }
 header { padding-top: 0.6rem; text-align: center }
 h2 { font-size: 2.6rem; outline: none }
 #rank { margin-bottom: 0.3rem; color: var(--thread); font: italic 700 1.6rem var(--font-heading) }

@@ -2,7 +2,7 @@
 h2 { text-align: center }
 .won h2 { color: var(--through) }
 footer { display: flex; flex-wrap: wrap; align-items: center; justify-content: end; gap: 0.5rem }
-#used { flex: 1 1 16rem }
+#used { flex: 1 }
 
 .felt {
   --die: #d2412f;
@@ -28,12 +28,4 @@ figcaption { margin: 0.2rem 0 0; color: #ffffffc0; font-size: 0.8rem; text-align
 @keyframes tumble {
   50% { translate: 0 -0.9rem }
   to { rotate: 1turn }
-}
-
-/* The verdict goes by the button, where the chart can't cover it. */
-@media (max-width: 760px) {
-  .tray { grid-template-rows: 1fr auto auto }
-  .felt { order: -1 }
-  #used { text-align: center }
-  button { width: 100% }
 }
