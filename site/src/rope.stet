@@ -31,8 +31,53 @@ pub proof fn thread_and_spare_are_all(strands: [Strand]) {
   if strands.size > 0 { thread_and_spare_are_all(strands[..strands.size - 1]) }
 }
 
+// A move has to name strands that are there, and leave each with 2 to 20 sides.
+pub spec fn is_possible(strands: [Strand], move: Move) -> Bool {
+  match move {
+    :toggle(at) => 0 <= at < strands.size
+    :split(at, first) => 0 <= at < strands.size and 2 <= first <= strands[at].sides - 2
+    :trim(at, kept) => 0 <= at < strands.size and 2 <= kept < strands[at].sides
+    :twist(a, b) => 0 <= a < strands.size
+      and 0 <= b < strands.size
+      and a != b
+      and strands[a].sides + strands[b].sides <= 20
+  }
+}
+
+// Says what becomes of the strands that a move names. All the others stay as they were, in order.
+pub spec fn leaves(strands: [Strand], move: Move, after: [Strand]) -> Bool {
+  require is_possible(strands, move)
+
+  match move {
+    :toggle(at) => after.size == strands.size
+      and after.without(at) == strands.without(at)
+      and is_strand(after[at], strands[at].sides, not strands[at].is_picked)
+    :split(at, first) => after.size == strands.size + 1
+      and after[..at] == strands[..at]
+      and is_strand(after[at], first, strands[at].is_picked)
+      and is_strand(after[at + 1], strands[at].sides - first, strands[at].is_picked)
+      and after[at + 2..] == strands[at + 1..]
+    :trim(at, kept) => after.size == strands.size
+      and after.without(at) == strands.without(at)
+      and is_strand(after[at], kept, strands[at].is_picked)
+    :twist(a, b) => after.size == strands.size - 1
+      and after.without(min(a, b)) == strands.without(max(a, b)).without(min(a, b))
+      and is_strand(
+        after[min(a, b)],
+        strands[a].sides + strands[b].sides,
+        strands[a].is_picked or strands[b].is_picked,
+      )
+  }
+}
+
+spec fn is_strand(strand: Strand, sides: Int, is_picked: Bool) -> Bool {
+  strand.sides == sides and strand.is_picked == is_picked
+}
+
 // Returns the rope as the move would leave it, or none if the move can't be made.
 pub fn reworked(strands: [Strand], move: Move) -> List<Strand>? {
+  claim (result is not none) == is_possible(strands, move)
+  claim if result is some(after) { leaves(strands, move, after) }
   claim if result is some(after) {
     match move {
       :trim(_, _) => total_sides(after) < total_sides(strands)

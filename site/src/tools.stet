@@ -14,6 +14,10 @@ pub data Spot { index: Int, cut: Int }
 // strand that's too fine for the tool has no legal cut, and the rules refuse the one that this
 // returns.
 pub fn Tool.nearest_cut(self, sides: Sides, wanted: Int) -> Int {
+  // A cut that's legal stays where it was asked for, and any other goes to the nearer end.
+  claim if self == :split and sides >= 4 { result == wanted.clamp(2, sides - 2) }
+  claim if self == :trim and sides >= 3 { result == wanted.clamp(2, sides - 1) }
+
   last = if self == :split { sides - rope.fewest_sides } else { sides - 1 }
   max(rope.fewest_sides, min(wanted, last))
 }
@@ -29,3 +33,9 @@ pub fn Tool.move_at(self, spot: Spot, held: Int?) -> Move? {
     :twist => if held == spot.index { none } else { Move.twist(try held, spot.index) }
   }
 }
+
+expect Tool.split.move_at(Spot { index: 1, cut: 7 }, none) == Move.split(1, 7)
+expect Tool.trim.move_at(Spot { index: 1, cut: 7 }, none) == Move.trim(1, 7)
+
+expect [none, 1, 3].map(held => Tool.twist.move_at(Spot { index: 1, cut: 7 }, held))
+  == [none, none, Move.twist(3, 1)]
