@@ -28,6 +28,8 @@ pub type EyeStart = Int where lowest_eye <= it <= highest_eye
 
 // Each start comes up once, so every deal asks for about as much rope, and scores can be compared.
 pub fn deal_eyes(seed: Int) -> List<EyeStart> {
+  claim is_permutation(result, [6, 7, 8, 9, 10, 11, 12])
+
   var eyes = List<EyeStart>(), generator = random.new(seed)
   for start in lowest_eye..=highest_eye { eyes.push(start) }
 
@@ -40,6 +42,7 @@ Needle is Json
 
 pub fn Needle.high(self) -> Int {
   claim result >= @low
+  claim result - @low + 1 == @kind.width
 
   @low + @kind.width - 1
 }
@@ -49,12 +52,23 @@ pub fn Needle.eye(self) -> Text { "{@low}–{@high()}" }
 pub type Fit = short | through | long
 
 pub fn Needle.fit(self, total: Int) -> Fit {
+  claim (result == :short) == (total < @low)
+  claim (result == :through) == (0 <= total - @low < @kind.width)
+  claim (result == :long) == (total - @low >= @kind.width)
+
   if total < @low { :short } else if total <= @high() { :through } else { :long }
 }
 
 pub fn Needle.odds(self, thread: [Sides]) -> Odds {
   // The odds count the same totals that `Attempt.coins` pays for.
   claim result.fitting == odds.ways_between(thread, @low, @low + @kind.width - 1, thread.sum())
+
+  // Each bar is the count for its own total, and the legend's other two figures lie on either side
+  // of the eye.
+  claim result.counts.size == thread.sum() + 1
+  claim every total, count in result.counts { count == odds.ways(thread, total) }
+  claim result.short == odds.ways_between(thread, 0, @low - 1, thread.sum())
+  claim result.long == odds.ways_between(thread, @low + @kind.width, thread.sum(), thread.sum())
 
   Odds(thread, @low, @high())
 }

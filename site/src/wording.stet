@@ -44,6 +44,15 @@ pub table explain(refusal: Refusal, move: Move) -> Str {
 }
 
 pub fn verdict(attempt: Attempt) -> Text {
+  spec total = attempt.dice.sum(die => die.face)
+  spec low = attempt.needle.low
+  spec high = low + attempt.needle.kind.width - 1
+  claim if total < low { result == "Too short by {low - total}." }
+  claim if total > high { result == "Too long by {total - high}." }
+  claim if low <= total <= high {
+    result == "Through the eye! You earn {attempt.needle.kind.coins} coins."
+  }
+
   match attempt.fit() {
     :short => "Too short by {attempt.needle.low - attempt.total()}."
     :through => "Through the eye! You earn {attempt.coins()} coins."
