@@ -69,6 +69,7 @@ pub fn Needle.odds(self, thread: [Sides]) -> Odds {
   claim every total, count in result.counts { count == odds.ways(thread, total) }
   claim result.short == odds.ways_between(thread, 0, @low - 1, thread.sum())
   claim result.long == odds.ways_between(thread, @low + @kind.width, thread.sum(), thread.sum())
+  claim result.rolls() == odds.product(thread)
 
   Odds(thread, @low, @high())
 }

@@ -22,6 +22,13 @@ spec fn ways_with(dice: [Sides], face: Int, total: Int) -> Int {
   ways(dice, total - face) + ways_with(dice, face - 1, total)
 }
 
+// The number of rolls of these dice, whatever they add up to.
+pub spec fn product(dice: [Sides]) -> Int {
+  claim result >= 1
+
+  if dice.size == 0 { 1 } else { product(dice[..dice.size - 1]) * dice[dice.size - 1] }
+}
+
 // `counts` has the number of rolls that give each total, from 0 up to the highest. The other fields
 // say how many rolls fall below a range, inside it and above it.
 pub data Odds { counts: List<Int>, short: Int = 0, fitting: Int = 0, long: Int = 0 }
@@ -34,13 +41,23 @@ pub fn Odds.new(dice: [Sides], low: Int, high: Int) -> Odds {
   claim result.fitting == ways_between(dice, low, high, dice.sum())
   claim result.long == ways_between(dice, high + 1, dice.sum(), dice.sum())
 
+  // Every percentage and every bar is divided by this.
+  claim result.rolls() == product(dice)
+  claim result.short >= 0 and result.fitting >= 0 and result.long >= 0
+  claim (result.fitting > 0) == (dice.size <= high and low <= dice.sum())
+
+  proof totals_add_up(dice, dice.sum())
   counts = count_rolls(dice)
   var short = 0, fitting = 0, long = 0
   for total, count in counts {
     invariant short == ways_between(dice, 0, low - 1, total - 1)
     invariant fitting == ways_between(dice, low, high, total - 1)
     invariant long == ways_between(dice, high + 1, dice.sum(), total - 1)
+    invariant short + fitting + long == ways_up_to(dice, total - 1)
+    invariant short >= 0 and fitting >= 0 and long >= 0
+    invariant (fitting > 0) == (max(low, dice.size) <= min(high, total - 1))
 
+    proof possible_totals(dice, total)
     if total < low {
       short += count
     } else if total <= high {

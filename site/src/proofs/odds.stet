@@ -37,3 +37,67 @@ proof fn possible_totals_with(dice: [Sides], face: Int, total: Int) {
 
   if face >= 1 { possible_totals_with(dice, face - 1, total) }
 }
+
+// The number of rolls whose total is at most `last`.
+spec fn ways_up_to(dice: [Sides], last: Int) -> Int {
+  if last < 0 { 0 } else { ways_up_to(dice, last - 1) + ways(dice, last) }
+}
+
+spec fn ways_with_up_to(dice: [Sides], face: Int, last: Int) -> Int {
+  if last < 0 {
+    0
+  } else {
+    ways_with_up_to(dice, face, last - 1) + ways_with(dice, face, last)
+  }
+}
+
+// The counts for all the totals add up to the product of the sides.
+proof fn totals_add_up(dice: [Sides], last: Int) {
+  require last >= dice.sum()
+  decreases (dice.size, 0)
+  claim ways_up_to(dice, last) == product(dice)
+
+  if dice.size > 0 {
+    last_die_apart(dice, last)
+    totals_add_up_with(dice[..dice.size - 1], dice[dice.size - 1], last)
+  } else {
+    no_dice_roll_once(dice, last)
+  }
+}
+
+// Each face of one more die goes with every roll of the others.
+proof fn totals_add_up_with(dice: [Sides], face: Int, last: Int) {
+  require face >= 0 and last >= dice.sum() + face
+  decreases (dice.size, face + 1)
+  claim ways_with_up_to(dice, face, last) == product(dice) * face
+
+  top_face_apart(dice, face, last)
+  if face >= 1 {
+    totals_add_up(dice, last - face)
+    totals_add_up_with(dice, face - 1, last)
+  }
+}
+
+proof fn no_dice_roll_once(dice: [Sides], last: Int) {
+  require dice.size == 0 and last >= 0
+  claim ways_up_to(dice, last) == 1
+}
+
+proof fn last_die_apart(dice: [Sides], last: Int) {
+  require dice.size > 0
+  claim ways_up_to(dice, last) == ways_with_up_to(dice[..dice.size - 1], dice[dice.size - 1], last)
+}
+
+proof fn top_face_apart(dice: [Sides], face: Int, last: Int) {
+  claim ways_with_up_to(dice, face, last)
+    == if face < 1 {
+      0
+    } else {
+      ways_up_to(dice, last - face) + ways_with_up_to(dice, face - 1, last)
+    }
+
+  if last >= 0 {
+    possible_totals(dice, last - face)
+    top_face_apart(dice, face, last - 1)
+  }
+}
