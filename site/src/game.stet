@@ -1,6 +1,7 @@
 // A day's work, from the first needle to the last. Only this file can change a Game.
 import json { Json }
 import ./needles { EyeStart, Kind, Needle }
+import ./odds
 import ./rope { Move, Sides, Strand, total_sides }
 
 pub const starting_strands = 5
@@ -59,7 +60,12 @@ pub fn Game.offered(self) -> Needle? {
   needle
 }
 
-pub fn Game.thread(self) -> List<Sides> { rope.thread(@strands) }
+pub fn Game.thread(self) -> List<Sides> {
+  claim result.sum() <= odds.most_sides_counted
+
+  proof rope.thread_and_spare_are_all(@strands)
+  rope.thread(@strands)
+}
 
 pub fn Game.make(edit self, move: Move) fails Refusal {
   spec is_affordable = move is not :split(_, _) or old @splits > 0

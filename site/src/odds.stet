@@ -3,6 +3,10 @@ import ./rope { Sides }
 
 part proofs/odds
 
+// Dice with this many sides between them have at most this many rolls, so no count overflows.
+pub const most_sides_counted = 100
+const most_rolls = 7_412_080_755_407_364
+
 // The number of rolls of these dice that add up to `total`.
 pub spec fn ways(dice: [Sides], total: Int) -> Int {
   decreases (dice.size, 0)
@@ -35,6 +39,8 @@ pub data Odds { counts: List<Int>, short: Int = 0, fitting: Int = 0, long: Int =
 
 pub fn Odds.new(dice: [Sides], low: Int, high: Int) -> Odds {
   require low <= high
+  require dice.sum() <= most_sides_counted
+  claim never panics
   claim result.counts.size == dice.sum() + 1
   claim every total, count in result.counts { count == ways(dice, total) }
   claim result.short == ways_between(dice, 0, low - 1, dice.sum())
@@ -47,6 +53,7 @@ pub fn Odds.new(dice: [Sides], low: Int, high: Int) -> Odds {
   claim (result.fitting > 0) == (dice.size <= high and low <= dice.sum())
 
   proof totals_add_up(dice, dice.sum())
+  proof counts_fit(dice, 0)
   counts = count_rolls(dice)
   var short = 0, fitting = 0, long = 0
   for total, count in counts {
@@ -58,6 +65,7 @@ pub fn Odds.new(dice: [Sides], low: Int, high: Int) -> Odds {
     invariant (fitting > 0) == (max(low, dice.size) <= min(high, total - 1))
 
     proof possible_totals(dice, total)
+    proof counts_fit(dice, total)
     if total < low {
       short += count
     } else if total <= high {
@@ -81,6 +89,8 @@ pub fn Odds.rolls(self) -> Int { @short + @fitting + @long }
 pub fn Odds.chance(self) -> F64 { F64(@fitting) / F64(@rolls()) }
 
 fn count_rolls(dice: [Sides]) -> List<Int> {
+  proved require dice.sum() <= most_sides_counted
+  claim never panics
   claim result.size == dice.sum() + 1
   claim every total, count in result { count == ways(dice, total) }
 
@@ -95,6 +105,10 @@ fn count_rolls(dice: [Sides]) -> List<Int> {
       window_is_ways(dice[..at], counts, sides, total)
     }
 
+    prove every total, count in counts { 0 <= count <= most_rolls } by {
+      counts_fit(dice[..at], total)
+    }
+
     counts = with_die(counts, sides)
   }
 
@@ -102,6 +116,9 @@ fn count_rolls(dice: [Sides]) -> List<Int> {
 }
 
 fn with_die(counts: [Int], sides: Sides) -> List<Int> {
+  proved require counts.size <= most_sides_counted + 1
+  proved require every count in counts { 0 <= count <= most_rolls }
+  claim never panics
   claim result.size == counts.size + sides
   claim every total, count in result { count == window(counts, sides, total) }
 
@@ -109,10 +126,16 @@ fn with_die(counts: [Int], sides: Sides) -> List<Int> {
 }
 
 fn ways_to_reach(counts: [Int], sides: Sides, total: Int) -> Int {
+  proved require total >= 0 and every count in counts { 0 <= count <= most_rolls }
+  claim never panics
   claim result == window(counts, sides, total)
 
   var found = 0
-  for face in 1..sides + 1 { found += counts.get(total - face) else 0 }
+  for face in 1..sides + 1 {
+    invariant 0 <= found <= (face - 1) * most_rolls
+
+    found += counts.get(total - face) else 0
+  }
 
   found
 }

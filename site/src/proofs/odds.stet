@@ -101,3 +101,66 @@ proof fn top_face_apart(dice: [Sides], face: Int, last: Int) {
     top_face_apart(dice, face, last - 1)
   }
 }
+
+proof fn counts_fit(dice: [Sides], total: Int) {
+  require dice.sum() <= most_sides_counted and total <= dice.sum()
+  claim 0 <= ways(dice, total) <= most_rolls and ways_up_to(dice, total) <= most_rolls
+  claim product(dice) <= most_rolls
+
+  possible_totals(dice, total)
+  more_totals_have_more_rolls(dice, -1, total - 1)
+  more_totals_have_more_rolls(dice, total, dice.sum())
+  totals_add_up(dice, dice.sum())
+  threes_are_best(dice)
+  more_sides_have_more_rolls(dice.sum(), most_sides_counted)
+  unfold best_product(100) 34
+}
+
+proof fn more_totals_have_more_rolls(dice: [Sides], last: Int, later: Int) {
+  decreases max(later - last, 0)
+  claim if last <= later { ways_up_to(dice, last) <= ways_up_to(dice, later) }
+
+  if last < later {
+    possible_totals(dice, later)
+    more_totals_have_more_rolls(dice, last, later - 1)
+  }
+}
+
+// The way to get the most rolls out of some rope is to cut it into d3s.
+spec fn best_product(sides: Int) -> Int {
+  claim result >= 1
+
+  if sides <= 4 { max(sides, 1) } else { 3 * best_product(sides - 3) }
+}
+
+proof fn threes_are_best(dice: [Sides]) {
+  claim product(dice) <= best_product(dice.sum())
+
+  if dice.size > 0 {
+    others = dice[..dice.size - 1]
+    threes_are_best(others)
+    no_die_does_better(others.sum(), dice[dice.size - 1])
+    mul_monotonic(product(others), best_product(others.sum()), dice[dice.size - 1])
+  }
+}
+
+proof fn no_die_does_better(sides: Int, die: Int) {
+  require sides >= 0 and die >= 2
+  decreases sides + die
+  claim best_product(sides) * die <= best_product(sides + die)
+
+  if sides > 4 {
+    no_die_does_better(sides - 3, die)
+  } else if die > 4 {
+    no_die_does_better(sides, die - 3)
+  } else {
+    unfold best_product(sides + die) 3
+  }
+}
+
+proof fn more_sides_have_more_rolls(sides: Int, more: Int) {
+  require sides <= more
+  claim best_product(sides) <= best_product(more)
+
+  if sides > 4 { more_sides_have_more_rolls(sides - 3, more - 3) }
+}
