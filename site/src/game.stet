@@ -17,6 +17,10 @@ pub fn Outcome.sides_used(self) -> Int {
   if self is :rolled(dice) { dice.sum(die => die.sides) } else { 0 }
 }
 
+fn Outcome.dice_used(self) -> Int {
+  if self is :rolled(dice) { dice.size } else { 0 }
+}
+
 pub type Refusal = day_is_over | impossible | no_splits | needle_out_of_reach
 
 // `outcomes` has one item for each needle that's done with, so the next needle is the one on offer.
@@ -30,8 +34,21 @@ pub type Game {
   claim every at, needle in @needles { Int(needle.kind) == at }
   // A needle is on offer only while the rope could fit it.
   claim if @outcomes.size < @needles.size { @needles[@outcomes.size].is_in_reach(@strands) }
+  // Rope never grows, so a needle that was skipped is still out of reach.
+  claim every at, outcome in @outcomes {
+    if outcome is :out_of_reach { not @needles[at].is_in_reach(@strands) }
+  }
   // However the rope is worked, nobody gets to roll more of it than the day began with.
   claim total_sides(@strands) + @outcomes.sum(outcome => outcome.sides_used()) <= starting_sides
+  // A day begins with three splits, and gains three for each needle that's rolled for or passed.
+  claim @splits <= splits_given(@outcomes)
+  // Each strand beyond the first five, whether it's left or has been rolled, cost one of those.
+  claim @strands.size + @outcomes.sum(outcome => outcome.dice_used()) + @splits
+    <= starting_strands + splits_given(@outcomes)
+
+spec fn splits_given(outcomes: [Outcome]) -> Int {
+  3 + 3 * outcomes.count(outcome => outcome is not :out_of_reach)
+}
 
 // A saved game is checked against those claims as it's read.
 pub Game is Json
@@ -39,6 +56,9 @@ pub Game is Json
 // The first strand is already picked, so that there's a chart to look at.
 pub fn Game.new(eyes: [EyeStart]) -> Game {
   require eyes.size == Kind.all.size
+  claim result.strands.map(strand => strand.sides) == [20, 20, 20, 20, 20]
+  claim result.splits == 3 and result.outcomes.is_empty()
+  claim result.needles.map(needle => needle.low) == eyes
 
   Game {
     needles: List.filled_by(eyes.size, at => Needle { kind: Kind.all[at], low: eyes[at] }),
@@ -105,6 +125,7 @@ pub fn Game.roll(edit self, dice: List<Die>) {
   claim @strands == (old @strands).filter(strand => not strand.is_picked)
   claim total_sides(@strands) == total_sides(old @strands) - dice.sum(die => die.sides)
   claim @outcomes.get(old @outcomes.size) == Outcome.rolled(dice)
+  claim @splits == old @splits + 3
 
   proof rope.thread_and_spare_are_all(@strands)
   @finish_needle(:rolled(dice), rope.spare(@strands))
@@ -114,6 +135,7 @@ pub fn Game.pass(edit self) {
   require @outcomes.size < @needles.size
   claim @strands == old @strands
   claim @outcomes.get(old @outcomes.size) == Outcome.passed
+  claim @splits == old @splits + 3
 
   @finish_needle(:passed, copy @strands)
 }
@@ -121,6 +143,8 @@ pub fn Game.pass(edit self) {
 fn Game.finish_needle(edit self, take outcome: Outcome, take left: List<Strand>) {
   proved require @outcomes.size < @needles.size
   proved require total_sides(left) + outcome.sides_used() == total_sides(@strands)
+  proved require left.size + outcome.dice_used() == @strands.size and outcome is not :out_of_reach
+  claim @splits == old @splits + 3
   claim @strands == old left and @needles == old @needles
   claim @outcomes.get(old @outcomes.size) == old outcome
 

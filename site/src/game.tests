@@ -93,3 +93,30 @@ test "any day can be played to its end, and saved and read back along the way" (
 
   expect game.offered() is none
 }
+
+// The first release wrote this, at the end of a day with one split, one roll and six passes.
+const saved_day = [
+  `{"needles":[{"kind":"sail","low":7},{"kind":"sack","low":6},{"kind":"saddle","low":12},`,
+  `{"kind":"darning","low":6},{"kind":"quilting","low":11},{"kind":"silk","low":8},`,
+  `{"kind":"pearl","low":10}],"strands":[{"sides":20,"is_picked":false},`,
+  `{"sides":20,"is_picked":false},{"sides":20,"is_picked":false},{"sides":20,"is_picked":false}],`,
+  `"splits":23,"outcomes":[{"rolled":[{"sides":5,"face":1},{"sides":15,"face":1}]},`,
+  `"passed","passed","passed","passed","passed","passed"]}`,
+].join("")
+
+test "a day that the first release saved can still be read" {
+  expect json.try_decode<Game>(saved_day)?.splits == 23
+}
+
+test "a saved day can't have more splits than it was given, less those that it has used" {
+  fresh = json.encode(sample())
+  expect json.try_decode<Game>(fresh.replace(`"splits":3`, each(`"splits":4`, `"splits":500`)))
+    is none
+  expect json.try_decode<Game>(saved_day.replace(`"splits":23`, `"splits":24`)) is none
+}
+
+test "a saved day can't have skipped a needle that its rope could fit" {
+  spent = saved_day.replace(`"splits":23`, `"splits":0`)
+  expect json.try_decode<Game>(spent) is not none
+  expect json.try_decode<Game>(spent.replace(`"passed"]`, `"out_of_reach"]`)) is none
+}
