@@ -45,6 +45,10 @@ pub type Game {
   // Each strand beyond the first five, whether it's left or has been rolled, cost one of those.
   claim @strands.size + @outcomes.sum(outcome => outcome.dice_used()) + @splits
     <= starting_strands + splits_given(@outcomes)
+  // What's done stays done, and the needles never change.
+  claim every method {
+    @outcomes.starts_with(old @outcomes) and @needles == old @needles
+  }
 
 spec fn splits_given(outcomes: [Outcome]) -> Int {
   3 + 3 * outcomes.count(outcome => outcome is not :out_of_reach)
@@ -73,6 +77,8 @@ pub fn Game.new(eyes: [EyeStart]) -> Game {
 
 // This is none once the day is over.
 pub fn Game.offered(self) -> Needle? {
+  claim (result is none) == (@outcomes.size == 7)
+  claim if result is some(needle) { needle == @needles[@outcomes.size] }
   claim if result is some(needle) { needles.some_roll_fits(needle, @strands) }
 
   needle = try @needles.get(@outcomes.size)
@@ -113,6 +119,9 @@ pub fn Game.make(edit self, move: Move) fails Refusal {
 }
 
 pub fn Game.after(self, move: Move) -> Game {
+  claim if succeeds { rope.reworked(@strands, move) == result.strands }
+  claim if succeeds { result.needles == @needles and result.outcomes == @outcomes }
+
   var next = self
   next.make(move)
   next
@@ -125,6 +134,7 @@ pub fn Game.roll(edit self, dice: List<Die>) {
   claim @strands == (old @strands).filter(strand => not strand.is_picked)
   claim total_sides(@strands) == total_sides(old @strands) - dice.sum(die => die.sides)
   claim @outcomes.get(old @outcomes.size) == Outcome.rolled(dice)
+  claim skips_the_rest(@outcomes, old @outcomes.size)
   claim @splits == old @splits + 3
 
   proof rope.thread_and_spare_are_all(@strands)
@@ -135,9 +145,15 @@ pub fn Game.pass(edit self) {
   require @outcomes.size < @needles.size
   claim @strands == old @strands
   claim @outcomes.get(old @outcomes.size) == Outcome.passed
+  claim skips_the_rest(@outcomes, old @outcomes.size)
   claim @splits == old @splits + 3
 
   @finish_needle(:passed, copy @strands)
+}
+
+// A roll or a pass settles one needle. Any that go with it are out of reach.
+pub spec fn skips_the_rest(outcomes: [Outcome], settled: Size) -> Bool {
+  every at in settled + 1..outcomes.size { outcomes[at] is :out_of_reach }
 }
 
 fn Game.finish_needle(edit self, take outcome: Outcome, take left: List<Strand>) {
@@ -147,6 +163,7 @@ fn Game.finish_needle(edit self, take outcome: Outcome, take left: List<Strand>)
   claim @splits == old @splits + 3
   claim @strands == old left and @needles == old @needles
   claim @outcomes.get(old @outcomes.size) == old outcome
+  claim skips_the_rest(@outcomes, old @outcomes.size)
 
   // Nobody loses a needle that they could have threaded.
   claim every at in old @outcomes.size + 1..@outcomes.size {
