@@ -41,8 +41,7 @@ pub fn make(move: Move) {
   if not @is_at_bench { return }
   next = @day.after(move)
   @history.record(@day)
-  go_to(next)
-  sound.strum(next.thread())
+  if go_to(next) { sound.strum(next.thread()) }
 }
 
 pub fn pass() {
@@ -50,7 +49,7 @@ pub fn pass() {
   var next = copy @day
   next.pass()
   @history.record(@day)
-  go_to(next)
+  _ = go_to(next)
 }
 
 pub fn roll() {
@@ -61,8 +60,7 @@ pub fn roll() {
   next.roll(dice)
   @replay = Replay { before: @day, attempt: Attempt { needle, dice } }
   @history.clear()
-  go_to(next)
-  tumble()
+  if go_to(next) { tumble() }
 }
 
 action tumble() {
@@ -79,7 +77,7 @@ pub fn move_on() {
 
 pub fn take_back() {
   var earlier = copy @day
-  if @history.undo(edit earlier) { go_to(earlier) }
+  if @history.undo(edit earlier) { _ = go_to(earlier) }
 }
 
 pub fn start_new_day() { start(needles.deal_eyes(Random.below(1 << 32))) }
@@ -88,13 +86,30 @@ pub fn repeat_day() { start(@day.needles.map(needle => needle.low)) }
 
 fn start(eyes: [EyeStart]) {
   forget_past()
-  go_to(Game(eyes))
+  _ = go_to(Game(eyes))
 }
 
-fn go_to(next: Game) {
-  @saved_day.set(next)
+// A tab that was frozen may have missed what another one saved. Its press was then meant for a day
+// that's gone, so it only catches up, and this returns false.
+fn go_to(next: Game) -> Bool {
+  seen = copy @day
+  if not @saved_day.change(saved => replace_if_unchanged(edit saved, seen, next)) {
+    forget_past()
+    return false
+  }
+
   if next.offered() is none { @saved_best.set(max(@best, ledger.coins(next))) }
   hands.let_go()
+  true
+}
+
+fn replace_if_unchanged(edit saved: Game, seen: Game, next: Game) -> Bool {
+  claim result == (old saved == seen)
+  claim saved == if result { next } else { old saved }
+
+  if saved != seen { return false }
+  saved = next
+  true
 }
 
 fn forget_past() {
