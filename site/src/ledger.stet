@@ -21,16 +21,44 @@ pub fn Attempt.coins(self) -> Int {
   if @fit() == :through { @needle.kind.coins } else { 0 }
 }
 
+// What became of the needle at this position earns its coins if it's a roll that's in the eye.
+pub spec fn earned(day: Game, at: Int) -> Int {
+  if not (0 <= at < day.outcomes.size) { return 0 }
+  :rolled(dice) = day.outcomes[at] else return 0
+  needle = day.needles[at]
+  if 0 <= dice.sum(die => die.face) - needle.low < needle.kind.width {
+    needle.kind.coins
+  } else {
+    0
+  }
+}
+
+pub spec fn earned_before(day: Game, end: Int) -> Int {
+  if end <= 0 { 0 } else { earned_before(day, end - 1) + earned(day, end - 1) }
+}
+
 pub fn attempts(day: Game) -> List<Attempt> {
+  claim result.size == day.outcomes.count(outcome => outcome is :rolled(_))
+  claim result.sum(attempt => attempt.coins()) == earned_before(day, day.outcomes.size)
+
   var found = List<Attempt>()
   for at, outcome in day.outcomes {
+    invariant found.size == day.outcomes[..at].count(it => it is :rolled(_))
+    invariant found.sum(attempt => attempt.coins()) == earned_before(day, at)
+
     if outcome is :rolled(dice) { found.push(Attempt { needle: day.needles[at], dice }) }
   }
 
   found
 }
 
-pub fn coins(day: Game) -> Int { attempts(day).sum(attempt => attempt.coins()) }
+pub fn coins(day: Game) -> Int {
+  claim result == earned_before(day, day.outcomes.size)
+  claim 0 <= result <= 100
+
+  proof unfold earned_before(day, day.outcomes.size) 8
+  attempts(day).sum(attempt => attempt.coins())
+}
 
 // What the same threads would earn on average, which tells skill apart from luck.
 pub fn expected_coins(day: Game) -> F64 {
@@ -53,7 +81,22 @@ pub type Standing =
   | missed(total: Int)
 
 pub fn standing(day: Game, at: Int) -> Standing {
+  require 0 <= at < day.needles.size
+  spec is_to_come = at > day.outcomes.size
+  spec could_fit = needles.some_roll_fits(day.needles[at], day.strands)
+  spec could_fit_later = needles.some_roll_fits(day.needles[at], rope.spare(day.strands))
+  claim (result is :offered) == (at == day.outcomes.size)
+  claim (result is :threaded(_)) == (earned(day, at) > 0)
+  claim (result is :passed) == (day.outcomes.get(at) == Outcome.passed)
+  claim (result is :missed(_))
+    == (day.outcomes.get(at) is some(:rolled(_)) and earned(day, at) == 0)
+  claim if result is :out_of_reach { not could_fit }
+  claim (result is :waiting) == (is_to_come and could_fit and could_fit_later)
+  claim (result is :at_risk) == (is_to_come and could_fit and not could_fit_later)
+
   needle = day.needles[at]
+  proof needles.reach_is_exact(needle, day.strands)
+  proof needles.reach_is_exact(needle, rope.spare(day.strands))
   if day.outcomes.get(at) is some(outcome) { return final_standing(needle, outcome) }
   if at == day.outcomes.size { return :offered }
   if not needle.is_in_reach(day.strands) { return :out_of_reach }
