@@ -52,9 +52,12 @@ pub fn attempts(day: Game) -> List<Attempt> {
   found
 }
 
-pub fn coins(day: Game) -> Int {
+// A perfect day pays 100.
+pub type Score = Int where 0 <= it <= 100
+
+pub fn coins(day: Game) -> Score {
   claim result == earned_before(day, day.outcomes.size)
-  claim 0 <= result <= 100
+  claim earned_before(day, day.outcomes.size) <= 100
 
   proof unfold earned_before(day, day.outcomes.size) 8
   attempts(day).sum(attempt => attempt.coins())

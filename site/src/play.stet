@@ -3,7 +3,7 @@ import storage
 import extra/undo
 import ./game { Die, Game }
 import ./hands
-import ./ledger { Attempt }
+import ./ledger { Attempt, Score }
 import ./needles { EyeStart }
 import ./rope { Move }
 import ./sound
@@ -13,8 +13,8 @@ const first_day = Game([7, 6, 9, 6, 11, 8, 10])
 
 live saved_day = storage.slot("day", first_day, on.outside_change: forget_past())
 pub live day: Game = @saved_day.value
-live saved_best = storage.slot("best", 0)
-pub live best: Int = @saved_best.value
+live saved_best = storage.slot<Score>("best", 0)
+pub live best: Score = @saved_best.value
 var history = undo.History<Game>.new()
 
 // A roll counts as soon as it's made, but the page lingers on it until the player moves on.
@@ -98,7 +98,7 @@ fn go_to(next: Game) -> Bool {
     return false
   }
 
-  if next.offered() is none { @saved_best.set(max(@best, ledger.coins(next))) }
+  if next.offered() is none { record_best(ledger.coins(next)) }
   hands.let_go()
   true
 }
@@ -111,6 +111,9 @@ fn replace_if_unchanged(edit saved: Game, seen: Game, next: Game) -> Bool {
   saved = next
   true
 }
+
+// This starts from the saved score, which another tab may have raised without this one hearing.
+fn record_best(coins: Score) { @saved_best.change(score => score = max(score, coins)) }
 
 fn forget_past() {
   @history.clear()

@@ -66,3 +66,19 @@ test "a day isn't given up without asking, and giving up in mid-roll leaves noth
   wait(2s)
   expect text(tab, "#verdict") == "" and strands(tab) == "d20 d20 d20 d20 d20"
 }
+
+test "a saved best score that no day could earn is dropped" {
+  (saved, shown) = each(("100", 100), ("101", 22), ("5000", 22), ("-1", 22), ("21", 22))
+  tab = open_with(at_last_needle())
+  tab.store(:local, "best", saved)
+  tab.reload()
+  tab.click("Pass this needle")
+  expect text(tab, "#best") == "Best day: {shown} coins" and tab.stored(:local, "best") == "{shown}"
+}
+
+test "a tab that missed a better day doesn't lower the best score" {
+  tab = open_with(at_last_needle())
+  tab.store(:local, "best", "64", is_heard: false)
+  tab.click("Pass this needle")
+  expect text(tab, "#best") == "Best day: 64 coins" and tab.stored(:local, "best") == "64"
+}
