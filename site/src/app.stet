@@ -4,6 +4,8 @@ import widgets/floating
 import widgets/tooltips
 import ./bench { Bench }
 import ./chart { Chart }
+import ./dice
+import ./game
 import ./hands
 import ./help { Help }
 import ./ledger
@@ -13,6 +15,9 @@ import ./scene { Scene }
 import ./sound
 import ./summary { Summary }
 import ./tray { Tray }
+
+// No handler, action or task can record a roll that wasn't thrown, even one that's added later.
+claim never uses game.Game.roll except [dice.roll]
 
 view Page() {
   <main class="light" on.keydown={help.hear_key(event)}>

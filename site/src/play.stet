@@ -1,7 +1,8 @@
 // The game that's being played, and everything that changes it.
 import storage
 import extra/undo
-import ./game { Die, Game }
+import ./dice
+import ./game { Game }
 import ./hands
 import ./ledger { Attempt, Score }
 import ./needles { EyeStart }
@@ -33,9 +34,7 @@ pub live settled: Game = if tumble.running { @shown } else { @day }
 pub live is_at_bench = @replay is none and @day.offered() is not none
 pub live can_undo = @history.can_undo()
 
-// A thread that can't fit would only waste rope, so the page doesn't let it be rolled.
-pub live can_roll =
-  @is_at_bench and @day.offered() is some(needle) and needle.odds(@day.thread()).fitting > 0
+pub live can_roll = @is_at_bench and dice.can_roll(@day)
 
 pub fn make(move: Move) {
   if not @is_at_bench { return }
@@ -53,12 +52,10 @@ pub fn pass() {
 }
 
 pub fn roll() {
-  if not @can_roll { return }
-  needle = @day.offered() else return
-  dice = @day.thread().map(sides => Die { sides, face: 1 + Random.below(sides) })
+  if not @is_at_bench { return }
   var next = copy @day
-  next.roll(dice)
-  @replay = Replay { before: @day, attempt: Attempt { needle, dice } }
+  rolled = dice.roll(edit next) else return
+  @replay = Replay { before: @day, attempt: rolled }
   @history.clear()
   if go_to(next) { tumble() }
 }

@@ -1,4 +1,6 @@
+import json
 import test_tabs { css, open_tab, wait }
+import ./game { Die, Game, Outcome }
 import ./helpers { new_day, open_with, strands, text }
 
 with test_tabs
@@ -70,4 +72,24 @@ test "each die is rolled by itself, and can land on its lowest face or its highe
   wait(2s)
   faces = tab.texts(css(".face text"))
   expect faces.size == 10 and faces.has("1") and faces.has("2")
+}
+
+test "a d20 shows every face, hits about as often as the chart says, and is saved as it's shown" {
+  set_time_limit(180s)
+  tab = open_tab("/")
+  tab.click("Mute")
+  var faces = List<Int>()
+  for _ in 0..200 {
+    tab.store(:local, "day", json.encode(new_day()))
+    expect text(tab, "#chance") == "40%"
+    tab.click("Roll the thread")
+    wait(1200ms)
+    face = try text(tab, ".face text").to_int()
+    saved = try json.try_decode<Game>(try tab.stored(:local, "day"))
+    expect saved.outcomes == [Outcome.rolled([Die { sides: 20, face }])]
+    faces.push(face)
+  }
+
+  // 80 hits are expected, give or take 7. A second try after each miss would make it 128.
+  expect Set.of(faces).size == 20 and 55 <= faces.count(face => 7 <= face <= 14) <= 105
 }
