@@ -16,8 +16,15 @@ import ./sound
 import ./summary { Summary }
 import ./tray { Tray }
 
-// No handler, action or task can record a roll that wasn't thrown, even one that's added later.
+// These cover every handler, action and task, including any that's added later. Nothing records a
+// roll that wasn't thrown.
 claim never uses game.Game.roll except [dice.roll]
+
+// Nothing takes back a roll, short of starting a whole day over. Only the summary and the New day
+// button do that.
+claim never uses Storage.set except [play.save, sound.toggle_muting]
+claim never uses play.save except [play.go_to, play.start]
+claim never uses play.start except [Summary, ask_for_new_day]
 
 view Page() {
   <main class="light" on.keydown={help.hear_key(event)}>
@@ -44,21 +51,21 @@ view Page() {
   </main>
 }
 
+action ask_for_new_day() {
+  skip if running
+
+  is_sure = play.day.offered() is none
+    or await dialog.confirm(
+      "Give up on this day?",
+      detail: "You'll start over with new needles and fresh rope.",
+      accept: "Start over",
+      decline: "Keep playing",
+    )
+  if is_sure { play.start_new_day() }
+}
+
 view Masthead() {
   live coins = ledger.coins(play.settled)
-
-  action ask_for_new_day() {
-    skip if running
-
-    is_sure = play.day.offered() is none
-      or await dialog.confirm(
-        "Give up on this day?",
-        detail: "You'll start over with new needles and fresh rope.",
-        accept: "Start over",
-        decline: "Keep playing",
-      )
-    if is_sure { play.start_new_day() }
-  }
 
   <header class="masthead">
     <h1>"The Giant Threads a Needle"</h1>

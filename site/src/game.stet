@@ -93,6 +93,23 @@ pub fn Game.thread(self) -> List<Sides> {
   rope.thread(@strands)
 }
 
+// Whether this has the same needles as the other day, and all of its rolls in their places.
+pub fn Game.keeps_rolls_of(self, other: Game) -> Bool {
+  claim result == keeps_rolls(other, self)
+
+  @needles == other.needles and every at, outcome in other.outcomes {
+    outcome is not :rolled(_) or @outcomes.get(at) == outcome
+  }
+}
+
+pub spec fn keeps_rolls(was: Game, now: Game) -> Bool {
+  now.needles == was.needles and every at in 0..was.outcomes.size {
+    if was.outcomes[at] is :rolled(_) {
+      at < now.outcomes.size and now.outcomes[at] == was.outcomes[at]
+    }
+  }
+}
+
 pub fn Game.make(edit self, move: Move) fails Refusal {
   spec is_affordable = move is not :split(_, _) or old @splits > 0
   spec keeps_reach = (old self).offered() is some(next)

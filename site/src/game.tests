@@ -120,3 +120,13 @@ test "a saved day can't have skipped a needle that its rope could fit" {
   expect json.try_decode<Game>(spent) is not none
   expect json.try_decode<Game>(spent.replace(`"passed"]`, `"out_of_reach"]`)) is none
 }
+
+test "a day keeps another's rolls if only moves and passes came between them" {
+  var rolled = sample(), rolled_again = sample()
+  roll_ones(edit rolled)
+  rolled_again.roll([Die { sides: 20, face: 9 }])
+  var passed = rolled.after(:split(0, 5))
+  passed.pass()
+  expect passed.keeps_rolls_of(rolled) and rolled.keeps_rolls_of(passed)
+  expect not sample().keeps_rolls_of(rolled) and not rolled_again.keeps_rolls_of(rolled)
+}

@@ -38,26 +38,29 @@ pub live can_roll = @is_at_bench and dice.can_roll(@day)
 
 pub fn make(move: Move) {
   if not @is_at_bench { return }
-  next = @day.after(move)
-  @history.record(@day)
-  if go_to(next) { sound.strum(next.thread()) }
+  seen = @day
+  next = seen.after(move)
+  @history.record(seen)
+  if go_to(seen, next) { sound.strum(next.thread()) }
 }
 
 pub fn pass() {
   if not @is_at_bench { return }
-  var next = copy @day
+  seen = @day
+  var next = copy seen
   next.pass()
-  @history.record(@day)
-  _ = go_to(next)
+  @history.record(seen)
+  _ = go_to(seen, next)
 }
 
 pub fn roll() {
   if not @is_at_bench { return }
-  var next = copy @day
+  seen = @day
+  var next = copy seen
   rolled = dice.roll(edit next) else return
-  @replay = Replay { before: @day, attempt: rolled }
+  @replay = Replay { before: seen, attempt: rolled }
   @history.clear()
-  if go_to(next) { tumble() }
+  if go_to(seen, next) { tumble() }
 }
 
 action tumble() {
@@ -73,8 +76,13 @@ pub fn move_on() {
 }
 
 pub fn take_back() {
-  var earlier = copy @day
-  if @history.undo(edit earlier) { _ = go_to(earlier) }
+  seen = @day
+  var earlier = copy seen
+  if not @history.undo(edit earlier) { return }
+
+  // Each roll clears the history, but no proof can see inside that.
+  if not earlier.keeps_rolls_of(seen) { panic("Undo would take back a roll") }
+  _ = go_to(seen, earlier)
 }
 
 pub fn start_new_day() { start(needles.deal_eyes(Random.below(1 << 32))) }
@@ -83,13 +91,19 @@ pub fn repeat_day() { start(@day.needles.map(needle => needle.low)) }
 
 fn start(eyes: [EyeStart]) {
   forget_past()
-  _ = go_to(Game(eyes))
+  _ = save(@day, Game(eyes))
+}
+
+// Every change within a day comes through here, and has to be proved to take back no roll.
+fn go_to(seen: Game, next: Game) -> Bool {
+  proved require game.keeps_rolls(seen, next)
+
+  save(seen, next)
 }
 
 // A tab that was frozen may have missed what another one saved. Its press was then meant for a day
 // that's gone, so it only catches up, and this returns false.
-fn go_to(next: Game) -> Bool {
-  seen = copy @day
+fn save(seen: Game, next: Game) -> Bool {
   if not @saved_day.change(saved => replace_if_unchanged(edit saved, seen, next)) {
     forget_past()
     return false

@@ -1,5 +1,7 @@
 import json
-import test_tabs { css, open_tab, wait }
+import random
+import test_tabs { BrowserTab, css, open_tab, wait }
+import ./game { Outcome }
 import ./helpers { new_day, open_with, strands, text }
 
 with test_tabs
@@ -83,4 +85,55 @@ test "a tab that still shows a finished day doesn't throw away one that's under 
   tab.store(:local, "day", json.encode(elsewhere), is_heard: false)
   tab.click(each("Start a new day", "Same needles again"))
   expect tab.stored(:local, "day") == json.encode(elsewhere) and strands(tab) == "d20 d20 d20 d20"
+}
+
+type Step = pick | split | pass | undo | roll | move_on | reload
+
+fn take_step(tab: BrowserTab, step: Step) {
+  has_bench = tab.count(css(".bench:not(.covered)")) == 1
+  match step {
+    :pick => if has_bench { tab.click(css(".strand:first-child .die")) }
+    :split => if has_bench { tab.press_in(css(".strand:first-child .rope"), "enter") }
+    :pass => if has_bench { tab.click("Pass this needle") }
+    :undo => tab.press("ctrl+z")
+    :roll => {
+      // Most rolls would otherwise be refused, since each leaves the thread empty.
+      if has_bench and tab.count(css(".picked")) == 0 { tab.click(css(".strand:last-child .die")) }
+      tab.press("r")
+    }
+    :move_on => {
+      wait(2s)
+      if tab.count(css(".tray")) == 1 { tab.click(css(".tray button")) }
+    }
+    :reload => tab.reload()
+  }
+}
+
+fn saved_rolls(tab: BrowserTab) -> List<(Int, Outcome)> {
+  saved = json.try_decode<Game>(tab.stored(:local, "day") else "") else panic("no day can be read")
+  var rolls = List<(Int, Outcome)>()
+  for at, outcome in saved.outcomes {
+    if outcome is :rolled(_) { rolls.push((at, outcome)) }
+  }
+
+  rolls
+}
+
+test "whatever two tabs do in turn, each roll stays, and both show the same rope" {
+  set_time_limit(180s)
+  var generator = random.new(each(0..4))
+  tabs = [open_with(new_day()), open_tab("/")]
+  tabs[0].click("Mute")
+  var rolls = saved_rolls(tabs[0]), turn = 0
+  for _ in 0..50 {
+    if generator.chance(0.25) { turn = 1 - turn }
+    step = try generator.choice(Step.all)
+    take_step(tabs[turn], step)
+    now = saved_rolls(tabs[0])
+    expect now == rolls or (step == :roll and now[..now.size - 1] == rolls)
+    if tabs.all(tab => tab.count(css(".tray")) == 0) { expect strands(tabs[0]) == strands(tabs[1]) }
+    rolls = now
+  }
+
+  expect rolls.size > 0
 }
