@@ -6,11 +6,23 @@ import ./rope { Move, Sides }
 // Rounds to a tenth of a percent, but keeps "0%" for the impossible and "100%" for the certain.
 pub fn percent(part: Int, whole: Int) -> Text {
   require 0 <= part <= whole and whole > 0
+  claim (result == "0%") == (part == 0)
+  claim (result == "100%") == (part == whole)
 
-  tenths = Int((i128(part) * 2000 + whole) / (i128(whole) * 2))
+  tenths = tenths_of_percent(part, whole)
   if tenths == 0 and part > 0 { return "<0.1%" }
   if tenths == 1000 and part < whole { return ">99.9%" }
   if tenths % 10 == 0 { "{tenths / 10}%" } else { "{tenths / 10}.{tenths % 10}%" }
+}
+
+fn tenths_of_percent(part: Int, whole: Int) -> Int {
+  proved require 0 <= part <= whole and whole > 0
+
+  // It's never more than half a tenth from the exact figure.
+  claim -whole < 2 * (result * whole - 1000 * part) <= whole
+  claim 0 <= result <= 1000
+
+  Int((i128(part) * 2000 + whole) / (i128(whole) * 2))
 }
 
 expect [percent(0, 7), percent(2, 3), percent(1, 16), percent(7, 7)]
