@@ -89,7 +89,6 @@ pub fn Game.offered(self) -> Needle? {
 pub fn Game.thread(self) -> List<Sides> {
   claim result.sum() <= odds.most_sides_counted
 
-  proof rope.thread_and_spare_are_all(@strands)
   rope.thread(@strands)
 }
 

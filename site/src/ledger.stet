@@ -43,7 +43,6 @@ pub fn attempts(day: Game) -> List<Attempt> {
 
   var found = List<Attempt>()
   for at, outcome in day.outcomes {
-    invariant found.size == day.outcomes[..at].count(it => it is :rolled(_))
     invariant found.sum(attempt => attempt.coins()) == earned_before(day, at)
 
     if outcome is :rolled(dice) { found.push(Attempt { needle: day.needles[at], dice }) }
@@ -59,7 +58,6 @@ pub fn coins(day: Game) -> Score {
   claim result == earned_before(day, day.outcomes.size)
   claim earned_before(day, day.outcomes.size) <= 100
 
-  proof unfold earned_before(day, day.outcomes.size) 8
   attempts(day).sum(attempt => attempt.coins())
 }
 
@@ -98,8 +96,13 @@ pub fn standing(day: Game, at: Int) -> Standing {
   claim (result is :at_risk) == (is_to_come and could_fit and not could_fit_later)
 
   needle = day.needles[at]
-  proof needles.reach_is_exact(needle, day.strands)
-  proof needles.reach_is_exact(needle, rope.spare(day.strands))
+
+  // Being in reach means that some roll fits, of the whole rope or of what a roll would leave.
+  proof {
+    needles.reach_is_exact(needle, day.strands)
+    needles.reach_is_exact(needle, rope.spare(day.strands))
+  }
+
   if day.outcomes.get(at) is some(outcome) { return final_standing(needle, outcome) }
   if at == day.outcomes.size { return :offered }
   if not needle.is_in_reach(day.strands) { return :out_of_reach }

@@ -57,6 +57,7 @@ pub fn Odds.new(dice: [Sides], low: Int, high: Int) -> Odds {
   counts = count_rolls(dice)
   var short = 0, fitting = 0, long = 0
   for total, count in counts {
+    // Each of the three holds its share of the totals so far, and none is left out.
     invariant short == ways_between(dice, 0, low - 1, total - 1)
     invariant fitting == ways_between(dice, low, high, total - 1)
     invariant long == ways_between(dice, high + 1, dice.sum(), total - 1)

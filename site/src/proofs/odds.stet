@@ -113,7 +113,6 @@ proof fn counts_fit(dice: [Sides], total: Int) {
   totals_add_up(dice, dice.sum())
   threes_are_best(dice)
   more_sides_have_more_rolls(dice.sum(), most_sides_counted)
-  unfold best_product(100) 34
 }
 
 proof fn more_totals_have_more_rolls(dice: [Sides], last: Int, later: Int) {
@@ -140,7 +139,6 @@ proof fn threes_are_best(dice: [Sides]) {
     others = dice[..dice.size - 1]
     threes_are_best(others)
     no_die_does_better(others.sum(), dice[dice.size - 1])
-    mul_monotonic(product(others), best_product(others.sum()), dice[dice.size - 1])
   }
 }
 
@@ -153,8 +151,6 @@ proof fn no_die_does_better(sides: Int, die: Int) {
     no_die_does_better(sides - 3, die)
   } else if die > 4 {
     no_die_does_better(sides, die - 3)
-  } else {
-    unfold best_product(sides + die) 3
   }
 }
 
