@@ -26,29 +26,40 @@ Undo takes back moves and passes, as far as the last roll or reload. The day and
 
 ## The rules that it keeps
 
-These are **proved**, in the files of site/src that are named:
+These are **proved**, in the files of site/src that are named. A proof is about calls that return, and none says what a view draws.
 
-- Splitting and twisting keep the total number of sides, and a trim always lowers it (rope.stet).
-- For any dice, the count for each total is exactly the number of rolls that give it, and so are the counts below, inside and above a range (odds.stet). That holds whenever the counts fit in 64 bits. That they do for 100 sides is tested, on the worst case.
-- A needle is on offer only if some roll of some of the remaining strands would fit it, and one is skipped only if none would (needles.stet, game.stet).
-- A roll takes away just the picked strands. The rope that's left and the rope that's been rolled never add up to more than 100 sides. A split needs and costs one of your splits, and a refused move changes nothing (game.stet).
-- A roll earns the needle's coins if its total is in the eye, and otherwise none (ledger.stet). Each eye is narrower than those before it, and pays more (needles.stet).
+- **Moves** (rope.stet, game.stet). Splitting and twisting keep the total number of sides, and a trim always lowers it. A move leaves just the strands that were asked for, and the others as they were. A move that leaves strands of 2 to 20 sides is refused only for want of a split, for putting the needle out of reach, or once the day is over. A refused move changes nothing.
+- **Counts** (odds.stet, needles.stet). For any thread that a day can have, the count for each total is exactly the number of rolls that give it, and so are the counts below, inside and above the eye. Those three add up to the product of the sides, and none overflows.
+- **Percentages** (wording.stet). Only the impossible is written "0%", and only the certain "100%". The rounding is to the nearest tenth. Writing out its digits is only tested.
+- **Dice** (dice.stet, app.stet). A roll has one die for each strand of the thread, and each die has one draw of its own, over all of its faces. A thread can be rolled just when it could fit. Nothing on the page records a roll in another way.
+- **Needles** (needles.stet, game.stet, ledger.stet). One is on offer only if some roll of some of the remaining strands would fit it, and is skipped only if none would. It's "lost if you roll" just when it's in reach now, and the spare strands couldn't fit it. Each eye is narrower than those before it, and pays more. A deal has each lower end once.
+- **Rope and splits** (game.stet). A day begins with five d20s and three splits. A roll takes away just the picked strands, and the rope that's left and the rope that's been rolled never add up to more than 100 sides. A split needs and costs one of your splits, and each roll or pass adds three to those that you have.
+- **Verdicts and coins** (needles.stet, wording.stet, ledger.stet). A total is too short if it's below the eye, and too long if it's above, and the verdict says which and by how much. A roll earns the needle's coins if its total is in the eye, and otherwise none. The purse is the sum of those, and is at most 100.
+- **No roll is taken back** (game.stet, play.stet, app.stet). A move, a roll or a pass leaves the earlier outcomes as they were. Every day that the page passes to `play.save` keeps the rolls of the one that it's to replace, unless it comes from the summary's buttons or New day, which start over. Only that function and Mute can write to storage. This rests on Stet's experimental model of a page. The few lines of `play.save` itself are only tested.
+
+These are **checked at run time**:
+
+- Undo's history can't be seen by a proof. So each Undo checks that its day has all the rolls, and panics if it doesn't. The proof above relies on that check.
+- A day is saved only over the one that the player saw. A tab that has missed another's save catches up, and its press does nothing else.
+- A saved day is checked as it's read, and is replaced by a first day if it has too much rope, too many splits or strands for the needles so far, or a needle that was wrongly offered or skipped. A saved best score that's outside 0 to 100 counts as 0. That doesn't stop anyone from writing a likely day or score by hand.
 
 These are **only tested**:
 
-- Everything that's drawn, including the bars, the preview and the rounded percentages. Page tests read them back and compare them with answers worked out by hand.
+- Everything that's drawn, including the bars and the preview, and that each view is given the right thread and day. Page tests read them back and compare them with answers worked out by hand.
 - That the proof's definition of "the number of rolls" is right. The counts are compared with a list of every roll, for up to four dice.
-- That a press makes the move that was meant, and which strands the move leaves.
-- Adding up the purse, the average takings and the best score.
-- Saving, Undo and a second tab, and that none of them takes back a roll.
+- That a press makes the move that was meant, and that Undo brings back the step before it.
+- That a press of Roll throws just once, and shows the faces that it saves. In 200 rolls on the page, a d20 has to show every face, and hit about as often as the chart says.
+- That a day isn't given up without asking.
+- The average takings, and that the best score never falls.
+- Saving and reloading, and two tabs that take turns, including one that has missed a save.
 
-The faces come from Stet's `Random`, whose fairness isn't tested here, and no test listens to the sounds.
+The proof of the dice takes it that Stet's `Random` is fair, and no test listens to the sounds. A roll can still be lost with the browser's storage: by a reload while that's full, by a browser that's killed before it has written, or if two tabs save within a few milliseconds.
 
 ## The code
 
 | In site/src | Files |
 |-|-|
-| Rules, with no vars or views | rope, odds, needles, game, ledger |
+| Rules, with no vars or views | rope, odds, needles, game, dice, ledger |
 | Other plain functions | tools, plot, wording, remarks |
 | State | play (the day), hands (the gesture under way), sound |
 | Views, each with its own CSS | app, needle_case, chart, bench, strand_view, die_shape, tray, summary, help |
