@@ -32,7 +32,7 @@ These are **proved**, in the files of site/src that are named. A proof is about 
 - **Counts** (odds.stet, needles.stet). For any thread that a day can have, the count for each total is exactly the number of rolls that give it, and so are the counts below, inside and above the eye. Those three add up to the product of the sides, and none overflows.
 - **Percentages** (wording.stet). Only the impossible is written "0%", and only the certain "100%". The rounding is to the nearest tenth. Writing out its digits is only tested.
 - **Dice** (dice.stet, app.stet). A roll has one die for each strand of the thread, and each die has one draw of its own, over all of its faces. A thread can be rolled just when it could fit. Nothing on the page records a roll in another way.
-- **Needles** (needles.stet, game.stet, ledger.stet). One is on offer only if some roll of some of the remaining strands would fit it, and is skipped only if none would. It's "lost if you roll" just when it's in reach now, and the spare strands couldn't fit it. Each eye is narrower than those before it, and pays more. A deal has each lower end once.
+- **Needles** (needles.stet, game.stet, ledger.stet). One is on offer only if some roll of some of the remaining strands would fit it, and is skipped only if none would. A later one is "lost if you roll" just when it's in reach now, and the spare strands couldn't fit it. Each eye is narrower than those before it, and pays more. A deal has each lower end once.
 - **Rope and splits** (game.stet). A day begins with five d20s and three splits. A roll takes away just the picked strands, and the rope that's left and the rope that's been rolled never add up to more than 100 sides. A split needs and costs one of your splits, and each roll or pass adds three to those that you have.
 - **Verdicts and coins** (needles.stet, wording.stet, ledger.stet). A total is too short if it's below the eye, and too long if it's above, and the verdict says which and by how much. A roll earns the needle's coins if its total is in the eye, and otherwise none. The purse is the sum of those, and is at most 100.
 - **No roll is taken back** (game.stet, play.stet, app.stet). A move, a roll or a pass leaves the earlier outcomes as they were. Every day that the page passes to `play.save` keeps the rolls of the one that it's to replace, unless it comes from the summary's buttons or New day, which start over. Only that function and Mute can write to storage. This rests on Stet's experimental model of a page. The few lines of `play.save` itself are only tested.
