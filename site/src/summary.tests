@@ -1,4 +1,4 @@
-import test_tabs { open_tab, wait }
+import test_tabs { css, open_tab, wait }
 import ./game { Game }
 import ./helpers { new_day, open_with, roll, strands, text }
 
@@ -65,6 +65,16 @@ test "a day isn't given up without asking, and giving up in mid-roll leaves noth
   tab.click("Start over")
   wait(2s)
   expect text(tab, "#verdict") == "" and strands(tab) == "d20 d20 d20 d20 d20"
+}
+
+test "New day asks first while the last roll is still in the air" {
+  tab = open_with(at_last_needle().after(:toggle(0)))
+  tab.click("Roll the thread")
+  tab.click("New day")
+  tab.click("Keep playing")
+  wait(2s)
+  tab.click("Count the coins")
+  expect tab.texts(css(".summary tbody tr")).size == 4
 }
 
 test "a saved best score that no day could earn is dropped" {
