@@ -1,3 +1,4 @@
+import json
 import test_tabs { css, open_tab, wait }
 import ./game { Game }
 import ./helpers { new_day, open_with, roll, strands, text }
@@ -75,6 +76,30 @@ test "New day asks first while the last roll is still in the air" {
   wait(2s)
   tab.click("Count the coins")
   expect tab.texts(css(".summary tbody tr")).size == 4
+}
+
+test "at every stage of a day, New day asks unless the takings are on show" {
+  set_time_limit(120s)
+
+  // A roll ends the day if it's for the last needle, or if it uses all the rope.
+  var day = new_day()
+  for _ in 0..each(0, 6) { day.pass() }
+
+  for at in 1..each(1, 5) { day.make(:toggle(at)) }
+
+  tab = open_tab("/")
+  tab.click("Mute")
+  tab.store(:local, "day", json.encode(day))
+  stage = each(0..4)
+  if stage >= 1 { tab.click("Roll the thread") }
+  if stage >= 2 { wait(2s) }
+  if stage >= 3 { tab.click(css(".tray button")) }
+
+  shows_takings = tab.count(css(".summary")) == 1
+  saved = tab.stored(:local, "day")
+  tab.click("New day")
+  expect tab.is_visible("Give up on this day?") == not shows_takings
+  expect (tab.stored(:local, "day") != saved) == shows_takings
 }
 
 test "a saved best score that no day could earn is dropped" {
