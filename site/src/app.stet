@@ -54,7 +54,7 @@ view Page() {
 action ask_for_new_day() {
   skip if running
 
-  is_sure = play.day.offered() is none
+  is_sure = play.shown.offered() is none
     or await dialog.confirm(
       "Give up on this day?",
       detail: "You'll start over with new needles and fresh rope.",
