@@ -2,7 +2,7 @@ import json
 import random
 import test_tabs { BrowserTab, css, open_tab, wait }
 import ./game { Outcome }
-import ./helpers { new_day, open_with, strands, text }
+import ./helpers { new_day, open_with, rope_of, strands, text }
 
 with test_tabs
 
@@ -18,6 +18,33 @@ test "reloading while the dice tumble doesn't give the rope back" {
   tab.click("Roll the thread")
   tab.reload()
   expect strands(tab) == "d20 d20 d20 d20" and text(tab, ".chart h2") == "Sack needle: roll 6 to 12"
+}
+
+// A browser that's killed can lose its last minute of writes to :local. A test can't kill it, so
+// this drops those writes by hand.
+test "a killed browser loses neither the day's rolls nor the best score" {
+  tab = open_tab("/")
+  tab.click("Mute")
+  tab.click("Pass this needle")
+  tab.press("3")
+  tab.focus(css(rope_of(1)))
+  for key in ["right", "right", "enter", "1"] { tab.press(key) }
+
+  // The d12 becomes 6d2, which can't miss.
+  for strand in 1..=5 {
+    tab.focus(css(rope_of(strand)))
+    for key in ["left", "left", "left", "left", "enter"] { tab.press(key) }
+  }
+
+  tab.click("Roll the thread")
+  wait(2s)
+  tab.click("Next needle")
+  for _ in 0..5 { tab.click("Pass this needle") }
+
+  for key in tab.stored_keys(:local) { tab.store(:local, key, none, is_heard: false) }
+
+  tab.reload()
+  expect text(tab, ".summary h2") == "8 coins of 100" and text(tab, "#best") == "Best day: 8 coins"
 }
 
 test "one tab can't undo a roll that was made in another" {
