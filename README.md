@@ -53,7 +53,7 @@ These are **only tested**:
 - The average takings, and that the best score never falls.
 - Saving and reloading, and two tabs that take turns, including one that has missed a save.
 
-The proof of the dice takes it that Stet's `Random` is fair, and no test listens to the sounds. A roll can still be lost with the browser's storage: by a reload while that's full, by a browser that's killed before it has written, or if two tabs save within a few milliseconds.
+The proof of the dice takes it that Stet's `Random` is fair, and no test listens to the sounds. A roll can still be lost with the browser's storage: by a reload while that's full, or if two tabs save within a few milliseconds.
 
 ## The code
 

@@ -17,7 +17,7 @@ pub fn roll(edit day: Game, positions: [Int], faces: [Int]) {
 
 pub fn open_with(day: Game) -> BrowserTab {
   tab = open_tab("/")
-  tab.store(:local, "day", json.encode(day))
+  tab.store(:unsent, "day", json.encode(day))
   tab.reload()
   tab
 }

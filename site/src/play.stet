@@ -1,4 +1,5 @@
 // The game that's being played, and everything that changes it.
+import json
 import storage
 import extra/undo
 import ./dice
@@ -12,9 +13,14 @@ import ./sound
 // Everyone's first day is the same, and opens with an eye that one split of a d20 suits.
 const first_day = Game([7, 6, 9, 6, 11, 8, 10])
 
-live saved_day = storage.slot("day", first_day, on.outside_change: forget_past())
+// These are saved in :unsent, which outlasts a killed browser. Earlier releases saved them in
+// :local, and what's there stands in until this one has saved its own.
+var earlier_day = json.try_decode<Game>(Storage.get(:local, "day") else "") else first_day
+var earlier_best = json.try_decode<Score>(Storage.get(:local, "best") else "") else 0
+
+live saved_day = storage.slot("day", @earlier_day, area: :unsent, on.outside_change: forget_past())
 pub live day: Game = @saved_day.value
-live saved_best = storage.slot<Score>("best", 0)
+live saved_best = storage.slot<Score>("best", @earlier_best, area: :unsent)
 pub live best: Score = @saved_best.value
 var history = undo.History<Game>.new()
 

@@ -1,6 +1,6 @@
 import json
 import random
-import test_tabs { BrowserTab, css, open_tab, wait }
+import test_tabs { BrowserTab, css, open_blank_tab, open_tab, wait }
 import ./game { Outcome }
 import ./helpers { new_day, open_with, rope_of, strands, text }
 
@@ -47,6 +47,20 @@ test "a killed browser loses neither the day's rolls nor the best score" {
   expect text(tab, ".summary h2") == "8 coins of 100" and text(tab, "#best") == "Best day: 8 coins"
 }
 
+test "a day and a best score that an earlier release saved carry on, and don't come back later" {
+  var begun = new_day()
+  helpers.roll(edit begun, [0], [9])
+  tab = open_blank_tab()
+  tab.store(:local, "day", json.encode(begun))
+  tab.store(:local, "best", "64")
+  tab.visit("/")
+  expect strands(tab) == "d20 d20 d20 d20" and text(tab, "#purse") == "6"
+  for _ in 0..6 { tab.click("Pass this needle") }
+
+  tab.reload()
+  expect text(tab, ".summary h2") == "6 coins of 100" and text(tab, "#best") == "Best day: 64 coins"
+}
+
 test "one tab can't undo a roll that was made in another" {
   first = open_tab("/")
   first.click("Strand 2, d20")
@@ -59,9 +73,9 @@ test "one tab can't undo a roll that was made in another" {
 test "a saved game that breaks the rules is replaced by a first day" {
   honest = json.encode(new_day().after(:split(0, 5)))
   tab = open_tab("/")
-  tab.store(:local, "day", honest)
+  tab.store(:unsent, "day", honest)
   expect strands(tab) == "d5 d15 d20 d20 d20 d20"
-  tab.store(:local, "day", honest.replace(`"sides":5`, each(`"sides":6`, `"sides":1`, "?")))
+  tab.store(:unsent, "day", honest.replace(`"sides":5`, each(`"sides":6`, `"sides":1`, "?")))
   tab.reload()
   expect strands(tab) == "d20 d20 d20 d20 d20"
 }
@@ -95,9 +109,9 @@ test "a tab that missed a roll catches up at its next press, and doesn't take th
   tab.click("Strand 2, d20")
   var elsewhere = new_day()
   helpers.roll(edit elsewhere, [0], [1])
-  tab.store(:local, "day", json.encode(elsewhere), is_heard: false)
+  tab.store(:unsent, "day", json.encode(elsewhere), is_heard: false)
   tab.click(each("Strand 3, d20", "Pass this needle", "Undo", "Roll the thread"))
-  expect tab.stored(:local, "day") == json.encode(elsewhere)
+  expect tab.stored(:unsent, "day") == json.encode(elsewhere)
   expect strands(tab) == "d20 d20 d20 d20" and text(tab, "#verdict") == ""
   expect tab.is_disabled("Undo")
   tab.click("Strand 1, d20")
@@ -109,9 +123,9 @@ test "a tab that still shows a finished day doesn't throw away one that's under 
   for _ in 0..7 { finished.pass() }
   helpers.roll(edit elsewhere, [0], [1])
   tab = open_with(finished)
-  tab.store(:local, "day", json.encode(elsewhere), is_heard: false)
+  tab.store(:unsent, "day", json.encode(elsewhere), is_heard: false)
   tab.click(each("Start a new day", "Same needles again"))
-  expect tab.stored(:local, "day") == json.encode(elsewhere) and strands(tab) == "d20 d20 d20 d20"
+  expect tab.stored(:unsent, "day") == json.encode(elsewhere) and strands(tab) == "d20 d20 d20 d20"
 }
 
 type Step = pick | split | pass | undo | roll | move_on | reload
@@ -137,7 +151,7 @@ fn take_step(tab: BrowserTab, step: Step) {
 }
 
 fn saved_rolls(tab: BrowserTab) -> List<(Int, Outcome)> {
-  saved = json.try_decode<Game>(tab.stored(:local, "day") else "") else panic("no day can be read")
+  saved = json.try_decode<Game>(tab.stored(:unsent, "day") else "") else panic("no day can be read")
   var rolls = List<(Int, Outcome)>()
   for at, outcome in saved.outcomes {
     if outcome is :rolled(_) { rolls.push((at, outcome)) }

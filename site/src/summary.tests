@@ -89,31 +89,32 @@ test "at every stage of a day, New day asks unless the takings are on show" {
 
   tab = open_tab("/")
   tab.click("Mute")
-  tab.store(:local, "day", json.encode(day))
+  tab.store(:unsent, "day", json.encode(day))
   stage = each(0..4)
   if stage >= 1 { tab.click("Roll the thread") }
   if stage >= 2 { wait(2s) }
   if stage >= 3 { tab.click(css(".tray button")) }
 
   shows_takings = tab.count(css(".summary")) == 1
-  saved = tab.stored(:local, "day")
+  saved = tab.stored(:unsent, "day")
   tab.click("New day")
   expect tab.is_visible("Give up on this day?") == not shows_takings
-  expect (tab.stored(:local, "day") != saved) == shows_takings
+  expect (tab.stored(:unsent, "day") != saved) == shows_takings
 }
 
 test "a saved best score that no day could earn is dropped" {
   (saved, shown) = each(("100", 100), ("101", 22), ("5000", 22), ("-1", 22), ("21", 22))
   tab = open_with(at_last_needle())
-  tab.store(:local, "best", saved)
+  tab.store(:unsent, "best", saved)
   tab.reload()
   tab.click("Pass this needle")
-  expect text(tab, "#best") == "Best day: {shown} coins" and tab.stored(:local, "best") == "{shown}"
+  expect text(tab, "#best") == "Best day: {shown} coins"
+    and tab.stored(:unsent, "best") == "{shown}"
 }
 
 test "a tab that missed a better day doesn't lower the best score" {
   tab = open_with(at_last_needle())
-  tab.store(:local, "best", "64", is_heard: false)
+  tab.store(:unsent, "best", "64", is_heard: false)
   tab.click("Pass this needle")
-  expect text(tab, "#best") == "Best day: 64 coins" and tab.stored(:local, "best") == "64"
+  expect text(tab, "#best") == "Best day: 64 coins" and tab.stored(:unsent, "best") == "64"
 }

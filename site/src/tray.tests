@@ -80,12 +80,12 @@ test "a d20 shows every face, hits about as often as the chart says, and is save
   tab.click("Mute")
   var faces = List<Int>()
   for _ in 0..200 {
-    tab.store(:local, "day", json.encode(new_day()))
+    tab.store(:unsent, "day", json.encode(new_day()))
     expect text(tab, "#chance") == "40%"
     tab.click("Roll the thread")
     wait(1200ms)
     face = try text(tab, ".face text").to_int()
-    saved = try json.try_decode<Game>(try tab.stored(:local, "day"))
+    saved = try json.try_decode<Game>(try tab.stored(:unsent, "day"))
     expect saved.outcomes == [Outcome.rolled([Die { sides: 20, face }])]
     faces.push(face)
   }
