@@ -102,6 +102,17 @@ test "a roll that the browser can't save still stands, and is saved once there's
   expect strands(tab) == "d20 d20 d20 d20" and tab.count(css(".picked")) == 2
 }
 
+test "a roll that the browser can't save is saved once there's room, without another move" {
+  tab = open_with(new_day())
+  tab.set_storage_full(true)
+  tab.click("Roll the thread")
+  wait(2s)
+  tab.set_storage_full(false)
+  wait(5s)
+  tab.reload()
+  expect strands(tab) == "d20 d20 d20 d20"
+}
+
 // A tab that's frozen, or in the back/forward cache, isn't told what the others save.
 test "a tab that missed a roll catches up at its next press, and doesn't take the roll back" {
   set_time_limit(120s)
