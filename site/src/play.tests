@@ -113,6 +113,51 @@ test "a roll that the browser can't save is saved once there's room, without ano
   expect strands(tab) == "d20 d20 d20 d20"
 }
 
+// Each of these begins at the last needle, with 6 coins earned.
+fn make_unsaved(presses: [Str]) -> BrowserTab {
+  var begun = new_day()
+  helpers.roll(edit begun, [0], [9])
+  for _ in 0..5 { begun.pass() }
+
+  tab = open_with(begun)
+  tab.click("Mute")
+  tab.click("Strand 1, d20")
+  tab.set_storage_full(true)
+  for press in presses {
+    tab.click(press)
+    wait(2s)
+  }
+
+  tab
+}
+
+const unsaved_changes: List<List<Str>> = [
+  ["Strand 2, d20"],
+  ["Undo"],
+  ["Roll the thread", "Count the coins"],
+  ["Pass this needle"],
+  ["Pass this needle", "Start a new day"],
+]
+
+test "whatever couldn't be saved is saved once there's room, and a reload then changes nothing" {
+  set_time_limit(120s)
+  presses = unsaved_changes[each(0..unsaved_changes.size)]
+  tab = make_unsaved(presses)
+  tab.set_storage_full(false)
+  wait(5s)
+  before = text(tab, ".slot, #cost, .summary h2, #best")
+  tab.reload()
+  expect text(tab, ".slot, #cost, .summary h2, #best") == before and tab.browser_messages() == []
+  if presses.has("Pass this needle") { expect tab.stored(:unsent, "best") == "6" }
+}
+
+test "whatever couldn't be saved, the browser asks before a reload loses it" {
+  set_time_limit(120s)
+  tab = make_unsaved(unsaved_changes[each(0..unsaved_changes.size)])
+  tab.reload()
+  expect tab.browser_messages() == ["Leave site?"]
+}
+
 // A tab that's frozen, or in the back/forward cache, isn't told what the others save.
 test "a tab that missed a roll catches up at its next press, and doesn't take the roll back" {
   set_time_limit(120s)
