@@ -1,5 +1,6 @@
 // The game that's being played, and everything that changes it.
 import json
+import router
 import storage
 import extra/undo
 import ./dice
@@ -22,6 +23,7 @@ live saved_day = storage.slot("day", @earlier_day, area: :unsent, on.outside_cha
 pub live day: Game = @saved_day.value
 live saved_best = storage.slot<Score>("best", @earlier_best, area: :unsent)
 pub live best: Score = @saved_best.value
+live is_unsaved = @saved_day.has_failed or @saved_best.has_failed
 var history = undo.History<Game>.new()
 
 // A roll counts as soon as it's made, but the page lingers on it until the player moves on.
@@ -115,9 +117,32 @@ fn save(seen: Game, next: Game) -> Bool {
     return false
   }
 
-  if next.offered() is none { record_best(ledger.coins(next)) }
-  hands.let_go()
+  if next.offered() is none {
+    record_best(ledger.coins(next))
+  } else if @saved_best.has_failed {
+    record_best(@best)
+  }
+
+  // Saving the same day again mustn't interrupt a cut or a twist.
+  if next != seen { hands.let_go() }
   true
+}
+
+// A slot keeps a change that it couldn't save, but tries again only when it's next changed.
+task save_again {
+  run while @is_unsaved
+
+  loop {
+    await sleep(2s)
+    seen = @day
+    _ = go_to(seen, seen)
+  }
+}
+
+task ask_before_losing {
+  run while @is_unsaved
+
+  await router.ask_before_leaving("Your day hasn't been saved. Leave anyway?")
 }
 
 fn replace_if_unchanged(edit saved: Game, seen: Game, next: Game) -> Bool {

@@ -158,6 +158,26 @@ test "whatever couldn't be saved, the browser asks before a reload loses it" {
   expect tab.browser_messages() == ["Leave site?"]
 }
 
+test "trying a save again disturbs neither half a twist nor Undo" {
+  tab = make_unsaved(["Strand 2, d20"])
+  tab.click("Twist")
+  tab.press_in("Twist strand 1", "enter")
+  wait(5s)
+  tab.set_storage_full(false)
+  wait(5s)
+  expect tab.count(css(".held")) == 1 and tab.is_enabled("Undo")
+}
+
+test "trying a save again doesn't take back a roll that another tab has saved since" {
+  tab = make_unsaved(["Strand 2, d20"])
+  var elsewhere = new_day()
+  helpers.roll(edit elsewhere, [0, 1], [1, 1])
+  tab.set_storage_full(false)
+  tab.store(:unsent, "day", json.encode(elsewhere), is_heard: each(true, false))
+  wait(5s)
+  expect tab.stored(:unsent, "day") == json.encode(elsewhere)
+}
+
 // A tab that's frozen, or in the back/forward cache, isn't told what the others save.
 test "a tab that missed a roll catches up at its next press, and doesn't take the roll back" {
   set_time_limit(120s)
