@@ -1,4 +1,4 @@
-import test_tabs { BrowserTab, css, open_tab, wait }
+import test_tabs { BrowserTab, css, open_tab, role, wait }
 import ./helpers { new_day, number, open_with, text }
 
 with test_tabs
@@ -74,4 +74,14 @@ test "a roll is marked in the middle of its own bar" {
   total = text(tab, ".rolled").to_float() else panic("no roll is marked")
   style = tab.attribute(css(".rolled"), "style") else ""
   expect style.contains("left: {total * 2.5 - 1.25}%")
+}
+
+test "a bar's count can be read with just a keyboard" {
+  tab = open_with(new_day().after(:toggle(1)))
+  tab.press_in("Split", "shift+tab")
+  wait(1s)
+  expect tab.texts(role(:tooltip)) == ["Total 7: 6 of 400"]
+  tab.press("right")
+  wait(1s)
+  expect tab.texts(role(:tooltip)) == ["Total 8: 7 of 400"]
 }
