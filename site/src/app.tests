@@ -29,3 +29,21 @@ test "pressing things at random never breaks the page" {
   set_time_limit(180s)
   open_tab("/").run_random_steps(100)
 }
+
+test "every tip that a mouse can bring up, the keyboard can too" {
+  set_time_limit(120s)
+  tab = open_tab("/")
+  var tips = Set<Text>()
+
+  // Tab goes from control to control, and the arrows may move within one.
+  for _ in 0..22 {
+    tab.press("tab")
+    for key in ["home"] + List.filled(30, "right") {
+      if tab.count(css("[data-tip]:focus")) == 0 { break }
+      tab.press(key)
+      tips.add(try tab.attribute(css(":focus"), "data-tip"))
+    }
+  }
+
+  expect tips.size == tab.count(css("[data-tip]"))
+}
