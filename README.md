@@ -13,6 +13,7 @@ It's written in Stet, whose pages are experimental. It has been tried only in Ch
 
 - **Press a die** to put its strand in the thread, or to take it out.
 - **Press a rope** to split, twist or trim it. Hover, or slide a finger along it, and the chart previews the new odds. By keyboard, the arrows move the cut and Enter makes it.
+- **Point at a bar** of the chart to see how many rolls give its total. By keyboard, Tab to the chart and use the arrows.
 - **Roll the thread,** which uses it up whether it hits or misses, or pass the needle and keep your rope. A thread that can't fit can't be rolled.
 
 Undo takes back moves and passes, as far as the last roll or reload. The day and your best score are kept in the browser.
@@ -65,4 +66,4 @@ The proof of the dice takes it that Stet's `Random` is fair, and no test listens
 | Views, each with its own CSS | app, needle_case, chart, bench, strand_view, die_shape, tray, summary, help |
 | The picture | scene, giant, threading, harbor |
 
-It uses Stet's look, icons, dialogs, tooltips, shortcuts, undo and data table. It leaves out toasts, since the reason for a refusal belongs beside the rope, and shows before the press. The chart is drawn by hand, since this toolchain has no part for one.
+It uses Stet's look, icons, dialogs, tooltips, shortcuts, list keys, undo and data table. It leaves out toasts, since the reason for a refusal belongs beside the rope, and shows before the press. The chart is drawn by hand, since this toolchain has no part for one.

@@ -25,7 +25,9 @@ header { display: flex; justify-content: space-between; gap: 1rem; min-height: 4
 }
 .gridline.half { top: 50% }
 .column { fill: transparent }
+g { outline: none }
 g:hover .column { fill: #0000000d }
+g:focus-visible .column { stroke: var(--ink); stroke-width: 2; vector-effect: non-scaling-stroke }
 .bar { fill: var(--tone); transition: y 0.3s, height 0.3s }
 .preview {
   fill: #22303c1a;

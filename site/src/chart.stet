@@ -1,4 +1,5 @@
 // The chart of a thread's odds. Its axis is the needle, with the eye under the totals that fit.
+import widgets/list_keys
 import ./needles { Needle }
 import ./odds { Odds }
 import ./plot { Plot }
@@ -11,6 +12,17 @@ pub view Chart(needle: Needle, thread: List<Sides>, preview: List<Sides>, rolled
   live next_odds = needle.odds(preview)
   live plot = Plot(@odds, @next_odds)
   live has_preview = @next_odds != @odds
+
+  // Tab stops at just one bar, and the arrows go on from there.
+  var visited: Int? = none
+  live tab_stop = min(@visited else needle.low, @plot.last_total)
+
+  fn step_along(event: KeyEvent) {
+    move = list_keys.move_for(event.key, :row) else return
+    event.prevent_default()
+    at = list_keys.item_after(move, @tab_stop - 1, @plot.last_total, :stop, _ => true) else return
+    Window.focus("total-{at + 1}")
+  }
 
   <section class="chart panel" aria-label="Your odds">
     <header>
@@ -40,11 +52,19 @@ pub view Chart(needle: Needle, thread: List<Sides>, preview: List<Sides>, rolled
       <svg
         viewBox="0 0 100 100"
         preserveAspectRatio="none"
-        role="img"
+        role="group"
         aria-label="The chance of each total"
+        on.keydown={step_along(event)}
       >
         for total in 1..=@plot.last_total {
-          <Bar plot={@plot} odds={@odds} needle={needle} total={total}/>
+          <Bar
+            plot={@plot}
+            odds={@odds}
+            needle={needle}
+            total={total}
+            tabindex={if total == @tab_stop { 0 } else { -1 }}
+            on.focus={@visited = total}
+          />
         }
         if @has_preview { <path class="preview" d={@plot.outline(@next_odds)}/> }
       </svg>
@@ -57,11 +77,12 @@ pub view Chart(needle: Needle, thread: List<Sides>, preview: List<Sides>, rolled
   </section>
 }
 
-view Bar(plot: Plot, odds: Odds, needle: Needle, total: Int) {
+view Bar(plot: Plot, odds: Odds, needle: Needle, total: Int, ...g) {
   live count = odds.counts.get(total) else 0
   live height = plot.height(odds, total)
+  live label = "Total {total}: {@count.with_commas()} of {odds.rolls().with_commas()}"
 
-  <g data-tip="Total {total}: {@count.with_commas()} of {odds.rolls().with_commas()}">
+  <g id="total-{total}" role="img" aria-label={@label} data-tip={@label} ...>
     <rect class="column" x={plot.left(total)} width={plot.width(1)} height="100"/>
     <rect
       class="bar {needle.fit(total).name}"

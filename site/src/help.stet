@@ -65,6 +65,7 @@ pub view Help() {
       <details>
         <summary>"Keys"</summary>
         <p>"Tab to a rope, move the cut with ← and →, and press Enter."</p>
+        <p>"In the chart, ← and → show how many rolls give each total."</p>
         <shortcuts.Sheet commands={commands}/>
       </details>
       <button class="primary big" on.click={@is_open = false}>"To work"</button>
