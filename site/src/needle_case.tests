@@ -26,6 +26,22 @@ test "each needle says what became of it, or what this roll would do to it" {
   expect text(tab, "#chance") == "0%" and tab.is_disabled("Roll the thread")
 }
 
+test "the bench doesn't save rope for a needle that's out of reach" {
+  var day = new_day()
+  roll(edit day, [0, 1, 2, 3], [1, 1, 1, 1])
+  day.pass()
+  day.pass()
+  day.make(:trim(0, 9))
+  day.make(:split(0, 2))
+  day.make(:toggle(1))
+  tab = open_with(day)
+  expect text(tab, ".slot small")
+    .ends_with("On offer | Out of reach | Lost if you roll | Out of reach")
+  expect text(tab, "#left") == "That leaves 2 for 1 more needle."
+  tab.click("Pass this needle")
+  expect text(tab, "#left") == "It's the last needle, so there's no need to save any."
+}
+
 test "the purse and the needles wait for the dice to land" {
   var day = new_day()
   day.pass()
