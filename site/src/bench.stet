@@ -2,6 +2,7 @@
 import icons { Icon }
 import ./game { Game }
 import ./hands
+import ./ledger
 import ./play
 import ./rope
 import ./strand_view { StrandView }
@@ -33,7 +34,7 @@ pub view Bench() {
 view Budget(day: Game) {
   live used = day.thread().sum()
   live owned = rope.total_sides(day.strands)
-  live to_come = day.needles.size - day.outcomes.size - 1
+  live to_come = ledger.needles_to_come(day)
 
   <div class="budget">
     <p id="cost">

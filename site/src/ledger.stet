@@ -109,6 +109,15 @@ pub fn standing(day: Game, at: Int) -> Standing {
   if needle.is_in_reach(rope.spare(day.strands)) { :waiting } else { :at_risk }
 }
 
+// How many needles after the one on offer are worth saving rope for.
+pub fn needles_to_come(day: Game) -> Int {
+  require day.outcomes.size < day.needles.size
+  spec later = day.needles[day.outcomes.size + 1..]
+  claim result == later.count(needle => needles.some_roll_fits(needle, day.strands))
+
+  day.needles.size - day.outcomes.size - 1
+}
+
 fn final_standing(needle: Needle, outcome: Outcome) -> Standing {
   match outcome {
     :passed => :passed
