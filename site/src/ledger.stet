@@ -115,7 +115,15 @@ pub fn needles_to_come(day: Game) -> Int {
   spec later = day.needles[day.outcomes.size + 1..]
   claim result == later.count(needle => needles.some_roll_fits(needle, day.strands))
 
-  day.needles.size - day.outcomes.size - 1
+  var found = 0
+  for at, needle in day.needles[day.outcomes.size + 1..] {
+    invariant found == later[..at].count(other => needles.some_roll_fits(other, day.strands))
+
+    proof needles.reach_is_exact(needle, day.strands)
+    if needle.is_in_reach(day.strands) { found += 1 }
+  }
+
+  found
 }
 
 fn final_standing(needle: Needle, outcome: Outcome) -> Standing {
