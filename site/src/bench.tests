@@ -25,6 +25,14 @@ test "a die under the pointer previews picking it" {
   expect text(tab, "#next-chance") == ""
 }
 
+test "a preview that runs off the chart's right edge is still shaded down to the axis" {
+  tab = open_tab("/")
+  tab.hover("Strand 2, d20")
+
+  // A total of 30 has 11 rolls in 400, and the chart is 20% high.
+  expect (tab.attribute(css("path.preview"), "d") else "").ends_with("V 86.25 H 100.00 V 100")
+}
+
 test "a trim loses rope but no split, and Undo brings the rope back" {
   tab = open_tab("/")
   tab.click("Trim")
