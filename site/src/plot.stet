@@ -29,7 +29,7 @@ pub fn Plot.height(self, odds: Odds, total: Int) -> F64 {
   F64(odds.counts.get(total) else 0) * 10_000.0 / F64(odds.rolls()) / F64(@top_percent)
 }
 
-// An SVG path along the tops of the bars.
+// An SVG path along the tops of the bars. It starts and ends on the axis, so that it can be filled.
 pub fn Plot.outline(self, odds: Odds) -> Text {
   var path = "M 0 100"
   for total in 1..=@last_total {
@@ -37,7 +37,7 @@ pub fn Plot.outline(self, odds: Odds) -> Text {
     path.add(" V {top.to_fixed(2)} H {@width(total).to_fixed(2)}")
   }
 
-  path
+  path + " V 100"
 }
 
 pub fn Plot.ticks(self) -> List<Int> {
