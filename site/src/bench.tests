@@ -1,5 +1,5 @@
 import test_tabs { css, open_blank_tab, open_tab }
-import ./helpers { aim, press_rope, rope_of, strands, text }
+import ./helpers { aim, new_day, open_with, press_rope, rope_of, strands, text }
 
 with test_tabs
 
@@ -109,4 +109,23 @@ test "a finger cuts where it lifts, and a tap cuts just once" {
   tab.finger_up()
   tab.tap(css(rope_of(3)))
   expect strands(tab) == "d6 d14 d10 d10 d20 d20 d20"
+}
+
+test "at any width, the rope stays where it is as the hint's words change" {
+  set_time_limit(180s)
+  tab = open_with(new_day().after(:split(0, 2)).after(:split(1, 2)).after(:split(2, 2)))
+  for width in [320, 390, 760, 900, 901, 950, 1000, 1050, 1280] {
+    tab.resize(width, 1200)
+    var tops = List<F64>()
+    for tool in ["Twist", "Trim", "Split"] {
+      tab.click(tool)
+      tops.push(tab.bounding_box(css("#strands")).y)
+
+      // This is too fine to cut, and the hint says so.
+      tab.hover(css(rope_of(1)))
+      tops.push(tab.bounding_box(css("#strands")).y)
+    }
+
+    expect tops.min() == tops.max()
+  }
 }
