@@ -21,18 +21,18 @@ header, footer { display: flex; flex-wrap: wrap; align-items: center; gap: 0.5re
 .segmented [aria-pressed="true"] { background: var(--ink); color: white }
 #splits { padding: 0.15rem 0.7rem; border-radius: 1rem; background: #dcece3; color: #14583f; white-space: nowrap }
 #splits.spent { background: #f6ddd6; color: #962718 }
-#hint { flex: 1; color: var(--muted-foreground); font-size: 0.9rem; line-height: 1.15rem }
+
+/* The hint keeps its height as its words change, so that the rope doesn't move under a finger. */
+#hint { flex: 1; align-content: center; height: 2.3rem; color: var(--muted-foreground); font-size: 0.9rem; line-height: 1.15rem }
 #hint.refused { color: var(--thread) }
 .undo { margin-inline-start: auto }
 .budget { flex: 1 1 16rem; line-height: 1.3 }
 #left { color: var(--muted-foreground); font-size: 0.85rem }
 
-/* The hint keeps its height as its words change, so that the rope doesn't move under a finger. */
 @media (max-width: 900px) {
   header { display: grid; grid-template-columns: auto 1fr auto }
   #splits, #hint { grid-column: span 2 }
   #splits { justify-self: end }
-  #hint { align-content: center; height: 2.3rem }
 }
 
 @media (max-width: 760px) {
