@@ -24,6 +24,13 @@ pub fn roll(edit day: Game) -> Attempt? {
       and is_thrown(attempt.dice, (old day).thread())
   }
 
+  // It takes just the thread, and settles no other needle that's in reach.
+  claim if result is not none {
+    day.strands == (old day.strands).filter(strand => not strand.is_picked)
+      and day.splits == old day.splits + 3
+      and game.skips_the_rest(day.outcomes, old day.outcomes.size)
+  }
+
   if not can_roll(day) { return none }
   needle = try day.offered()
   thrown = throw(day.thread())

@@ -109,18 +109,23 @@ pub spec fn keeps_rolls(was: Game, now: Game) -> Bool {
   }
 }
 
-pub fn Game.make(edit self, move: Move) fails Refusal {
-  spec is_affordable = move is not :split(_, _) or old @splits > 0
-  spec keeps_reach = (old self).offered() is some(next)
-    and rope.reworked(old @strands, move) is some(after)
+spec fn cost(move: Move) -> Int {
+  if move is :split(_, _) { 1 } else { 0 }
+}
+
+// A move has to be paid for, and to leave the needle on offer in reach.
+spec fn allows(day: Game, move: Move) -> Bool {
+  cost(move) <= day.splits
+    and day.offered() is some(next)
+    and rope.reworked(day.strands, move) is some(after)
     and next.is_in_reach(after)
-  claim succeeds == (is_affordable and keeps_reach)
+}
+
+pub fn Game.make(edit self, move: Move) fails Refusal {
+  claim succeeds == allows(old self, move)
   claim if fails { identical(self, old self) }
   claim if succeeds { rope.reworked(old @strands, move) == @strands }
-  claim if succeeds {
-    @splits == old @splits - (if move is :split(_, _) { 1 } else { 0 })
-  }
-
+  claim if succeeds { @splits == old @splits - cost(move) }
   claim @needles == old @needles and @outcomes == old @outcomes
 
   needle = @offered() else fail Refusal.day_is_over
@@ -134,7 +139,10 @@ pub fn Game.make(edit self, move: Move) fails Refusal {
   @strands = strands
 }
 
+// The page makes and previews every move through this, so it promises all that `make` does.
 pub fn Game.after(self, move: Move) -> Game {
+  claim succeeds == allows(self, move)
+  claim if succeeds { result.splits == @splits - cost(move) }
   claim if succeeds { rope.reworked(@strands, move) == result.strands }
   claim if succeeds { result.needles == @needles and result.outcomes == @outcomes }
 

@@ -91,6 +91,10 @@ pub fn standing(day: Game, at: Int) -> Standing {
   claim (result is :passed) == (day.outcomes.get(at) == Outcome.passed)
   claim (result is :missed(_))
     == (day.outcomes.get(at) is some(:rolled(_)) and earned(day, at) == 0)
+  claim if result is :threaded(total) | :missed(total) {
+    day.outcomes.get(at) is some(:rolled(dice)) and total == dice.sum(die => die.face)
+  }
+
   claim if result is :out_of_reach { not could_fit }
   claim (result is :waiting) == (is_to_come and could_fit and could_fit_later)
   claim (result is :at_risk) == (is_to_come and could_fit and not could_fit_later)
