@@ -15,3 +15,11 @@ test "a perfect day pays 100 coins" { expect Kind.all.sum(kind => kind.coins) ==
 test "a deal has one eye for each needle" (seed: Int) {
   expect deal_eyes(seed).sorted() == [6, 7, 8, 9, 10, 11, 12] and Kind.all.size == 7
 }
+
+test "each needle is dealt each eye about as often as the others" {
+  deals = List.filled_by(1400, seed => deal_eyes(seed))
+  for at in 0..7 {
+    // 200 are expected, give or take 13.
+    for low in 6..=12 { expect 140 <= deals.count(eyes => eyes[at] == low) <= 260 }
+  }
+}

@@ -118,3 +118,15 @@ test "a tab that missed a better day doesn't lower the best score" {
   tab.click("Pass this needle")
   expect text(tab, "#best") == "Best day: 64 coins" and tab.stored(:unsent, "best") == "64"
 }
+
+test "each new day has a deal of its own" {
+  tab = open_tab("/")
+  var deals = Set<Text>()
+  for _ in 0..4 {
+    tab.click("New day")
+    tab.click("Start over")
+    deals.add(text(tab, ".slot .range"))
+  }
+
+  expect deals.size == 4
+}
