@@ -9,6 +9,16 @@ A dice game about controlling spread, in HTML and SVG. A giant tailor has five d
 
 It's written in Stet, whose pages are experimental. It has been tried only in Chromium.
 
+## Questions for the owner
+
+The brief doesn't settle these. Each says what the game does today, and then the alternative.
+
+- **Should splits be rationed?** A fourth split for the first needle is refused, though the brief only says that you may split. Without the ration, shredding the rope would be the best play.
+- **Should the first day count toward the best score?** Its eyes start at 6 twice and never at 12, so it needs less rope than any other, and "Same needles again" repeats it. It could be an ordinary deal.
+- **Should a day that's given up count toward it?** Its coins are dropped, though passing its other needles would have kept them.
+- **Should the chart widen for a preview?** It keeps its axis, so the highest totals of a preview can be cut off. The eye and the previewed chance always show.
+- **Should a roll be allowed when it can't be saved?** It is, with a notice, so a player who reloads in spite of the browser's question gets the rope back. Refusing it would stop the game in a browser that allows no storage.
+
 ## How to play
 
 - **Press a die** to put its strand in the thread, or to take it out.
@@ -16,7 +26,9 @@ It's written in Stet, whose pages are experimental. It has been tried only in Ch
 - **Point at a bar** of the chart to see how many rolls give its total. By keyboard, Tab to the chart and use the arrows.
 - **Roll the thread,** which uses it up whether it hits or misses, or pass the needle and keep your rope. A thread that can't fit can't be rolled.
 
-Undo takes back moves and passes, as far as the last roll or reload. The day and your best score are kept in the browser.
+Undo takes back moves and passes, up to 1,000 of them, as far as the last roll, reload or change in another tab. New day asks first, unless the takings are on show.
+
+The day and your best score are kept in the browser, and outlast its being killed. A save that fails is tried again every two seconds, and until it works the browser asks before you leave.
 
 ## What the brief left open
 
@@ -33,16 +45,16 @@ These are **proved**, in the files of site/src that are named. A proof is about 
 - **Counts** (odds.stet, needles.stet). For any thread that a day can have, the count for each total is exactly the number of rolls that give it, and so are the counts below, inside and above the eye. Those three add up to the product of the sides, and none overflows.
 - **Percentages** (wording.stet). Only the impossible is written "0%", and only the certain "100%". The rounding is to the nearest tenth. Writing out its digits is only tested.
 - **Dice** (dice.stet, app.stet). A roll has one die for each strand of the thread, and each die has one draw of its own, over all of its faces. A thread can be rolled just when it could fit. Nothing on the page records a roll in another way.
-- **Needles** (needles.stet, game.stet, ledger.stet). One is on offer only if some roll of some of the remaining strands would fit it, and is skipped only if none would. A later one is "lost if you roll" just when it's in reach now, and the spare strands couldn't fit it. Each eye is narrower than those before it, and pays more. A deal has each lower end once.
-- **Rope and splits** (game.stet). A day begins with five d20s and three splits. A roll takes away just the picked strands, and the rope that's left and the rope that's been rolled never add up to more than 100 sides. A split needs and costs one of your splits, and each roll or pass adds three to those that you have.
-- **Verdicts and coins** (needles.stet, wording.stet, ledger.stet). A total is too short if it's below the eye, and too long if it's above, and the verdict says which and by how much. A roll earns the needle's coins if its total is in the eye, and otherwise none. The purse is the sum of those, and is at most 100.
+- **Needles** (needles.stet, game.stet, ledger.stet). One is on offer only if some roll of some of the remaining strands would fit it, and is skipped only if none would. A later one is "lost if you roll" just when it's in reach now, and the spare strands couldn't fit it. The needles that the bench counts as still to come are the later ones that some roll could fit. Each eye is narrower than those before it, and pays more. A deal has each lower end once. That it's shuffled is only tested.
+- **Rope and splits** (game.stet). A day begins with five d20s and three splits. A roll takes away just the picked strands and settles no other needle that's in reach, and the rope that's left and the rope that's been rolled never add up to more than 100 sides. A split needs and costs one of your splits, and each roll or pass adds three to those that you have.
+- **Verdicts and coins** (needles.stet, wording.stet, ledger.stet). A total is too short if it's below the eye, and too long if it's above, and the verdict says which and by how much. A roll earns the needle's coins if its total is in the eye, and otherwise none. The total that the case gives for a needle is the sum of its faces. The purse is the sum of those, and is at most 100.
 - **No roll is taken back** (game.stet, play.stet, app.stet). A move, a roll or a pass leaves the earlier outcomes as they were. Every day that the page passes to `play.save` keeps the rolls of the one that it's to replace, unless it comes from the summary's buttons or New day, which start over. Only that function and Mute can write to storage. This rests on Stet's experimental model of a page. The few lines of `play.save` itself are only tested.
 
 These are **checked at run time**:
 
 - Undo's history can't be seen by a proof. So each Undo checks that its day has all the rolls, and panics if it doesn't. The proof above relies on that check.
 - A day is saved only over the one that the player saw. A tab that has missed another's save catches up, and its press does nothing else.
-- A saved day is checked as it's read, and is replaced by a first day if it has too much rope, too many splits or strands for the needles so far, or a needle that was wrongly offered or skipped. A saved best score that's outside 0 to 100 counts as 0. That doesn't stop anyone from writing a likely day or score by hand.
+- A saved day is checked as it's read, and is replaced by a first day if it has too much rope, too many splits or strands for the needles so far, a needle on offer that its rope can't reach, or a skipped one that the rope that's left could. The rest of its past isn't checked, such as whether a thread could have been rolled. A saved best score that's outside 0 to 100 counts as 0. So anyone can write a day or a score by hand. Where an earlier release left a day or a score, that stands in for the first day or the 0.
 
 These are **only tested**:
 
@@ -52,9 +64,14 @@ These are **only tested**:
 - That a press of Roll throws just once, and shows the faces that it saves. In 200 rolls on the page, a d20 has to show every face, and hit about as often as the chart says.
 - That a day isn't given up without asking.
 - The average takings, and that the best score never falls.
-- Saving and reloading, and two tabs that take turns, including one that has missed a save.
+- Saving and reloading, a save that fails, and two tabs that take turns, including one that has missed a save. A killed browser is only imitated, and a real one was tried by hand.
+- That the keyboard can reach every tip.
 
-The proof of the dice takes it that Stet's `Random` is fair, and no test listens to the sounds. A roll can still be lost with the browser's storage: by a reload while that's full, or if two tabs save within a few milliseconds.
+The proof of the dice takes it that Stet's `Random` is fair, and no test listens to the sounds. A roll can still be lost with the browser's storage:
+
+- By leaving while it can't be saved.
+- If two tabs save within a few milliseconds, when both end up with one of the two days.
+- If another tab saves while this one's save is failing. This tab then plays on with its own day, and can't save it. A reload brings the other's.
 
 ## The code
 
