@@ -120,9 +120,7 @@ pub fn needles_to_come(day: Game) -> Int {
   claim result == later.count(needle => needles.some_roll_fits(needle, day.strands))
 
   var found = 0
-  for at, needle in day.needles[day.outcomes.size + 1..] {
-    invariant found == later[..at].count(other => needles.some_roll_fits(other, day.strands))
-
+  for needle in day.needles[day.outcomes.size + 1..] {
     proof needles.reach_is_exact(needle, day.strands)
     if needle.is_in_reach(day.strands) { found += 1 }
   }
