@@ -9,26 +9,27 @@ A dice game about controlling spread, in HTML and SVG. A giant tailor has five d
 
 It's written in Stet, whose pages are experimental. It has been tried only in Chromium.
 
-## Questions for the owner
-
-The brief doesn't settle these. Each says what the game does today, and then the alternative.
-
-- **Should splits be rationed?** A fourth split for the first needle is refused, though the brief only says that you may split. Without the ration, shredding the rope would be the best play.
-- **Should the first day count toward the best score?** Its eyes start at 6 twice and never at 12, so it needs less rope than any other, and "Same needles again" repeats it. It could be an ordinary deal.
-- **Should a day that's given up count toward it?** Its coins are dropped, though passing its other needles would have kept them.
-- **Should the chart widen for a preview?** It keeps its axis, so the highest totals of a preview can be cut off. The eye and the previewed chance always show.
-- **Should a roll be allowed when it can't be saved?** It is, with a notice, so a player who reloads in spite of the browser's question gets the rope back. Refusing it would stop the game in a browser that allows no storage.
-
 ## How to play
 
 - **Press a die** to put its strand in the thread, or to take it out.
 - **Press a rope** to split, twist or trim it. Hover, or slide a finger along it, and the chart previews the new odds. By keyboard, the arrows move the cut and Enter makes it.
 - **Point at a bar** of the chart to see how many rolls give its total. By keyboard, Tab to the chart and use the arrows.
 - **Roll the thread,** which uses it up whether it hits or misses, or pass the needle and keep your rope. A thread that can't fit can't be rolled.
+- **Splice a roll that falls short,** with one more strand and for half the coins, or let it go.
 
-Undo takes back moves and passes, up to 1,000 of them, as far as the last roll, reload or change in another tab. New day asks first, unless the takings are on show.
+Undo takes back moves, passes and letting go, up to 1,000 of them, as far as the last roll, reload or change in another tab. New day asks first, unless the takings are on show.
 
 The day and your best score are kept in the browser, and outlast its being killed. A save that fails is tried again every two seconds, and until it works the browser asks before you leave.
+
+## Splicing
+
+- **When.** If a needle's first roll is too short, and the rope that's left has at least as many sides as it fell short by, the needle stays open. Any other miss is final.
+- **The choice.** Back at the bench, you splice or "Let it go", which keeps the rope and makes it a miss. The tools work as usual, but a trim that would leave too little rope to close the gap is refused.
+- **The splice** is exactly one strand, whose face is added to the first total. It can't be rolled if it couldn't fit, or while several strands are picked. It's used up, hit or miss. A total in the eye earns half the needle's coins, rounded down, and there's no second splice.
+- **The odds** are those of the first total plus what's picked, against the same eye.
+- **Until the needle is settled,** its three new splits don't come, no later needle is offered or skipped, and the day isn't over. A reload or another tab finds it still open. Neither roll can be undone.
+- **In the takings** a splice has its own row. The average and the remark on luck go by first rolls alone. The rank and the best score count all coins.
+- A miss in a day that was saved before there were splices stays final.
 
 ## What the brief left open
 
@@ -36,6 +37,10 @@ The day and your best score are kept in the browser, and outlast its being kille
 - A strand has 2 to 20 sides.
 - A needle that's out of reach is skipped, and later ones may still be offered. A trim that would put the current needle out of reach is refused.
 - Everyone's first day is the same. After that the eyes' lower ends are a shuffle of 6 to 12.
+- The first day counts toward the best score. A day that's given up doesn't.
+- The chart keeps its axis for a preview, so a preview's highest totals can be cut off. The eye and the previewed chance always show.
+- A roll that can't be saved is still allowed, with a notice.
+- The giant suggests a split only if one split of a strand in the thread would raise its chance.
 
 ## The rules that it keeps
 
