@@ -89,6 +89,11 @@ pub fn Odds.rolls(self) -> Int { @short + @fitting + @long }
 
 pub fn Odds.chance(self) -> F64 { F64(@fitting) / F64(@rolls()) }
 
+// This compares the exact fractions, so that rounding can't make a tie look better.
+pub fn Odds.beats(self, other: Odds) -> Bool {
+  i128(@fitting) * other.rolls() > i128(other.fitting) * @rolls()
+}
+
 fn count_rolls(dice: [Sides]) -> List<Int> {
   proved require dice.sum() <= most_sides_counted
   claim never panics

@@ -2,6 +2,7 @@
 import ./game { Game }
 import ./ledger { Attempt }
 import ./needles { Needle }
+import ./rope
 
 pub type Mood = calm | worried | straining | glad | glum
 pub data Remark { mood: Mood, words: Text }
@@ -26,7 +27,7 @@ pub fn on_bench(day: Game) -> Remark {
     )
   }
 
-  if day.outcomes.is_empty() and day.thread() == [20] and day.splits > 0 {
+  if day.outcomes.is_empty() and day.thread() == [20] and would_split_help(day, needle) {
     return say(
       :calm,
       "Only ship's rope to sew with! Press the red rope to split it, and watch my odds.",
@@ -38,7 +39,6 @@ pub fn on_bench(day: Game) -> Remark {
 
 fn on_thread(day: Game, needle: Needle) -> Remark {
   odds = needle.odds(day.thread())
-  can_split = day.splits > 0 and day.thread().any(sides => sides >= 4)
   has_spare = day.strands.any(strand => not strand.is_picked)
 
   if odds.fitting == odds.rolls() { return say(:glad, "Even I can't miss with that.") }
@@ -58,11 +58,25 @@ fn on_thread(day: Game, needle: Needle) -> Remark {
   }
 
   if odds.chance() >= 0.7 { return say(:calm, "Now that's a fine thread.") }
-  if can_split {
+  if would_split_help(day, needle) {
     return say(:calm, "Still a bit frayed. Another split might tighten it.")
   }
 
   say(:calm, "It'll take some luck, but it could go through.")
+}
+
+// Whether one split that the player could make now would raise the thread's chance.
+fn would_split_help(day: Game, needle: Needle) -> Bool {
+  now = needle.odds(day.thread())
+  for index, strand in day.strands {
+    if not strand.is_picked { continue }
+    for cut in rope.fewest_sides..=strand.sides / 2 {
+      next = day.after(:split(index, cut)) catch _ { continue }
+      if needle.odds(next.thread()).beats(now) { return true }
+    }
+  }
+
+  false
 }
 
 fn on_takings(coins: Int) -> Remark {

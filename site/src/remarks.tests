@@ -1,5 +1,7 @@
 import ./game { Die }
 import ./helpers { new_day }
+import ./needles { EyeStart }
+import ./rope { Sides }
 
 test "the giant's advice follows the odds" {
   day = new_day()
@@ -28,4 +30,51 @@ test "he's glad only of a thread that went through" {
   })
 
   expect moods == [:glum, :glad, :glum]
+}
+
+// A fresh day with this thread picked, and a split in hand.
+fn day_with(low: EyeStart, thread: [Sides]) -> Game {
+  var day = Game([low, 6, 12, 6, 11, 8, 10])
+  for at, sides in thread {
+    if at > 0 { day.make(:toggle(at)) }
+    if sides < 20 { day.make(:trim(at, sides)) }
+  }
+
+  day
+}
+
+test "he suggests a split for d18 + d2, but not for 2d8 + d4, which none improves" {
+  expect on_bench(day_with(6, [18, 2])).words.contains("Another split")
+  expect on_bench(day_with(6, [8, 8, 4])).words == "It'll take some luck, but it could go through."
+}
+
+// Goes through every roll, and returns how many fit a Sail, and how many there are.
+fn tally(low: Int, thread: [Int]) -> (Int, Int) {
+  var totals: List<Int> = [0]
+  for sides in thread {
+    totals = totals.flat_map(total => List.filled_by(sides, at => total + at + 1))
+  }
+
+  (totals.count(total => low <= total < low + 8), totals.size)
+}
+
+type Thread = List<Sides> where 1 <= it.size <= 3
+
+test "he suggests a split only if a list of every roll shows that one helps" (
+  low: EyeStart,
+  thread: Thread,
+) {
+  dice = thread.map(sides => Int(sides))
+  (fitting, rolls) = tally(low, dice)
+  var helps = false
+  for at, sides in dice {
+    for cut in 2..sides - 1 {
+      (next_fitting, next_rolls) = tally(low, dice[..at] + [cut, sides - cut] + dice[at + 1..])
+      if next_fitting * rolls > fitting * next_rolls { helps = true }
+    }
+  }
+
+  day = day_with(low, thread)
+  expect would_split_help(day, day.needles[0]) == helps
+  expect helps or not on_bench(day).words.contains("split")
 }
