@@ -129,3 +129,25 @@ test "at any width, the rope stays where it is as the hint's words change" {
     expect tops.min() == tops.max()
   }
 }
+
+test "the hint invites a split only while there's one left" {
+  tab = open_with(new_day().after(:split(4, 10)).after(:split(3, 10)))
+  expect text(tab, "#hint").starts_with("Press a rope to split it there.")
+  tab.press_in(css(rope_of(1)), "enter")
+  expect text(tab, "#hint")
+    == "Press a die to put it in the thread, or take it out. You can still twist or trim."
+  tab.click("Trim")
+  expect text(tab, "#hint").starts_with("Press a rope to cut off its end.")
+}
+
+test "a rope's label offers no cut that it's too fine for" {
+  tab = open_with(new_day().after(:trim(0, 2)).after(:trim(1, 3)).after(:trim(2, 4)))
+  expect [1, 2, 3].map(strand => tab.name_of(css(rope_of(strand)))) == [
+    "Strand 1 is too fine to split",
+    "Strand 2 is too fine to split",
+    "Split strand 3 after 2 of its 4 sides",
+  ]
+  tab.click("Trim")
+  expect [1, 2].map(strand => tab.name_of(css(rope_of(strand))))
+    == ["Strand 1 is too fine to trim", "Trim strand 2 to 2 of its 3 sides"]
+}

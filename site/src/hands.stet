@@ -28,7 +28,13 @@ live objection: Text? = if @considered is some(move) { objection_to(move) } else
 pub live is_refused = @objection is not none
 
 pub live hint: Text = @objection
-  else if @held is not none { "Now press the rope to twist it with." } else { @tool.hint }
+  else if @held is not none {
+    "Now press the rope to twist it with."
+  } else if @tool == :split and play.shown.splits == 0 {
+    "Press a die to put it in the thread, or take it out. You can still twist or trim."
+  } else {
+    @tool.hint
+  }
 
 // The thread as the move under the pointer would leave it.
 pub live preview = if @considered is some(move) {

@@ -48,6 +48,8 @@ view Rope(index: Int, sides: Int) {
   <button
     class="plain rope"
     aria-label={match hands.tool {
+      :split if sides < 2 * rope.fewest_sides => "Strand {index + 1} is too fine to split"
+      :trim if sides == rope.fewest_sides => "Strand {index + 1} is too fine to trim"
       :split => "Split strand {index + 1} after {@cut} of its {sides} sides"
       :trim => "Trim strand {index + 1} to {@cut} of its {sides} sides"
       :twist => "Twist strand {index + 1}"
