@@ -6,6 +6,7 @@ header { display: flex; justify-content: space-between; gap: 1rem; min-height: 4
 .chances { display: grid; flex: 0 0 7rem; align-content: start; text-align: end; white-space: nowrap }
 .chances span { color: var(--muted-foreground); line-height: 1.4rem }
 #chance { font: 700 2.3rem/1 var(--font-heading); color: var(--through) }
+#chance.hopeless { color: var(--muted-foreground) }
 #next-chance { color: var(--ink); font-weight: 700; font-size: 1.15rem }
 
 .short { --tone: var(--short) }
@@ -38,11 +39,11 @@ g:focus-visible .column { stroke: var(--ink); stroke-width: 2; vector-effect: no
   pointer-events: none;
 }
 
-/* The total that was rolled hangs down as a thread, into the eye or onto the steel. */
+/* The total that was rolled hangs down as a thread, and stops above the eye's numbers. */
 .rolled {
   position: absolute;
   z-index: 1;
-  inset-block: 0 -1.3rem;
+  inset-block: 0 calc(-0.25rem - 7px);
   width: 3px;
   border-radius: 2px;
   background: var(--thread);

@@ -38,7 +38,9 @@ pub view Chart(needle: Needle, thread: List<Sides>, preview: List<Sides>, rolled
         </p>
       </div>
       <p class="chances">
-        <strong id="chance">{percent(@odds.fitting, @odds.rolls())}</strong>
+        <strong id="chance" class.hopeless={@odds.fitting == 0}>
+          {percent(@odds.fitting, @odds.rolls())}
+        </strong>
         if @has_preview {
           <span id="next-chance">"→ {percent(@next_odds.fitting, @next_odds.rolls())}"</span>
         } else {

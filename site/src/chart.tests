@@ -85,3 +85,27 @@ test "a bar's count can be read with just a keyboard" {
   wait(1s)
   expect tab.texts(role(:tooltip)) == ["Total 8: 7 of 400"]
 }
+
+test "a roll's line reaches the eye, and leaves its numbers clear" {
+  var day = new_day()
+  day.pass()
+  day.make(:trim(0, 12))
+  for at in 0..5 { day.make(:split(at, 2)) }
+
+  tab = open_with(day)
+  tab.click("Roll the thread")
+  wait(2s)
+  line = tab.bounding_box(css(".rolled"))
+  expect line.overlaps(tab.bounding_box(css(".axis .eye")))
+  numbers = tab.bounding_boxes(css(".axis .eye b"))
+  expect numbers.size == 7 and not numbers.any(box => box.overlaps(line))
+}
+
+test "a chance of 0% isn't shown in the color of success" {
+  tab = open_with(new_day().after(:trim(1, 6)))
+  expect text(tab, "#chance:not(.hopeless)") == "40%"
+  tab.click("Strand 1, d20")
+  expect text(tab, "#chance.hopeless") == "0%"
+  tab.click("Strand 2, d6")
+  expect text(tab, "#chance.hopeless") == "0%"
+}
