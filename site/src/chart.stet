@@ -114,7 +114,7 @@ view Axis(plot: Plot, needle: Needle) {
 }
 
 view Legend(odds: Odds) {
-  <ul class="legend" class.unused={odds.counts.size == 1}>
+  <ul class="legend" class.unused={not odds.has_dice()}>
     <li class="short">"Too short " <b>{percent(odds.short, odds.rolls())}</b></li>
     <li class="through">"Through " <b>{percent(odds.fitting, odds.rolls())}</b></li>
     <li class="long">"Too long " <b>{percent(odds.long, odds.rolls())}</b></li>

@@ -59,19 +59,23 @@ pub fn Needle.fit(self, total: Int) -> Fit {
   if total < @low { :short } else if total <= @high() { :through } else { :long }
 }
 
-pub fn Needle.odds(self, thread: [Sides]) -> Odds {
+// The thread's faces are added to `start`, which for a splice is the first roll's total.
+pub fn Needle.odds(self, thread: [Sides], start: Size = 0) -> Odds {
+  spec low = @low - start
+
   // The odds count the same totals that `Attempt.coins` pays for.
-  claim result.fitting == odds.ways_between(thread, @low, @low + @kind.width - 1, thread.sum())
+  claim result.fitting == odds.ways_between(thread, low, low + @kind.width - 1, thread.sum())
 
   // Each bar is the count for its own total, and the legend's other two figures lie on either side
   // of the eye.
-  claim result.counts.size == thread.sum() + 1
-  claim every total, count in result.counts { count == odds.ways(thread, total) }
-  claim result.short == odds.ways_between(thread, 0, @low - 1, thread.sum())
-  claim result.long == odds.ways_between(thread, @low + @kind.width, thread.sum(), thread.sum())
+  claim result.counts.size == start + thread.sum() + 1
+  claim every total, count in result.counts { count == odds.ways(thread, total - start) }
+  claim result.short == odds.ways_between(thread, 0, low - 1, thread.sum())
+  claim result.long == odds.ways_between(thread, low + @kind.width, thread.sum(), thread.sum())
   claim result.rolls() == odds.product(thread)
 
-  Odds(thread, @low, @high())
+  alone = Odds(thread, @low - start, @high() - start)
+  Odds { ..alone, counts: List.filled(start, 0) + alone.counts }
 }
 
 pub fn Needle.is_in_reach(self, strands: [Strand]) -> Bool { @low <= total_sides(strands) }

@@ -23,3 +23,9 @@ test "each needle is dealt each eye about as often as the others" {
     for low in 6..=12 { expect 140 <= deals.count(eyes => eyes[at] == low) <= 260 }
   }
 }
+
+test "a splice's odds are those of the first total plus its strand, against the same eye" {
+  found = Needle { kind: :sail, low: 7 }.odds([20], start: 4)
+  expect found.counts == List.filled(5, 0) + List.filled(20, 1)
+  expect (found.short, found.fitting, found.long) == (2, 8, 10)
+}

@@ -87,6 +87,9 @@ pub spec fn ways_between(dice: [Sides], low: Int, high: Int, last: Int) -> Int {
 
 pub fn Odds.rolls(self) -> Int { @short + @fitting + @long }
 
+// With no dice there's just one way to fall, and any die has more.
+pub fn Odds.has_dice(self) -> Bool { @rolls() > 1 }
+
 pub fn Odds.chance(self) -> F64 { F64(@fitting) / F64(@rolls()) }
 
 // This compares the exact fractions, so that rounding can't make a tie look better.

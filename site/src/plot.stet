@@ -14,9 +14,10 @@ pub fn Plot.new(odds: Odds, preview: Odds) -> Plot {
   }
 }
 
-// A thread with no strands has only the total 0, which isn't drawn.
+// A thread with no strands has only the total that it starts from, which gets no bar.
 fn tallest_percent(odds: Odds) -> F64 {
-  F64(odds.counts[1..].max() else 0) * 100.0 / F64(odds.rolls())
+  if not odds.has_dice() { return 0.0 }
+  F64(odds.counts.max() else 0) * 100.0 / F64(odds.rolls())
 }
 
 pub fn Plot.width(self, totals: Int) -> F64 { F64(totals) * 100.0 / F64(@last_total) }
@@ -26,6 +27,7 @@ pub fn Plot.left(self, total: Int) -> F64 { @width(total - 1) }
 pub fn Plot.middle(self, total: Int) -> F64 { @left(total) + @width(1) / 2.0 }
 
 pub fn Plot.height(self, odds: Odds, total: Int) -> F64 {
+  if not odds.has_dice() { return 0.0 }
   F64(odds.counts.get(total) else 0) * 10_000.0 / F64(odds.rolls()) / F64(@top_percent)
 }
 

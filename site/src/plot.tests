@@ -1,3 +1,4 @@
+import ./needles { Needle }
 import ./rope { Sides }
 
 type Thread = List<Sides> where 1 <= it.size <= 5
@@ -43,4 +44,10 @@ test "a preview shades as much of the chart as its bars would" (thread: Thread, 
 
   // The path is rounded to hundredths, in a chart whose area is 10,000.
   expect (try filled_area(plot.outline(preview)) - bars).abs() < 2.0
+}
+
+test "a first total with nothing picked has no bar, and doesn't stretch the scale" {
+  odds = Needle { kind: :sail, low: 7 }.odds([], start: 4)
+  plot = Plot(odds, odds)
+  expect plot.top_percent == 20 and plot.height(odds, 4) == 0.0
 }
