@@ -1,4 +1,5 @@
 import test_tabs { css, open_tab, wait }
+import ./helpers { settle }
 
 with test_tabs
 
@@ -19,7 +20,7 @@ test "every screen fits a small phone" {
   tab.click("Roll the thread")
   wait(2s)
   expect not tab.overflows_horizontally(css("html"))
-  tab.click("Next needle")
+  settle(tab)
   for _ in 0..6 { tab.click("Pass this needle") }
 
   expect tab.is_visible("Start a new day") and not tab.overflows_horizontally(css("html"))

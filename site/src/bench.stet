@@ -9,6 +9,8 @@ import ./strand_view { StrandView }
 import ./tools { Tool }
 
 pub view Bench() {
+  live is_open = play.shown.is_open()
+
   <section class="bench panel" aria-label="Your rope" class.covered={not play.is_at_bench}>
     <Toolbar/>
     <ul id="strands" class="strands" tabindex="-1">
@@ -19,13 +21,20 @@ pub view Bench() {
     <footer>
       <Budget day={play.shown}/>
       <button
-        data-tip="Keep your rope and splits, and go on to the next needle"
+        data-tip={
+          if @is_open {
+            "Keep your rope, and count this needle as a miss"
+          } else {
+            "Keep your rope and splits, and go on to the next needle"
+          }
+        }
         on.click={play.pass()}
       >
-        "Pass this needle"
+        if @is_open { "Let it go" } else { "Pass this needle" }
       </button>
       <button class="primary big" disabled={not play.can_roll} on.click={play.roll()}>
-        <Icon name={icons.dices}/>"Roll the thread"
+        <Icon name={icons.dices}/>
+        if @is_open { "Roll the splice" } else { "Roll the thread" }
       </button>
     </footer>
   </section>

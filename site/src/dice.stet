@@ -1,16 +1,18 @@
 // Rolls the thread. This is the one place where faces come from.
-import ./game { Die, Game, Outcome }
+import ./game { Die, Game }
 import ./ledger { Attempt }
 import ./rope { Sides }
 
-// A thread that can't fit would only waste rope, so it can't be rolled.
+// A thread that can't fit would only waste rope, so it can't be rolled. A splice is one strand.
 pub fn can_roll(day: Game) -> Bool {
   claim result
     == (day.offered() is some(next)
-      and day.thread().size <= next.high()
-      and next.low <= day.thread().sum())
+      and day.start() + day.thread().size <= next.high()
+      and next.low <= day.start() + day.thread().sum()
+      and (not day.is_open() or day.thread().size == 1))
 
-  day.offered() is some(needle) and needle.odds(day.thread()).fitting > 0
+  if day.is_open() and day.thread().size != 1 { return false }
+  day.offered() is some(needle) and needle.odds(day.thread(), start: day.start()).fitting > 0
 }
 
 // Returns the roll that it has recorded in the day, or none if the thread can't be rolled.
@@ -20,22 +22,21 @@ pub fn roll(edit day: Game) -> Attempt? {
   claim day.outcomes.starts_with(old day.outcomes) and day.needles == old day.needles
   claim if result is some(attempt) {
     attempt.needle == (old day).offered()
-      and day.outcomes.get(old day.outcomes.size) == Outcome.rolled(attempt.dice)
+      and attempt.start == game.total(old day.open_roll)
+      and game.records_roll(old day, attempt.dice, day)
       and is_thrown(attempt.dice, (old day).thread())
   }
 
-  // It takes just the thread, and settles no other needle that's in reach.
+  // It takes just the thread.
   claim if result is not none {
     day.strands == (old day.strands).filter(strand => not strand.is_picked)
-      and day.splits == old day.splits + 3
-      and game.skips_the_rest(day.outcomes, old day.outcomes.size)
   }
 
   if not can_roll(day) { return none }
   needle = try day.offered()
-  thrown = throw(day.thread())
-  day.roll(thrown)
-  Attempt { needle, dice: thrown }
+  attempt = Attempt { needle, dice: throw(day.thread()), start: day.start() }
+  day.roll(attempt.dice)
+  attempt
 }
 
 // Each die has had one draw of its own, from as many numbers as it has sides, and each number is

@@ -11,44 +11,74 @@ pub const splits_per_needle = 3
 // A strand that has been rolled.
 pub data Die { sides: Sides, face: Int } where 1 <= face <= sides
 
-pub type Outcome = rolled(List<Die>) | passed | out_of_reach
+pub fn total(dice: [Die]) -> Int { dice.sum(die => die.face) }
+
+// A short roll that was let go is just `rolled`, like any other miss.
+pub type Outcome =
+  | rolled(List<Die>)
+  | spliced(first_roll: List<Die>, splice: Die)
+  | passed
+  | out_of_reach
 
 pub fn Outcome.sides_used(self) -> Int {
-  if self is :rolled(dice) { dice.sum(die => die.sides) } else { 0 }
+  match self {
+    :rolled(dice) => dice.sum(die => die.sides)
+    :spliced(dice, splice) => dice.sum(die => die.sides) + splice.sides
+    else => 0
+  }
 }
 
 fn Outcome.dice_used(self) -> Int {
-  if self is :rolled(dice) { dice.size } else { 0 }
+  match self {
+    :rolled(dice) => dice.size
+    :spliced(dice, _) => dice.size + 1
+    else => 0
+  }
 }
 
 pub type Refusal = day_is_over | impossible | no_splits | needle_out_of_reach
 
 // `outcomes` has one item for each needle that's done with, so the next needle is the one on offer.
+// While that one is open for a splice, `open_roll` has its first roll, and otherwise it's empty.
 pub type Game {
   pub readonly needles: List<Needle>,
   pub readonly strands: List<Strand>,
   pub readonly splits: Size,
   pub readonly outcomes: List<Outcome>,
+  pub readonly open_roll: List<Die> = [],
 }
   claim @needles.size == Kind.all.size and @outcomes.size <= @needles.size
   claim every at, needle in @needles { Int(needle.kind) == at }
   // A needle is on offer only while the rope could fit it.
-  claim if @outcomes.size < @needles.size { @needles[@outcomes.size].is_in_reach(@strands) }
+  claim if @outcomes.size < @needles.size {
+    @needles[@outcomes.size].is_in_reach(@strands, start: total(@open_roll))
+  }
+  // Only a roll that fell short is left open or spliced, so no needle pays for both of its rolls.
+  claim if not @open_roll.is_empty() {
+    @outcomes.size < @needles.size and total(@open_roll) < @needles[@outcomes.size].low
+  }
+  claim every at, outcome in @outcomes {
+    if outcome is :spliced(first_roll, _) { 0 < total(first_roll) < @needles[at].low }
+  }
   // Rope never grows, so a needle that was skipped is still out of reach.
   claim every at, outcome in @outcomes {
     if outcome is :out_of_reach { not @needles[at].is_in_reach(@strands) }
   }
   // However the rope is worked, nobody gets to roll more of it than the day began with.
-  claim total_sides(@strands) + @outcomes.sum(outcome => outcome.sides_used()) <= starting_sides
-  // A day begins with three splits, and gains three for each needle that's rolled for or passed.
+  claim total_sides(@strands)
+      + @open_roll.sum(die => die.sides)
+      + @outcomes.sum(outcome => outcome.sides_used())
+    <= starting_sides
+  // A day begins with three splits, and gains three for each needle that's offered and settled.
   claim @splits <= splits_given(@outcomes)
   // Each strand beyond the first five, whether it's left or has been rolled, cost one of those.
-  claim @strands.size + @outcomes.sum(outcome => outcome.dice_used()) + @splits
+  claim @strands.size + @open_roll.size + @outcomes.sum(outcome => outcome.dice_used()) + @splits
     <= starting_strands + splits_given(@outcomes)
   // What's done stays done, and the needles never change.
   claim every method {
     @outcomes.starts_with(old @outcomes) and @needles == old @needles
   }
+  claim every method { keeps_rolls(old self, self) }
 
 spec fn splits_given(outcomes: [Outcome]) -> Int {
   3 + 3 * outcomes.count(outcome => outcome is not :out_of_reach)
@@ -61,7 +91,7 @@ pub Game is Json
 pub fn Game.new(eyes: [EyeStart]) -> Game {
   require eyes.size == Kind.all.size
   claim result.strands.map(strand => strand.sides) == [20, 20, 20, 20, 20]
-  claim result.splits == 3 and result.outcomes.is_empty()
+  claim result.splits == 3 and result.outcomes.is_empty() and result.open_roll.is_empty()
   claim result.needles.map(needle => needle.low) == eyes
 
   Game {
@@ -79,12 +109,18 @@ pub fn Game.new(eyes: [EyeStart]) -> Game {
 pub fn Game.offered(self) -> Needle? {
   claim (result is none) == (@outcomes.size == 7)
   claim if result is some(needle) { needle == @needles[@outcomes.size] }
-  claim if result is some(needle) { needles.some_roll_fits(needle, @strands) }
+  claim if result is some(needle) and not @is_open() { needles.some_roll_fits(needle, @strands) }
 
   needle = try @needles.get(@outcomes.size)
   proof needles.reach_is_exact(needle, @strands)
   needle
 }
+
+// Whether the needle on offer has had a first roll, and waits for a splice.
+pub fn Game.is_open(self) -> Bool { not @open_roll.is_empty() }
+
+// What the thread's faces will be added to.
+pub fn Game.start(self) -> Size { total(@open_roll) }
 
 pub fn Game.thread(self) -> List<Sides> {
   claim result.sum() <= odds.most_sides_counted
@@ -96,17 +132,43 @@ pub fn Game.thread(self) -> List<Sides> {
 pub fn Game.keeps_rolls_of(self, other: Game) -> Bool {
   claim result == keeps_rolls(other, self)
 
+  if other.is_open() and @first_roll(other.outcomes.size) != other.open_roll { return false }
   @needles == other.needles and every at, outcome in other.outcomes {
-    outcome is not :rolled(_) or @outcomes.get(at) == outcome
+    match outcome {
+      :rolled(dice) => @outcomes.get(at) == outcome or (at == @outcomes.size and @open_roll == dice)
+      :spliced(_, _) => @outcomes.get(at) == outcome
+      else => true
+    }
   }
 }
 
-pub spec fn keeps_rolls(was: Game, now: Game) -> Bool {
-  now.needles == was.needles and every at in 0..was.outcomes.size {
-    if was.outcomes[at] is :rolled(_) {
-      at < now.outcomes.size and now.outcomes[at] == was.outcomes[at]
-    }
+fn Game.first_roll(self, at: Int) -> List<Die> {
+  match @outcomes.get(at) {
+    some(:rolled(dice)) | some(:spliced(dice, _)) => dice
+    else => if at == @outcomes.size { @open_roll } else { [] }
   }
+}
+
+// A first roll may go from open to settled, or back if it was let go, but its dice never change.
+pub spec fn keeps_rolls(was: Game, now: Game) -> Bool {
+  now.needles == was.needles
+    and (not was.is_open() or is_still_there(was.open_roll, was.outcomes.size, now))
+    and every at in 0..was.outcomes.size {
+      match was.outcomes[at] {
+        :rolled(dice) => now.outcomes.get(at) == was.outcomes[at] or is_open_at(now, at, dice)
+        :spliced(_, _) => now.outcomes.get(at) == was.outcomes[at]
+        else => true
+      }
+    }
+}
+
+spec fn is_still_there(open_roll: [Die], at: Int, now: Game) -> Bool {
+  is_open_at(now, at, open_roll)
+    or (now.outcomes.get(at) is some(:rolled(dice) | :spliced(dice, _)) and dice == open_roll)
+}
+
+spec fn is_open_at(day: Game, at: Int, dice: [Die]) -> Bool {
+  at == day.outcomes.size and day.open_roll == dice
 }
 
 spec fn cost(move: Move) -> Int {
@@ -118,7 +180,7 @@ spec fn allows(day: Game, move: Move) -> Bool {
   cost(move) <= day.splits
     and day.offered() is some(next)
     and rope.reworked(day.strands, move) is some(after)
-    and next.is_in_reach(after)
+    and next.low <= total(day.open_roll) + total_sides(after)
 }
 
 pub fn Game.make(edit self, move: Move) fails Refusal {
@@ -126,11 +188,11 @@ pub fn Game.make(edit self, move: Move) fails Refusal {
   claim if fails { identical(self, old self) }
   claim if succeeds { rope.reworked(old @strands, move) == @strands }
   claim if succeeds { @splits == old @splits - cost(move) }
-  claim @needles == old @needles and @outcomes == old @outcomes
+  claim @needles == old @needles and @outcomes == old @outcomes and @open_roll == old @open_roll
 
   needle = @offered() else fail Refusal.day_is_over
   strands = rope.reworked(@strands, move) else fail Refusal.impossible
-  if not needle.is_in_reach(strands) { fail Refusal.needle_out_of_reach }
+  if not needle.is_in_reach(strands, start: @start()) { fail Refusal.needle_out_of_reach }
   if move is :split(_, _) {
     if @splits == 0 { fail Refusal.no_splits }
     @splits -= 1
@@ -145,6 +207,7 @@ pub fn Game.after(self, move: Move) -> Game {
   claim if succeeds { result.splits == @splits - cost(move) }
   claim if succeeds { rope.reworked(@strands, move) == result.strands }
   claim if succeeds { result.needles == @needles and result.outcomes == @outcomes }
+  claim if succeeds { result.open_roll == @open_roll }
 
   var next = self
   next.make(move)
@@ -155,36 +218,72 @@ pub fn Game.after(self, move: Move) -> Game {
 pub fn Game.roll(edit self, dice: List<Die>) {
   require @outcomes.size < @needles.size
   require dice.size > 0 and dice.map(die => die.sides) == @thread()
+  require not @is_open() or dice.size == 1
   claim @strands == (old @strands).filter(strand => not strand.is_picked)
   claim total_sides(@strands) == total_sides(old @strands) - dice.sum(die => die.sides)
-  claim @outcomes.get(old @outcomes.size) == Outcome.rolled(dice)
-  claim skips_the_rest(@outcomes, old @outcomes.size)
-  claim @splits == old @splits + 3
+  claim records_roll(old self, dice, self)
 
   proof rope.thread_and_spare_are_all(@strands)
-  @finish_needle(:rolled(dice), rope.spare(@strands))
+  left = rope.spare(@strands)
+  if @is_open() {
+    @finish_needle(:spliced(@open_roll, dice[0]), left)
+  } else if @needles[@outcomes.size].allows_splice(total(dice), left) {
+    @strands = left
+    @open_roll = dice
+  } else {
+    @finish_needle(:rolled(dice), left)
+  }
 }
 
+// A splice always settles its needle. A first roll does too, unless it's short by no more than the
+// rope that's left, and then the needle stays open and brings no splits yet.
+pub spec fn records_roll(was: Game, dice: List<Die>, now: Game) -> Bool {
+  needle = was.offered() else return false
+  if was.is_open() {
+    return dice.size == 1 and settles(was, :spliced(was.open_roll, dice[0]), now)
+  }
+
+  if 0 < needle.low - dice.sum(die => die.face) <= total_sides(now.strands) {
+    return now.open_roll == dice and now.outcomes == was.outcomes and now.splits == was.splits
+  }
+
+  settles(was, :rolled(dice), now)
+}
+
+// Goes on to the next needle and keeps the rope. If this one is open, that lets its roll go.
 pub fn Game.pass(edit self) {
   require @outcomes.size < @needles.size
   claim @strands == old @strands
-  claim @outcomes.get(old @outcomes.size) == Outcome.passed
-  claim skips_the_rest(@outcomes, old @outcomes.size)
-  claim @splits == old @splits + 3
+  claim settles(old self, if old @is_open() { :rolled(old @open_roll) } else { :passed }, self)
 
-  @finish_needle(:passed, copy @strands)
+  @finish_needle(if @is_open() { :rolled(@open_roll) } else { :passed }, copy @strands)
 }
 
-// A roll or a pass settles one needle. Any that go with it are out of reach.
-pub spec fn skips_the_rest(outcomes: [Outcome], settled: Size) -> Bool {
+spec fn settles(was: Game, outcome: Outcome, now: Game) -> Bool {
+  now.outcomes.get(was.outcomes.size) == outcome
+    and skips_the_rest(now.outcomes, was.outcomes.size)
+    and now.splits == was.splits + 3
+    and not now.is_open()
+}
+
+// Only one needle is settled at a time. Any that go with it are out of reach.
+spec fn skips_the_rest(outcomes: [Outcome], settled: Size) -> Bool {
   every at in settled + 1..outcomes.size { outcomes[at] is :out_of_reach }
 }
 
 fn Game.finish_needle(edit self, take outcome: Outcome, take left: List<Strand>) {
   proved require @outcomes.size < @needles.size
-  proved require total_sides(left) + outcome.sides_used() == total_sides(@strands)
-  proved require left.size + outcome.dice_used() == @strands.size and outcome is not :out_of_reach
-  claim @splits == old @splits + 3
+  proved require total_sides(left) + outcome.sides_used()
+    == total_sides(@strands) + @open_roll.sum(die => die.sides)
+  proved require left.size + outcome.dice_used() == @strands.size + @open_roll.size
+  proved require match outcome {
+    :rolled(dice) => not @is_open() or dice == @open_roll
+    :spliced(dice, _) => @is_open() and dice == @open_roll
+    :passed => not @is_open()
+    :out_of_reach => false
+  }
+
+  claim @splits == old @splits + 3 and not @is_open()
   claim @strands == old left and @needles == old @needles
   claim @outcomes.get(old @outcomes.size) == old outcome
   claim skips_the_rest(@outcomes, old @outcomes.size)
@@ -195,6 +294,7 @@ fn Game.finish_needle(edit self, take outcome: Outcome, take left: List<Strand>)
   }
 
   @strands = left
+  @open_roll = []
   @outcomes.push(outcome)
   while @outcomes.size < @needles.size and not @needles[@outcomes.size].is_in_reach(@strands) {
     @outcomes.push(:out_of_reach)

@@ -5,8 +5,10 @@ fn sample() -> Game { Game([7, 6, 12, 6, 11, 8, 10]) }
 
 fn sizes(game: Game) -> List<Sides> { game.strands.map(strand => strand.sides) }
 
+// If that leaves the needle open, this lets it go.
 fn roll_ones(edit game: Game) {
   game.roll(game.thread().map(sides => Die { sides, face: 1 }))
+  if game.is_open() { game.pass() }
 }
 
 test "a day begins with five d20s, three splits and the widest needle" {
@@ -81,13 +83,20 @@ fn random_move(edit generator: random.Rng, strands: Int) -> Move {
 
 test "any day can be played to its end, and saved and read back along the way" (seed: Int) {
   var game = Game(needles.deal_eyes(seed)), generator = random.new(seed)
-  for _ in 0..7 {
+
+  // Each needle has at most two rolls.
+  for _ in 0..14 {
     if game.offered() is none { break }
     for _ in 0..8 {
       _ = game.make(random_move(edit generator, game.strands.size)) catch _ { continue }
     }
 
-    if game.thread().is_empty() { game.pass() } else { roll_ones(edit game) }
+    if game.thread().is_empty() or (game.is_open() and game.thread().size > 1) {
+      game.pass()
+    } else {
+      game.roll(game.thread().map(sides => Die { sides, face: 1 + generator.below(sides) }))
+    }
+
     expect json.try_decode<Game>(json.encode(game)) == game
   }
 

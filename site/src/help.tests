@@ -1,5 +1,5 @@
-import test_tabs { css, open_tab, wait }
-import ./helpers { aim, strands, text }
+import test_tabs { css, open_tab }
+import ./helpers { aim, settle, strands, text }
 
 with test_tabs
 
@@ -21,8 +21,7 @@ test "keys choose a tool, undo and roll, but can't undo or repeat a roll" {
   expect strands(tab) == "d10 d20 d20 d20 d20"
   for key in ["r", "r", "ctrl+z"] { tab.press(key) }
 
-  wait(2s)
-  tab.click("Next needle")
+  settle(tab)
   expect strands(tab) == "d20 d20 d20 d20"
 }
 

@@ -1,9 +1,12 @@
 // Steps and questions that the page tests share.
 import json
-import test_tabs { BrowserTab, css, open_tab }
+import test_tabs { BrowserTab, css, open_tab, wait }
 import ./game { Die, Game }
+import ./needles { Kind }
 
 pub fn new_day() -> Game { Game([7, 6, 12, 6, 11, 8, 10]) }
+
+pub fn first_day() -> Game { Game([7, 6, 9, 6, 11, 8, 10]) }
 
 // Rolls just the strands at these positions, which land on these faces.
 pub fn roll(edit day: Game, positions: [Int], faces: [Int]) {
@@ -15,11 +18,63 @@ pub fn roll(edit day: Game, positions: [Int], faces: [Int]) {
   day.roll(List.filled_by(faces.size, at => Die { sides: thread[at], face: faces[at] }))
 }
 
+// The first day, with a d20 that has rolled 4 for Sail.
+pub fn sail_open() -> Game {
+  var day = first_day()
+  roll(edit day, [0], [4])
+  day
+}
+
+// The first day at a later needle, with just these strands left and the first of them picked.
+pub fn down_to(kind: Kind, sides: [Int]) -> Game {
+  var day = first_day()
+  roll(edit day, List.filled_by(5 - sides.size, at => at), List.filled(5 - sides.size, 20))
+  while day.outcomes.size < Int(kind) { day.pass() }
+
+  for at, kept in sides {
+    if kept < 20 { day.make(:trim(at, kept)) }
+  }
+
+  day.after(:toggle(0))
+}
+
 pub fn open_with(day: Game) -> BrowserTab {
   tab = open_tab("/")
   tab.store(:unsent, "day", json.encode(day))
   tab.reload()
   tab
+}
+
+// A test can't load the page's dice. So this presses R, and puts the day back, until the thread's
+// one die is saved with this face. It returns while that die is still tumbling.
+pub fn roll_face(tab: BrowserTab, face: Int) {
+  before = tab.stored(:unsent, "day") else panic("no day is saved")
+  at = stored_day(tab).outcomes.size
+  for _ in 0..500 {
+    tab.press("r")
+    day = stored_day(tab)
+    thrown = match day.outcomes.get(at) {
+      some(:rolled(dice)) => dice[0]
+      some(:spliced(_, splice)) => splice
+      else => day.open_roll[0]
+    }
+
+    if thrown.face == face { return }
+    tab.store(:unsent, "day", before)
+  }
+
+  panic("that face never came up")
+}
+
+pub fn stored_day(tab: BrowserTab) -> Game {
+  json.try_decode<Game>(tab.stored(:unsent, "day") else "") else panic("no day can be read")
+}
+
+// Waits for the dice and leaves the tray. If the needle stayed open, this lets it go.
+pub fn settle(tab: BrowserTab) {
+  wait(2s)
+  tab.click(css(".tray button"))
+  if tab.is_visible("Let it go") { tab.click("Let it go") }
 }
 
 pub fn text(tab: BrowserTab, selector: Str) -> Text { tab.texts(css(selector)).join(" | ") }

@@ -4,48 +4,66 @@ import ./needles { Fit, Needle }
 import ./odds { Odds }
 import ./rope { Sides }
 
-pub data Attempt { needle: Needle, dice: List<Die> }
+// One roll. For a splice, `start` is the total of the first roll, which its die is added to.
+pub data Attempt { needle: Needle, dice: List<Die>, start: Size = 0 }
+
+pub fn Attempt.is_splice(self) -> Bool { @start > 0 }
 
 pub fn Attempt.thread(self) -> List<Sides> { @dice.map(die => die.sides) }
 
-pub fn Attempt.odds(self) -> Odds { @needle.odds(@thread()) }
+pub fn Attempt.odds(self) -> Odds { @needle.odds(@thread(), start: @start) }
 
-pub fn Attempt.total(self) -> Int { @dice.sum(die => die.face) }
+pub fn Attempt.total(self) -> Int { @start + game.total(@dice) }
 
 pub fn Attempt.fit(self) -> Fit { @needle.fit(@total()) }
 
 pub fn Attempt.coins(self) -> Int {
-  spec offset = @dice.sum(die => die.face) - @needle.low
-  claim result == if 0 <= offset < @needle.kind.width { @needle.kind.coins } else { 0 }
+  spec offset = @start + @dice.sum(die => die.face) - @needle.low
+  spec prize = if @start == 0 { @needle.kind.coins } else { @needle.kind.coins / 2 }
+  claim result == if 0 <= offset < @needle.kind.width { prize } else { 0 }
 
-  if @fit() == :through { @needle.kind.coins } else { 0 }
+  if @fit() != :through { return 0 }
+  if @is_splice() { @needle.kind.splice_coins() } else { @needle.kind.coins }
 }
 
-// What became of the needle at this position earns its coins if it's a roll that's in the eye.
+// This is none for a needle that wasn't rolled for.
+spec fn final_total(outcome: Outcome) -> Int? {
+  match outcome {
+    :rolled(dice) => dice.sum(die => die.face)
+    :spliced(dice, splice) => dice.sum(die => die.face) + splice.face
+    else => none
+  }
+}
+
+// The needle at this position earns its coins if it ended in the eye, or half if it took a splice.
 pub spec fn earned(day: Game, at: Int) -> Int {
   if not (0 <= at < day.outcomes.size) { return 0 }
-  :rolled(dice) = day.outcomes[at] else return 0
+  total = final_total(day.outcomes[at]) else return 0
   needle = day.needles[at]
-  if 0 <= dice.sum(die => die.face) - needle.low < needle.kind.width {
-    needle.kind.coins
-  } else {
-    0
-  }
+  if not (0 <= total - needle.low < needle.kind.width) { return 0 }
+  if day.outcomes[at] is :spliced(_, _) { needle.kind.coins / 2 } else { needle.kind.coins }
 }
 
 pub spec fn earned_before(day: Game, end: Int) -> Int {
   if end <= 0 { 0 } else { earned_before(day, end - 1) + earned(day, end - 1) }
 }
 
+// The rolls for the needles that are settled.
 pub fn attempts(day: Game) -> List<Attempt> {
-  claim result.size == day.outcomes.count(outcome => outcome is :rolled(_))
+  claim result.size
+    == day.outcomes.count(outcome => outcome is :rolled(_))
+      + 2 * day.outcomes.count(outcome => outcome is :spliced(_, _))
   claim result.sum(attempt => attempt.coins()) == earned_before(day, day.outcomes.size)
 
   var found = List<Attempt>()
   for at, outcome in day.outcomes {
     invariant found.sum(attempt => attempt.coins()) == earned_before(day, at)
 
-    if outcome is :rolled(dice) { found.push(Attempt { needle: day.needles[at], dice }) }
+    needle = day.needles[at]
+    if outcome is :rolled(dice) | :spliced(dice, _) { found.push(Attempt { needle, dice }) }
+    if outcome is :spliced(dice, splice) {
+      found.push(Attempt { needle, dice: [splice], start: game.total(dice) })
+    }
   }
 
   found
@@ -74,11 +92,13 @@ pub fn expected_coins(day: Game) -> F64 {
 // A needle is `at_risk` if rolling the thread as it stands would put it out of reach.
 pub type Standing =
   | offered
+  | open(short_by: Int)
   | waiting
   | at_risk
   | out_of_reach
   | passed
   | threaded(total: Int)
+  | spliced(total: Int)
   | missed(total: Int)
 
 pub fn standing(day: Game, at: Int) -> Standing {
@@ -86,15 +106,18 @@ pub fn standing(day: Game, at: Int) -> Standing {
   spec is_to_come = at > day.outcomes.size
   spec could_fit = needles.some_roll_fits(day.needles[at], day.strands)
   spec could_fit_later = needles.some_roll_fits(day.needles[at], rope.spare(day.strands))
-  claim (result is :offered) == (at == day.outcomes.size)
-  claim (result is :threaded(_)) == (earned(day, at) > 0)
-  claim (result is :passed) == (day.outcomes.get(at) == Outcome.passed)
-  claim (result is :missed(_))
-    == (day.outcomes.get(at) is some(:rolled(_)) and earned(day, at) == 0)
-  claim if result is :threaded(total) | :missed(total) {
-    day.outcomes.get(at) is some(:rolled(dice)) and total == dice.sum(die => die.face)
+  spec total = if day.outcomes.get(at) is some(outcome) { final_total(outcome) } else { none }
+  claim (result is :offered) == (at == day.outcomes.size and not day.is_open())
+  claim (result is :open(_)) == (at == day.outcomes.size and day.is_open())
+  claim if result is :open(gap) {
+    gap == day.needles[at].low - day.open_roll.sum(die => die.face)
   }
 
+  claim (result is :threaded(_)) == (earned(day, at) == day.needles[at].kind.coins)
+  claim (result is :spliced(_)) == (0 < earned(day, at) < day.needles[at].kind.coins)
+  claim (result is :passed) == (day.outcomes.get(at) == Outcome.passed)
+  claim (result is :missed(_)) == (total is not none and earned(day, at) == 0)
+  claim if result is :threaded(shown) | :spliced(shown) | :missed(shown) { total == shown }
   claim if result is :out_of_reach { not could_fit }
   claim (result is :waiting) == (is_to_come and could_fit and could_fit_later)
   claim (result is :at_risk) == (is_to_come and could_fit and not could_fit_later)
@@ -108,7 +131,10 @@ pub fn standing(day: Game, at: Int) -> Standing {
   }
 
   if day.outcomes.get(at) is some(outcome) { return final_standing(needle, outcome) }
-  if at == day.outcomes.size { return :offered }
+  if at == day.outcomes.size {
+    return if day.is_open() { :open(needle.low - day.start()) } else { :offered }
+  }
+
   if not needle.is_in_reach(day.strands) { return :out_of_reach }
   if needle.is_in_reach(rope.spare(day.strands)) { :waiting } else { :at_risk }
 }
@@ -135,6 +161,10 @@ fn final_standing(needle: Needle, outcome: Outcome) -> Standing {
     :rolled(dice) => {
       attempt = Attempt { needle, dice }
       if attempt.fit() == :through { :threaded(attempt.total()) } else { :missed(attempt.total()) }
+    }
+    :spliced(dice, splice) => {
+      total = game.total(dice) + splice.face
+      if needle.fit(total) == :through { :spliced(total) } else { :missed(total) }
     }
   }
 }

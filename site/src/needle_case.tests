@@ -29,8 +29,8 @@ test "each needle says what became of it, or what this roll would do to it" {
 test "the bench doesn't save rope for a needle that's out of reach" {
   var day = new_day()
   roll(edit day, [0, 1, 2, 3], [1, 1, 1, 1])
-  day.pass()
-  day.pass()
+  for _ in 0..3 { day.pass() }
+
   day.make(:trim(0, 9))
   day.make(:split(0, 2))
   day.make(:toggle(1))

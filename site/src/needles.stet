@@ -22,6 +22,8 @@ claim every earlier: Kind {
   }
 }
 
+pub fn Kind.splice_coins(self) -> Int { @coins / 2 }
+
 pub const lowest_eye = 6
 pub const highest_eye = 12
 pub type EyeStart = Int where lowest_eye <= it <= highest_eye
@@ -78,7 +80,14 @@ pub fn Needle.odds(self, thread: [Sides], start: Size = 0) -> Odds {
   Odds { ..alone, counts: List.filled(start, 0) + alone.counts }
 }
 
-pub fn Needle.is_in_reach(self, strands: [Strand]) -> Bool { @low <= total_sides(strands) }
+pub fn Needle.is_in_reach(self, strands: [Strand], start: Int = 0) -> Bool {
+  @low - start <= total_sides(strands)
+}
+
+// Whether a first roll with this total leaves the needle open, when these strands are left.
+pub fn Needle.allows_splice(self, total: Int, left: [Strand]) -> Bool {
+  total < @low and @is_in_reach(left, start: total)
+}
 
 // A roll has a face for each strand, or 0 for one that's left out of the thread.
 pub spec fn is_roll(faces: [Int], strands: [Strand]) -> Bool {

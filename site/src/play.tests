@@ -1,8 +1,8 @@
 import json
 import random
 import test_tabs { BrowserTab, css, open_blank_tab, open_tab, wait }
-import ./game { Outcome }
-import ./helpers { new_day, open_with, rope_of, strands, text }
+import ./game { Die }
+import ./helpers { new_day, open_with, roll_face, rope_of, settle, stored_day, strands, text }
 
 with test_tabs
 
@@ -14,8 +14,8 @@ test "a reload keeps the bench as it was" {
 }
 
 test "reloading while the dice tumble doesn't give the rope back" {
-  tab = open_tab("/")
-  tab.click("Roll the thread")
+  tab = open_with(new_day())
+  roll_face(tab, 15)
   tab.reload()
   expect strands(tab) == "d20 d20 d20 d20" and text(tab, ".chart h2") == "Sack needle: roll 6 to 12"
 }
@@ -92,8 +92,7 @@ test "a roll that the browser can't save still stands, and is saved once there's
   tab = open_with(new_day())
   tab.set_storage_full(true)
   tab.click("Roll the thread")
-  wait(2s)
-  tab.click("Next needle")
+  settle(tab)
   tab.click("Strand 1, d20")
   expect strands(tab) == "d20 d20 d20 d20" and tab.count(css(".picked")) == 1
   tab.set_storage_full(false)
@@ -126,6 +125,7 @@ fn make_unsaved(presses: [Str]) -> BrowserTab {
   for press in presses {
     tab.click(press)
     wait(2s)
+    if tab.count(css(".tray")) == 1 { settle(tab) }
   }
 
   tab
@@ -134,7 +134,7 @@ fn make_unsaved(presses: [Str]) -> BrowserTab {
 const unsaved_changes: List<List<Str>> = [
   ["Strand 2, d20"],
   ["Undo"],
-  ["Roll the thread", "Count the coins"],
+  ["Roll the thread"],
   ["Pass this needle"],
   ["Pass this needle", "Start a new day"],
 ]
@@ -184,7 +184,7 @@ test "a tab that missed a roll catches up at its next press, and doesn't take th
   tab = open_with(new_day())
   tab.click("Strand 2, d20")
   var elsewhere = new_day()
-  helpers.roll(edit elsewhere, [0], [1])
+  helpers.roll(edit elsewhere, [0], [20])
   tab.store(:unsent, "day", json.encode(elsewhere), is_heard: false)
   tab.click(each("Strand 3, d20", "Pass this needle", "Undo", "Roll the thread"))
   expect tab.stored(:unsent, "day") == json.encode(elsewhere)
@@ -211,7 +211,7 @@ fn take_step(tab: BrowserTab, step: Step) {
   match step {
     :pick => if has_bench { tab.click(css(".strand:first-child .die")) }
     :split => if has_bench { tab.press_in(css(".strand:first-child .rope"), "enter") }
-    :pass => if has_bench { tab.click("Pass this needle") }
+    :pass => if has_bench { tab.click(css(".bench footer button:not(.primary)")) }
     :undo => tab.press("ctrl+z")
     :roll => {
       // Most rolls would otherwise be refused, since each leaves the thread empty.
@@ -226,12 +226,16 @@ fn take_step(tab: BrowserTab, step: Step) {
   }
 }
 
-fn saved_rolls(tab: BrowserTab) -> List<(Int, Outcome)> {
-  saved = json.try_decode<Game>(tab.stored(:unsent, "day") else "") else panic("no day can be read")
-  var rolls = List<(Int, Outcome)>()
+// Each roll in turn, with the position of its needle.
+fn saved_rolls(tab: BrowserTab) -> List<(Int, List<Die>)> {
+  saved = stored_day(tab)
+  var rolls = List<(Int, List<Die>)>()
   for at, outcome in saved.outcomes {
-    if outcome is :rolled(_) { rolls.push((at, outcome)) }
+    if outcome is :rolled(thrown) | :spliced(thrown, _) { rolls.push((at, thrown)) }
+    if outcome is :spliced(_, splice) { rolls.push((at, [splice])) }
   }
+
+  if saved.is_open() { rolls.push((saved.outcomes.size, saved.open_roll)) }
 
   rolls
 }

@@ -12,7 +12,7 @@ Line is fields.Fields
 fn line_for(attempt: Attempt) -> Line {
   odds = attempt.odds()
   Line {
-    needle: "{attempt.needle.kind.title} {attempt.needle.eye()}",
+    needle: "{attempt.needle.kind.title} {if attempt.is_splice() { "splice" } else { attempt.needle.eye() }}",
     thread: wording.notation(attempt.thread()),
     chance: wording.percent(odds.fitting, odds.rolls()),
     rolled: attempt.total(),

@@ -1,7 +1,7 @@
 import json
 import test_tabs { css, open_tab, wait }
 import ./game { Game }
-import ./helpers { new_day, open_with, roll, strands, text }
+import ./helpers { new_day, open_with, roll, settle, strands, text }
 
 with test_tabs
 
@@ -11,6 +11,9 @@ fn at_last_needle() -> Game {
   roll(edit day, [0, 1], [4, 10])
   day.pass()
   roll(edit day, [0], [11])
+
+  // This lets the short roll go, and then passes a needle.
+  day.pass()
   day.pass()
   roll(edit day, [0], [11])
   day.pass()
@@ -73,8 +76,7 @@ test "New day asks first while the last roll is still in the air" {
   tab.click("Roll the thread")
   tab.click("New day")
   tab.click("Keep playing")
-  wait(2s)
-  tab.click("Count the coins")
+  settle(tab)
   expect tab.texts(css(".summary tbody tr")).size == 4
 }
 

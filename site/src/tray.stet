@@ -7,6 +7,11 @@ import ./wording
 pub view Tray(attempt: Attempt) {
   var blur = 0
   live has_landed = play.landed is not none
+  live is_open = @has_landed and play.day.is_open()
+
+  // This is the same however the dice fall, so the button doesn't give them away as they tumble.
+  live is_last =
+    play.day.offered() is none or (play.day.is_open() and ledger.needles_to_come(play.day) == 0)
 
   task flicker {
     run while not @has_landed
@@ -54,7 +59,13 @@ pub view Tray(attempt: Attempt) {
         autofocus={@has_landed}
         on.click={move_on()}
       >
-        if play.day.offered() is none { "Count the coins" } else { "Next needle" }
+        if @is_open {
+          "Back to the bench"
+        } else if @is_last {
+          "Count the coins"
+        } else {
+          "Next needle"
+        }
       </button>
     </footer>
   </section>

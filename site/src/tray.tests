@@ -1,7 +1,7 @@
 import json
 import test_tabs { css, open_tab, wait }
 import ./game { Die, Game, Outcome }
-import ./helpers { new_day, open_with, strands, text }
+import ./helpers { new_day, open_with, settle, strands, text }
 
 with test_tabs
 
@@ -23,7 +23,7 @@ test "each roll gets the verdict that its face deserves, and uses up its strand"
     }
 
     expect text(tab, "#verdict") == expected and text(tab, ".rolled") == "{face}"
-    tab.click("Next needle")
+    settle(tab)
     expect text(tab, "#cost") == "This thread uses 0 of your {80 - 20 * at} sides of rope."
   }
 }
@@ -45,10 +45,11 @@ test "a roll happens once, can't be hurried and can't be undone" {
   tab.double_click("Roll the thread")
   expect text(tab, "#verdict") == "Steady…" and tab.is_disabled("Next needle")
   wait(2s)
-  expect tab.is_focused("Next needle")
+  is_short = text(tab, "#verdict").starts_with("Too short")
+  expect tab.is_focused(if is_short { "Back to the bench" } else { "Next needle" })
   tab.press("enter")
   expect strands(tab) == "d20 d20 d20" and tab.is_focused(css("#strands"))
-  expect tab.is_disabled("Undo") and tab.is_disabled("Roll the thread")
+  expect tab.is_disabled("Undo") and tab.is_disabled(css(".bench .primary"))
 }
 
 test "a pass keeps the rope, brings more splits and can be undone" {
@@ -86,7 +87,13 @@ test "a d20 shows every face, hits about as often as the chart says, and is save
     wait(1200ms)
     face = try text(tab, ".face text").to_int()
     saved = try json.try_decode<Game>(try tab.stored(:unsent, "day"))
-    expect saved.outcomes == [Outcome.rolled([Die { sides: 20, face }])]
+    thrown = [Die { sides: 20, face }]
+    if face < 7 {
+      expect saved.outcomes == [] and saved.open_roll == thrown
+    } else {
+      expect saved.outcomes == [Outcome.rolled(thrown)] and saved.open_roll == []
+    }
+
     faces.push(face)
   }
 

@@ -56,14 +56,13 @@ pub table explain(refusal: Refusal, move: Move) -> Str {
 }
 
 pub fn verdict(attempt: Attempt) -> Text {
-  spec total = attempt.dice.sum(die => die.face)
+  spec total = attempt.start + attempt.dice.sum(die => die.face)
   spec low = attempt.needle.low
   spec high = low + attempt.needle.kind.width - 1
+  spec coins = attempt.needle.kind.coins / (if attempt.start == 0 { 1 } else { 2 })
   claim if total < low { result == "Too short by {low - total}." }
   claim if total > high { result == "Too long by {total - high}." }
-  claim if low <= total <= high {
-    result == "Through the eye! You earn {attempt.needle.kind.coins} coins."
-  }
+  claim if low <= total <= high { result == "Through the eye! You earn {coins} coins." }
 
   match attempt.fit() {
     :short => "Too short by {attempt.needle.low - attempt.total()}."
@@ -75,11 +74,13 @@ pub fn verdict(attempt: Attempt) -> Text {
 pub fn describe(standing: Standing) -> Text {
   match standing {
     :offered => "On offer"
+    :open(short_by) => "Open, short by {short_by}"
     :waiting => "To come"
     :at_risk => "Lost if you roll"
     :out_of_reach => "Out of reach"
     :passed => "Passed"
     :threaded(total) => "Threaded, {total}"
+    :spliced(total) => "Spliced, {total}"
     :missed(total) => "Missed, {total}"
   }
 }
