@@ -34,6 +34,7 @@ view Page() {
     if play.shown.offered() is some(needle) {
       <Chart
         needle={needle}
+        start={play.shown.start()}
         thread={play.shown.thread()}
         preview={hands.preview}
         rolled={play.landed?.total()}

@@ -40,7 +40,7 @@ g:focus-visible .column { stroke: var(--ink); stroke-width: 2; vector-effect: no
 }
 
 /* The total that was rolled hangs down as a thread, and stops above the eye's numbers. */
-.rolled {
+.rolled, .start {
   position: absolute;
   z-index: 1;
   inset-block: 0 calc(-0.25rem - 7px);
@@ -51,7 +51,7 @@ g:focus-visible .column { stroke: var(--ink); stroke-width: 2; vector-effect: no
   translate: -50%;
   animation: drop 0.35s ease-in;
 }
-.rolled b {
+.rolled b, .start b {
   position: absolute;
   width: 1.9rem;
   border-radius: 50%;
@@ -61,6 +61,10 @@ g:focus-visible .column { stroke: var(--ink); stroke-width: 2; vector-effect: no
   text-align: center;
   translate: calc(1.5px - 50%) -40%;
 }
+
+/* A splice's first total stays on the chart, lower and paler than the roll that follows it. */
+.start { top: 45%; z-index: 0; background: var(--short); animation: none }
+.start b { width: 1.4rem; background: var(--ink); font-size: 0.8rem; line-height: 1.4rem }
 @keyframes drop { from { bottom: 100% } }
 
 .axis { position: relative; height: 3rem; margin: 0.25rem 0.3rem 0 2.1rem }

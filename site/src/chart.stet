@@ -6,10 +6,17 @@ import ./plot { Plot }
 import ./rope { Sides }
 import ./wording { notation, percent }
 
-// `preview` is the thread as it would be after the move that the player is considering.
-pub view Chart(needle: Needle, thread: List<Sides>, preview: List<Sides>, rolled: Int?) {
-  live odds = needle.odds(thread)
-  live next_odds = needle.odds(preview)
+// `preview` is the thread as it would be after the move that the player is considering. For a
+// splice, both are added to `start`, the first roll's total.
+pub view Chart(
+  needle: Needle,
+  start: Size,
+  thread: List<Sides>,
+  preview: List<Sides>,
+  rolled: Int?,
+) {
+  live odds = needle.odds(thread, start: start)
+  live next_odds = needle.odds(preview, start: start)
   live plot = Plot(@odds, @next_odds)
   live has_preview = @next_odds != @odds
 
@@ -29,9 +36,12 @@ pub view Chart(needle: Needle, thread: List<Sides>, preview: List<Sides>, rolled
       <div>
         <h2>"{needle.kind.title} needle: roll {needle.low} to {needle.high()}"</h2>
         <p id="count">
-          if thread.is_empty() {
+          if thread.is_empty() and start > 0 {
+            "You have {start} so far. Pick one die below."
+          } else if thread.is_empty() {
             "The thread is empty. Pick a die below."
           } else {
+            if start > 0 { "{start} + " }
             <b>{notation(thread)}</b>
             " fits in {@odds.fitting.with_commas()} of {@odds.rolls().with_commas()} rolls"
           }
@@ -70,6 +80,9 @@ pub view Chart(needle: Needle, thread: List<Sides>, preview: List<Sides>, rolled
         }
         if @has_preview { <path class="preview" d={@plot.outline(@next_odds)}/> }
       </svg>
+      if start > 0 {
+        <div class="start" style.left="{@plot.middle(start)}%"><b>"{start}"</b></div>
+      }
       if rolled is some(total) {
         <div class="rolled" style.left="{@plot.middle(total)}%"><b>"{total}"</b></div>
       }

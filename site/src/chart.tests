@@ -1,5 +1,5 @@
 import test_tabs { BrowserTab, css, open_tab, role, wait }
-import ./helpers { new_day, number, open_with, text }
+import ./helpers { down_to, new_day, number, open_with, roll, rope_of, sail_open, text }
 
 with test_tabs
 
@@ -108,4 +108,41 @@ test "a chance of 0% isn't shown in the color of success" {
   expect text(tab, "#chance.hopeless") == "0%"
   tab.click("Strand 2, d6")
   expect text(tab, "#chance.hopeless") == "0%"
+}
+
+// The totals that have a bar.
+fn drawn(tab: BrowserTab) -> List<Int> {
+  List.filled_by(30, at => at + 1).filter(total => heights(tab, [total]) != ["0.0"])
+}
+
+test "a splice's bars, counts and preview are of the first total plus what's picked" {
+  set_time_limit(120s)
+  tab = open_with(sail_open())
+  expect text(tab, "#count") == "You have 4 so far. Pick one die below." and drawn(tab) == []
+  expect text(tab, ".start") == "4" and tab.count(css(".legend.unused")) == 1
+  tab.hover("Strand 1, d20")
+  expect text(tab, "#chance") == "0%" and text(tab, "#next-chance") == "→ 40%"
+  expect (tab.attribute(css("path.preview"), "d") else "").contains("V 100.00 H 13.33 V 75.00")
+  tab.click("Strand 1, d20")
+  expect text(tab, "#count") == "4 + d20 fits in 8 of 20 rolls"
+  expect drawn(tab) == List.filled_by(20, at => at + 5)
+  expect text(tab, ".legend li") == "Too short 10% | Through 40% | Too long 50%"
+  expect tab.attribute(css("#total-24"), "data-tip") == "Total 24: 1 of 20"
+  tab.press_in(css(rope_of(1)), "enter")
+  expect text(tab, "#count") == "4 + 2d10 fits in 44 of 100 rolls"
+  tab.click("Strand 2, d10")
+  expect text(tab, "#count") == "4 + d10 fits in 8 of 10 rolls"
+  expect drawn(tab) == List.filled_by(10, at => at + 5)
+  expect text(tab, ".axis .eye b") == "7 | 8 | 9 | 10 | 11 | 12 | 13 | 14"
+}
+
+test "the later needles' warnings go by the rope that a splice would leave" {
+  var day = down_to(:quilting, [14, 6, 4])
+  roll(edit day, [0], [9])
+  tab = open_with(day)
+  expect text(tab, ".slot small").ends_with("Open, short by 2 | To come | To come")
+  tab.click("Strand 2, d4")
+  expect text(tab, "#count") == "9 + d4 fits in 3 of 4 rolls"
+  expect text(tab, ".slot small").ends_with("Lost if you roll | Lost if you roll")
+  expect text(tab, "#left") == "That leaves 6 for 2 more needles."
 }
