@@ -29,10 +29,17 @@ header, footer { display: flex; flex-wrap: wrap; align-items: center; gap: 0.5re
 .budget { flex: 1 1 16rem; line-height: 1.3 }
 #left { color: var(--muted-foreground); font-size: 0.85rem }
 
+.first-roll { display: flex; flex-wrap: wrap; align-items: center; gap: 0.1rem 0.6rem; line-height: 1.2 }
+.faces { --die: var(--short); --die-ink: var(--ink); --die-text: 22px; display: flex; flex-wrap: wrap; gap: 0.2rem }
+.faces span { width: 1.8rem }
+#gap { flex: 1 1 12rem }
+#obstacle { color: var(--thread); font-size: 0.9rem }
+
 @media (max-width: 900px) {
   header { display: grid; grid-template-columns: auto 1fr auto }
   #splits, #hint { grid-column: span 2 }
   #splits { justify-self: end }
+  #obstacle { flex-basis: 100%; min-height: 2.4em; align-content: center }
 }
 
 @media (max-width: 760px) {
@@ -42,7 +49,7 @@ header, footer { display: flex; flex-wrap: wrap; align-items: center; gap: 0.5re
   header { gap: 0.3rem }
   .segmented button, .undo { gap: 0.25rem; padding-inline: 0.45rem }
   #splits { font-size: 0.85rem }
-  #hint { font-size: 0.8rem }
+  #hint, #obstacle { font-size: 0.8rem }
   .budget { flex-basis: 100% }
   .strands { gap: 0.25rem 0.9rem; padding: 0.8rem }
 }

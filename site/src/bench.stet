@@ -1,12 +1,15 @@
 // The workbench, where the rope is laid out.
 import icons { Icon }
+import ./die_shape { DieShape }
 import ./game { Game }
 import ./hands
 import ./ledger
+import ./needles { Needle }
 import ./play
 import ./rope
 import ./strand_view { StrandView }
 import ./tools { Tool }
+import ./wording
 
 pub view Bench() {
   live is_open = play.shown.is_open()
@@ -18,6 +21,9 @@ pub view Bench() {
         <StrandView index={index} strand={strand}/>
       }
     </ul>
+    if @is_open and play.shown.offered() is some(needle) {
+      <FirstRoll day={play.shown} needle={needle}/>
+    }
     <footer>
       <Budget day={play.shown}/>
       <button
@@ -38,6 +44,23 @@ pub view Bench() {
       </button>
     </footer>
   </section>
+}
+
+view FirstRoll(day: Game, needle: Needle) {
+  <div class="first-roll" role="group" aria-label="Your first roll">
+    <div class="faces">
+      for at, die in day.open_roll key at {
+        <span role="img" aria-label="d{die.sides}, showing {die.face}">
+          <DieShape sides={die.sides} label="{die.face}"/>
+        </span>
+      }
+    </div>
+    <p id="gap">
+      <b>"You rolled {day.start()}, short by {needle.low - day.start()}."</b>
+      " {wording.splice_offer(needle)}"
+    </p>
+    <p id="obstacle" role="status">{wording.splice_obstacle(day) else ""}</p>
+  </div>
 }
 
 view Budget(day: Game) {

@@ -1,5 +1,7 @@
 import test_tabs { css, open_blank_tab, open_tab }
-import ./helpers { aim, new_day, open_with, press_rope, rope_of, strands, text }
+import ./helpers {
+  aim, down_to, first_day, new_day, open_with, press_rope, roll, rope_of, strands, text,
+}
 
 with test_tabs
 
@@ -150,4 +152,42 @@ test "a rope's label offers no cut that it's too fine for" {
   tab.click("Trim")
   expect [1, 2].map(strand => tab.name_of(css(rope_of(strand))))
     == ["Strand 1 is too fine to trim", "Trim strand 2 to 2 of its 3 sides"]
+}
+
+test "the bench shows the first roll's faces, the gap and what a splice would pay" {
+  var day = first_day().after(:split(0, 8))
+  roll(edit day, [0, 1], [3, 2])
+  tab = open_with(day)
+  expect text(tab, ".faces text") == "3 | 2"
+  expect tab.name_of(css(".faces span:last-child")) == "d12, showing 2"
+  expect text(tab, "#gap") == "You rolled 5, short by 2. A splice would pay 3 coins."
+}
+
+test "the bench says why a splice can't be rolled, and refuses a trim that would end it" {
+  var day = down_to(:pearl, [10, 3, 2])
+  roll(edit day, [0], [6])
+  tab = open_with(day)
+  tab.click("Mute")
+  expect text(tab, "#obstacle") == "Pick one strand to splice on, or let it go."
+  tab.click("Strand 1, d3")
+  expect text(tab, "#obstacle") == "A d3 can't reach the eye. Pick a thicker strand, or twist one."
+  expect tab.is_disabled("Roll the splice")
+  tab.click("Strand 2, d2")
+  tab.press("r")
+  expect text(tab, "#obstacle").starts_with("A splice is just one strand.")
+  expect tab.is_disabled("Roll the splice") and text(tab, "#verdict") == ""
+  tab.click("Twist")
+  for strand in [1, 2] { tab.press_in("Twist strand {strand}", "enter") }
+
+  expect text(tab, "#count") == "6 + d5 fits in 2 of 5 rolls"
+  expect text(tab, "#obstacle") == "" and tab.is_enabled("Roll the splice")
+  tab.click("Trim")
+  tab.focus(css(rope_of(1)))
+  for key in ["right", "right", "enter"] { tab.press(key) }
+
+  expect text(tab, "#count") == "6 + d4 fits in 1 of 4 rolls"
+  for key in ["right", "enter"] { tab.press(key) }
+
+  expect tab.is_focused("Trim strand 1 to 3 of its 4 sides") and strands(tab) == "d4"
+  expect text(tab, "#hint") == "That would leave too little rope to reach this needle."
 }

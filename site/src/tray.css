@@ -22,7 +22,8 @@ footer { display: flex; flex-wrap: wrap; align-items: center; justify-content: e
 
 figure { width: clamp(3rem, 14vw, 4.4rem); margin: 0 }
 figcaption { margin: 0.2rem 0 0; color: #ffffffc0; font-size: 0.8rem; text-align: center }
-#total { min-width: 2.1em; font: 700 3rem/clamp(3rem, 14vw, 4.4rem) var(--font-heading) }
+#total { min-width: 2.1em }
+#start, #total { font: 700 3rem/clamp(3rem, 14vw, 4.4rem) var(--font-heading) }
 
 .tumbling .face { animation: tumble 0.5s linear infinite }
 @keyframes tumble {

@@ -35,8 +35,10 @@ pub view Tray(attempt: Attempt) {
   >
     <h2 id="verdict" role="status">
       if @has_landed { {wording.verdict(attempt)} } else { "Steady…" }
+      if @is_open { " {wording.splice_offer(attempt.needle)}" }
     </h2>
     <div class="felt">
+      if attempt.is_splice() { <b id="start">"{attempt.start} +"</b> }
       for at, die in attempt.dice key at {
         // 23 shares no factor with any die's sides, so the blur visits every face.
         face = if @has_landed { die.face } else { (@blur + at) * 23 % die.sides + 1 }

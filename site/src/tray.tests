@@ -1,7 +1,9 @@
 import json
 import test_tabs { css, open_tab, wait }
 import ./game { Die, Game, Outcome }
-import ./helpers { new_day, open_with, settle, strands, text }
+import ./helpers {
+  down_to, first_day, new_day, open_with, roll_face, sail_open, settle, strands, text,
+}
 
 with test_tabs
 
@@ -15,7 +17,7 @@ test "each roll gets the verdict that its face deserves, and uses up its strand"
     wait(2s)
     face = text(tab, ".face text").to_int() else panic("the die has no face")
     expected = if face < low {
-      "Too short by {low - face}."
+      "Too short by {low - face}. A splice would pay {coins / 2} coins."
     } else if face > high {
       "Too long by {face - high}."
     } else {
@@ -99,4 +101,40 @@ test "a d20 shows every face, hits about as often as the chart says, and is save
 
   // 80 hits are expected, give or take 7. A second try after each miss would make it 128.
   expect Set.of(faces).size == 20 and 55 <= faces.count(face => 7 <= face <= 14) <= 105
+}
+
+test "a short roll says what a splice would pay, but nothing gives it away before it lands" {
+  set_time_limit(120s)
+  (day, label, pay) =
+    each((first_day(), "Next needle", 3), (down_to(:pearl, [10, 5]), "Count the coins", 13))
+  tab = open_with(day)
+  tab.click("Mute")
+  roll_face(tab, 6)
+  expect text(tab, "#verdict") == "Steady…" and text(tab, ".tray button") == label
+  expect not text(tab, ".slot small").contains("Open") and tab.count(css(".first-roll")) == 0
+  wait(2s)
+  short_by = (try day.offered()).low - 6
+  expect text(tab, "#verdict") == "Too short by {short_by}. A splice would pay {pay} coins."
+  expect text(tab, ".slot small").contains("Open") and tab.is_focused("Back to the bench")
+}
+
+test "a splice's face is added to the first total, and settles the needle either way" {
+  set_time_limit(120s)
+  (face, verdict, standing, purse) = each(
+    (6, "Through the eye! You earn 3 coins.", "Spliced, 10", "3"),
+    (2, "Too short by 1.", "Missed, 6", "0"),
+  )
+  tab = open_with(sail_open().after(:split(0, 10)))
+  tab.click("Mute")
+  tab.click("Strand 1, d10")
+  roll_face(tab, face)
+  expect text(tab, "#purse") == "0" and text(tab, ".slot small").starts_with("Open, short by 3")
+  wait(2s)
+  expect text(tab, "#start, .face text, #total") == "4 + | {face} | = {4 + face}"
+  expect text(tab, "#verdict") == verdict and text(tab, ".rolled") == "{4 + face}"
+  tab.click("Next needle")
+  expect text(tab, ".slot small").starts_with("{standing} | On offer")
+    and text(tab, "#purse") == purse
+  expect strands(tab) == "d10 d20 d20 d20" and text(tab, "#splits") == "5 splits left"
+  expect tab.is_disabled("Undo") and tab.count(css(".first-roll")) == 0
 }

@@ -1,6 +1,8 @@
 // Turns counts and dice into the words that the page shows.
-import ./game { Refusal }
+import ./dice
+import ./game { Game, Refusal }
 import ./ledger { Attempt, Standing }
+import ./needles { Needle }
 import ./rope { Move, Sides }
 
 // Rounds to a tenth of a percent, but keeps "0%" for the impossible and "100%" for the certain.
@@ -31,10 +33,10 @@ expect [percent(0, 7), percent(2, 3), percent(1, 16), percent(7, 7)]
 expect percent(1, 8000) == "<0.1%" and percent(7999, 8000) == ">99.9%"
 
 // Writes dice as players do, with the largest first, as in "d8 + 2d4".
-pub fn notation(dice: [Sides]) -> Text {
+pub fn notation(thread: [Sides]) -> Text {
   var groups = List<Text>()
   for sides in reverse rope.fewest_sides..rope.most_sides + 1 {
-    count = dice.count(die => die == sides)
+    count = thread.count(die => die == sides)
     if count > 0 {
       groups.push(if count == 1 { "d{sides}" } else { "{count}d{sides}" })
     }
@@ -68,6 +70,25 @@ pub fn verdict(attempt: Attempt) -> Text {
     :short => "Too short by {attempt.needle.low - attempt.total()}."
     :through => "Through the eye! You earn {attempt.coins()} coins."
     :long => "Too long by {attempt.total() - attempt.needle.high()}."
+  }
+}
+
+pub fn splice_offer(needle: Needle) -> Text {
+  claim result == "A splice would pay {needle.kind.coins / 2} coins."
+
+  "A splice would pay {needle.kind.splice_coins()} coins."
+}
+
+// Says why the splice can't be rolled, or is none if it can.
+pub fn splice_obstacle(day: Game) -> Text? {
+  require day.is_open()
+  claim (result is none) == dice.can_roll(day)
+
+  if dice.can_roll(day) { return none }
+  match day.thread() {
+    [] => "Pick one strand to splice on, or let it go."
+    [sides] => "A d{sides} can't reach the eye. Pick a thicker strand, or twist one."
+    else => "A splice is just one strand. Leave only one picked, or twist them together."
   }
 }
 
