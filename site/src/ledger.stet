@@ -79,10 +79,17 @@ pub fn coins(day: Game) -> Score {
   attempts(day).sum(attempt => attempt.coins())
 }
 
-// What the same threads would earn on average, which tells skill apart from luck.
+// The part of the takings that splices earned, or none if no splice was rolled.
+pub fn splice_coins(day: Game) -> Int? {
+  splices = attempts(day).filter(attempt => attempt.is_splice())
+  if splices.is_empty() { none } else { splices.sum(attempt => attempt.coins()) }
+}
+
+// What the same first rolls would earn on average, which tells skill apart from luck.
 pub fn expected_coins(day: Game) -> F64 {
   var expected = 0.0
   for attempt in attempts(day) {
+    if attempt.is_splice() { continue }
     expected += attempt.odds().chance() * F64(attempt.needle.kind.coins)
   }
 

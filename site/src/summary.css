@@ -9,7 +9,7 @@
 header { padding-top: 0.6rem; text-align: center }
 h2 { font-size: 2.6rem; outline: none }
 #rank { margin-bottom: 0.3rem; color: var(--thread); font: italic 700 1.6rem var(--font-heading) }
-#luck { color: var(--muted-foreground) }
+#luck, #splices { color: var(--muted-foreground) }
 footer { display: flex; flex-wrap: wrap; align-items: center; justify-content: end; gap: 0.5rem }
 #best { flex: 1 0 9rem; font-weight: 700 }
 

@@ -11,9 +11,11 @@ Line is fields.Fields
 
 fn line_for(attempt: Attempt) -> Line {
   odds = attempt.odds()
+  title = attempt.needle.kind.title
+  thread = wording.notation(attempt.thread())
   Line {
-    needle: "{attempt.needle.kind.title} {if attempt.is_splice() { "splice" } else { attempt.needle.eye() }}",
-    thread: wording.notation(attempt.thread()),
+    needle: if attempt.is_splice() { "{title} splice" } else { "{title} {attempt.needle.eye()}" },
+    thread: if attempt.is_splice() { "{attempt.start} + {thread}" } else { thread },
     chance: wording.percent(odds.fitting, odds.rolls()),
     rolled: attempt.total(),
     coins: attempt.coins(),
@@ -23,6 +25,13 @@ fn line_for(attempt: Attempt) -> Line {
 pub view Summary(day: Game) {
   live coins = ledger.coins(day)
   live expected = ledger.expected_coins(day)
+  live from_splices = ledger.splice_coins(day)
+  live from_first_rolls = @coins - (@from_splices else 0)
+
+  // Undo can't reach a roll. So if it's allowed and the day didn't end in a pass, a roll was let
+  // go.
+  live ended_in_pass =
+    day.outcomes.last_where(outcome => outcome is not :out_of_reach) is some(:passed)
 
   <section class="summary panel" aria-label="The day's takings">
     <header>
@@ -32,15 +41,20 @@ pub view Summary(day: Game) {
         if ledger.attempts(day).is_empty() {
           "You didn't roll a single thread."
         } else {
-          "On average, your threads would earn {@expected.to_fixed(1)}. {wording.luck(@coins, @expected)}"
+          rolls = if @from_splices is none { "threads" } else { "first rolls" }
+          "On average, your {rolls} would earn {@expected.to_fixed(1)}. "
+          {wording.luck(@from_first_rolls, @expected)}
         }
       </p>
+      if @from_splices is some(earned) { <p id="splices">"Splices earned {earned} coins."</p> }
     </header>
     if not ledger.attempts(day).is_empty() { <Rolls attempts={ledger.attempts(day)}/> }
     <footer>
       <p id="best">"Best day: {play.best} coins"</p>
       if play.can_undo {
-        <button class="ghost" on.click={play.take_back()}>"Undo the pass"</button>
+        <button class="ghost" on.click={play.take_back()}>
+          if @ended_in_pass { "Undo the pass" } else { "Undo letting go" }
+        </button>
       }
       <button on.click={play.repeat_day()}>"Same needles again"</button>
       <button class="primary big" on.click={play.start_new_day()}>"Start a new day"</button>

@@ -1,7 +1,7 @@
 import json
 import test_tabs { css, open_tab, wait }
 import ./game { Game }
-import ./helpers { new_day, open_with, roll, settle, strands, text }
+import ./helpers { down_to, new_day, open_with, roll, sail_open, settle, strands, text }
 
 with test_tabs
 
@@ -33,6 +33,7 @@ test "the summary lists each roll, and sets the takings against the odds" {
 
   // That's 0.64 × 6 + 0.3 × 10 + 0.2 × 16, or 3.84 + 3 + 3.2.
   expect text(tab, "#luck") == "On average, your threads would earn 10.0. The dice were kind."
+  expect tab.count(css("#splices")) == 0
 }
 
 test "the same needles come back with fresh rope, and a worse day leaves the best alone" {
@@ -131,4 +132,50 @@ test "each new day has a deal of its own" {
   }
 
   expect deals.size == 4
+}
+
+test "a splice has its own row, and the average and the luck go by first rolls alone" {
+  var day = sail_open().after(:split(0, 10))
+  roll(edit day, [0], [6])
+  for _ in 0..5 { day.pass() }
+
+  roll(edit day, [0], [6])
+  day.make(:trim(0, 5))
+  roll(edit day, [0], [5])
+  tab = open_with(day)
+  expect text(tab, ".summary h2") == "16 coins of 100"
+  expect text(tab, ".summary tbody td, .summary tbody th")
+    == [
+      "Sail 7–14 | d20 | 40% | 4 | 0",
+      "Sail splice | 4 + d10 | 80% | 10 | 3",
+      "Pearl 10–11 | d10 | 10% | 6 | 0",
+      "Pearl splice | 6 + d5 | 40% | 11 | 13",
+    ].join(" | ")
+
+  // That's 0.4 × 6 + 0.1 × 26. With the splices' coins counted, the dice would have been kind.
+  expect text(tab, "#luck")
+    == "On average, your first rolls would earn 5.0. The dice were about fair."
+  expect text(tab, "#splices") == "Splices earned 16 coins."
+}
+
+test "the rank and the best score count a splice's coins, and one that missed still has its line" {
+  (face, rank, best, earned) = each((3, "Net Mender", 21, 8), (11, "All Thumbs", 13, 0))
+  var day = down_to(:darning, [20, 20, 20, 20])
+  roll(edit day, [0], [6])
+  roll(edit day, [0], [9])
+  roll(edit day, [0], [face])
+  day.pass()
+  tab = open_with(day)
+  tab.click("Pass this needle")
+  expect text(tab, "#rank, #splices, #best")
+    == "{rank} | Splices earned {earned} coins. | Best day: {best} coins"
+}
+
+test "letting the last needle go by mistake can be undone" {
+  var day = each(down_to(:pearl, [10, 5]), down_to(:quilting, [10, 5]))
+  roll(edit day, [0], [6])
+  tab = open_with(day)
+  tab.click("Let it go")
+  tab.click("Undo letting go")
+  expect text(tab, "#gap").starts_with("You rolled 6,") and strands(tab) == "d5"
 }
