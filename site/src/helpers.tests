@@ -45,10 +45,11 @@ pub fn open_with(day: Game) -> BrowserTab {
   tab
 }
 
-// A test can't load the page's dice. So this presses R, and puts the day back, until the thread's
+// A test can't load the page's dice. So this presses R, and puts back what was saved, until the thread's
 // one die is saved with this face. It returns while that die is still tumbling.
 pub fn roll_face(tab: BrowserTab, face: Int) {
   before = tab.stored(:unsent, "day") else panic("no day is saved")
+  best = tab.stored(:unsent, "best")
   at = stored_day(tab).outcomes.size
   for _ in 0..500 {
     tab.press("r")
@@ -61,6 +62,7 @@ pub fn roll_face(tab: BrowserTab, face: Int) {
 
     if thrown.face == face { return }
     tab.store(:unsent, "day", before)
+    if tab.stored(:unsent, "best") != best { tab.store(:unsent, "best", best) }
   }
 
   panic("that face never came up")

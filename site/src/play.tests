@@ -1,8 +1,10 @@
 import json
 import random
-import test_tabs { BrowserTab, css, open_blank_tab, open_tab, wait }
+import test_tabs { BrowserTab, TabStorageArea, css, open_blank_tab, open_tab, wait }
 import ./game { Die }
-import ./helpers { new_day, open_with, roll_face, rope_of, settle, stored_day, strands, text }
+import ./helpers {
+  down_to, new_day, open_with, roll_face, rope_of, sail_open, settle, stored_day, strands, text,
+}
 
 with test_tabs
 
@@ -14,7 +16,8 @@ test "a reload keeps the bench as it was" {
 }
 
 test "reloading while the dice tumble doesn't give the rope back" {
-  tab = open_with(new_day())
+  set_time_limit(120s)
+  tab = open_muted(new_day())
   roll_face(tab, 15)
   tab.reload()
   expect strands(tab) == "d20 d20 d20 d20" and text(tab, ".chart h2") == "Sack needle: roll 6 to 12"
@@ -202,6 +205,100 @@ test "a tab that still shows a finished day doesn't throw away one that's under 
   tab.store(:unsent, "day", json.encode(elsewhere), is_heard: false)
   tab.click(each("Start a new day", "Same needles again"))
   expect tab.stored(:unsent, "day") == json.encode(elsewhere) and strands(tab) == "d20 d20 d20 d20"
+}
+
+fn open_muted(day: Game) -> BrowserTab {
+  tab = open_with(day)
+  tab.click("Mute")
+  tab
+}
+
+test "Undo takes back letting go and the moves since the first roll, but not that roll" {
+  set_time_limit(120s)
+  tab = open_muted(helpers.first_day())
+  tab.click("Strand 2, d20")
+  tab.click("Strand 2, d20")
+  roll_face(tab, 4)
+  wait(2s)
+  tab.click("Back to the bench")
+  expect tab.is_disabled("Undo")
+  tab.press_in(css(rope_of(1)), "enter")
+  tab.click("Undo")
+  tab.click("Let it go")
+  expect text(tab, ".slot small").starts_with("Missed, 4 | On offer")
+  expect strands(tab) == "d20 d20 d20 d20" and text(tab, "#splits") == "6 splits left"
+  tab.click("Undo")
+  expect text(tab, ".faces text") == "4" and text(tab, "#splits") == "3 splits left"
+  expect tab.is_disabled("Undo")
+  tab.press("ctrl+z")
+  expect stored_day(tab) == sail_open()
+}
+
+test "a reload or another tab finds the last needle still open, and the day not over" {
+  set_time_limit(120s)
+  tab = open_muted(down_to(:pearl, [10, 3, 2]))
+  roll_face(tab, 6)
+  wait(each(0s, 2s))
+  tab.reload()
+  for it in [tab, open_tab("/")] {
+    expect text(it, ".faces text") == "6" and strands(it) == "d3 d2"
+    expect it.count(css(".summary")) == 0
+  }
+
+  tab.click("New day")
+  tab.click("Keep playing")
+  tab.click("Twist")
+  for strand in [1, 2] { tab.press_in("Twist strand {strand}", "enter") }
+
+  tab.click("Strand 1, d5")
+  roll_face(tab, 5)
+  tab.reload()
+  expect text(tab, ".summary h2, #best") == "13 coins of 100 | Best day: 13 coins"
+}
+
+test "the best score waits for the last needle to be settled" {
+  set_time_limit(120s)
+  var begun = new_day()
+  helpers.roll(edit begun, [0], [9])
+  for _ in 0..5 { begun.pass() }
+
+  tab = open_muted(begun.after(:toggle(0)))
+  roll_face(tab, 6)
+  wait(2s)
+  tab.click("Back to the bench")
+  expect tab.stored(:unsent, "best") is none
+  tab.click("Let it go")
+  expect tab.stored(:unsent, "best") == "6"
+}
+
+test "a tab that missed a splice can't throw it again, let it go or undo it" {
+  set_time_limit(120s)
+  tab = open_muted(sail_open())
+  tab.click("Strand 1, d20")
+  var elsewhere = sail_open()
+  helpers.roll(edit elsewhere, [0], [1])
+  tab.store(:unsent, "day", json.encode(elsewhere), is_heard: false)
+  tab.click(each("Roll the splice", "Let it go", "Undo"))
+  expect stored_day(tab) == elsewhere and text(tab, ".slot small").starts_with("Missed, 5")
+}
+
+// The release before splices wrote this, after a d20 had rolled 4 for Sail.
+const missed_before_splices = [
+  `{"needles":[{"kind":"sail","low":6},{"kind":"sack","low":7},{"kind":"saddle","low":12},`,
+  `{"kind":"darning","low":9},{"kind":"quilting","low":11},{"kind":"silk","low":8},`,
+  `{"kind":"pearl","low":10}],"strands":[{"sides":20,"is_picked":false},`,
+  `{"sides":20,"is_picked":false},{"sides":20,"is_picked":false},{"sides":20,"is_picked":false}],`,
+  `"splits":6,"outcomes":[{"rolled":[{"sides":20,"face":4}]}]}`,
+].join("")
+
+test "a short miss that was saved before there were splices stays final" {
+  tab = open_tab("/")
+  tab.store(each(TabStorageArea.unsent, :local), "day", missed_before_splices)
+  tab.reload()
+  expect text(tab, ".slot .range").starts_with("6–13")
+  expect text(tab, ".slot small").starts_with("Missed, 4 | On offer")
+  expect tab.is_visible("Pass this needle") and tab.is_disabled("Undo")
+  expect text(tab, "#splits") == "6 splits left" and tab.count(css(".first-roll")) == 0
 }
 
 type Step = pick | split | pass | undo | roll | move_on | reload
