@@ -22,12 +22,17 @@ small { grid-area: state; color: var(--muted-foreground); font-size: 0.72rem }
 .point { fill: #76858f }
 .loop { fill: none; stroke: #76858f; stroke-width: 2 }
 .yarn { fill: none; stroke: var(--thread); stroke-width: 2; stroke-linecap: round }
+.knot { fill: var(--thread) }
 
 .offered { border-color: var(--thread); background: white; box-shadow: 0 0 0 1.5px var(--thread) }
 .offered small, .at-risk small { color: var(--thread); font-weight: 700 }
 .at-risk { border: 1px dashed var(--thread); background: #f9e1d6 }
 .threaded { border-color: #8fbfa9; background: #dfefe3 }
 .threaded small { color: #14583f }
+
+/* These two are half filled, for half the coins, which shows on a phone that has no room for words. */
+.open { background: linear-gradient(135deg, #cfdded 50%, white 50%) }
+.spliced { background: linear-gradient(135deg, #bfe0cb 50%, #f8f0dd 50%) }
 .lost { background: none; color: var(--muted-foreground) }
 .lost .range { text-decoration: line-through 1px }
 .lost :is(svg, .coin) { opacity: 0.4; filter: grayscale(1) }

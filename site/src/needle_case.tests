@@ -1,5 +1,5 @@
 import test_tabs { open_tab, wait }
-import ./helpers { new_day, open_with, roll, text }
+import ./helpers { new_day, open_with, roll, sail_open, text }
 
 with test_tabs
 
@@ -54,4 +54,17 @@ test "the purse and the needles wait for the dice to land" {
   expect text(tab, "#purse") == "0" and text(tab, ".slot.threaded .name") == ""
   wait(2s)
   expect text(tab, "#purse") == "8" and text(tab, ".slot.threaded .name") == "Sack"
+}
+
+test "an open needle and a spliced one stand out, and show the half that they pay" {
+  var day = sail_open()
+  roll(edit day, [0], [6])
+  roll(edit day, [0], [6])
+  roll(edit day, [0], [2])
+  tab = open_with(day)
+  expect text(tab, ".slot small")
+    .starts_with("Spliced, 10 | Threaded, 6 | Open, short by 7 | To come")
+  expect text(tab, ".slot .coin").starts_with("3 coins | 8 coins | 5 coins | 13 coins")
+  expect text(tab, ".slot.spliced .name") == "Sail" and text(tab, ".slot.open .name") == "Saddle"
+  expect text(tab, "#purse") == "11"
 }
