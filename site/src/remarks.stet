@@ -11,8 +11,17 @@ fn say(mood: Mood, words: Str) -> Remark { Remark { mood, words } }
 
 pub const on_tumble = say(:straining, "Nobody breathe…")
 
-pub fn on_landing(attempt: Attempt) -> Remark {
+pub fn on_landing(attempt: Attempt, is_open: Bool = false) -> Remark {
   job = attempt.needle.kind.job
+  if is_open {
+    return say(:worried, "Short! But a splice might save it yet.")
+  }
+
+  if attempt.is_splice() {
+    if attempt.fit() == :through { return say(:glad, "The knot holds! That's {job} mended.") }
+    return say(:glum, "A good knot, wasted. So much for {job}.")
+  }
+
   if attempt.fit() == :through { return say(:glad, "Ha! That's {job} mended.") }
   if attempt.odds().chance() >= 0.7 { return say(:glum, "And it was such a good thread, too.") }
   say(:glum, "Blast these thumbs. So much for {job}.")
@@ -20,6 +29,7 @@ pub fn on_landing(attempt: Attempt) -> Remark {
 
 pub fn on_bench(day: Game) -> Remark {
   needle = day.offered() else return on_takings(ledger.coins(day))
+  if day.is_open() { return on_splice(day, needle) }
   if day.thread().is_empty() {
     return say(
       :calm,
@@ -63,6 +73,27 @@ fn on_thread(day: Game, needle: Needle) -> Remark {
   }
 
   say(:calm, "It'll take some luck, but it could go through.")
+}
+
+// A splice is one strand, so he suggests neither another die nor a split, which would leave two.
+fn on_splice(day: Game, needle: Needle) -> Remark {
+  if day.thread().is_empty() {
+    return say(:calm, "Short by {needle.low - day.start()}. Is half pay worth another strand?")
+  }
+
+  if day.thread().size > 1 {
+    return say(:worried, "With these thumbs I can only knot on one.")
+  }
+
+  odds = needle.odds(day.thread(), start: day.start())
+  if odds.fitting == 0 { return say(:worried, "Even knotted on, that won't reach.") }
+  if odds.fitting == odds.rolls() { return say(:glad, "Even I can't miss with that splice.") }
+  if odds.long * 2 >= odds.rolls() {
+    return say(:worried, "That splice runs long. It wants a finer strand.")
+  }
+
+  if odds.chance() >= 0.7 { return say(:calm, "Now that's a fine splice.") }
+  say(:calm, "It'll take some luck, but the splice could go through.")
 }
 
 // Whether one split that the player could make now would raise the thread's chance.

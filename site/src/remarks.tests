@@ -1,5 +1,5 @@
 import ./game { Die }
-import ./helpers { new_day }
+import ./helpers { new_day, sail_open }
 import ./needles { EyeStart }
 import ./rope { Sides }
 
@@ -77,4 +77,30 @@ test "he suggests a split only if a list of every roll shows that one helps" (
   day = day_with(low, thread)
   expect would_split_help(day, day.needles[0]) == helps
   expect helps or not on_bench(day).words.contains("split")
+}
+
+test "his advice on a splice follows the odds of the first total plus one strand" {
+  day = sail_open()
+  expect on_bench(day).words.starts_with("Short by 3.")
+  picked = day.after(:toggle(0))
+  expect on_bench(picked).words.starts_with("That splice runs long.")
+  expect on_bench(picked.after(:split(0, 10))).words.contains("only knot on one")
+  expect [2, 3, 10].map(sides => on_bench(picked.after(:trim(0, sides))).words) == [
+    "Even knotted on, that won't reach.",
+    "It'll take some luck, but the splice could go through.",
+    "Now that's a fine splice.",
+  ]
+}
+
+test "he's glad of a splice only if the two rolls add up to the eye" {
+  remarks = [2, 3, 11].map(face => {
+    on_landing(Attempt {
+      needle: Needle { kind: :sail, low: 7 },
+      dice: [Die { sides: 20, face }],
+      start: 4,
+    })
+  })
+
+  expect remarks.map(remark => remark.mood) == [:glum, :glad, :glum]
+  expect remarks.all(remark => remark.words.contains("knot"))
 }

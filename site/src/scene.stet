@@ -6,7 +6,7 @@ import ./remarks { Remark }
 import ./threading { Threading }
 
 live remark: Remark = if play.landed is some(attempt) {
-  remarks.on_landing(attempt)
+  remarks.on_landing(attempt, is_open: play.day.is_open())
 } else if play.attempt is not none {
   remarks.on_tumble
 } else {
@@ -36,6 +36,7 @@ pub view Scene() {
         if play.shown.offered() is some(needle) {
           <Threading
             needle={needle}
+            start={play.shown.start()}
             thread={play.shown.thread()}
             rolled={play.landed?.total()}
             is_trying={play.attempt is not none}

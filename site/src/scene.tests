@@ -1,5 +1,5 @@
 import test_tabs { css, open_tab, wait }
-import ./helpers { new_day, open_with, text }
+import ./helpers { first_day, new_day, open_with, roll_face, text }
 
 with test_tabs
 
@@ -23,4 +23,27 @@ test "he celebrates only once the dice have landed" {
   wait(2s)
   expect text(tab, "#remark") == "“Ha! That's the miller's flour sack mended.”"
   expect tab.count(css(".sparkle")) == 1
+}
+
+test "he has hope after a short roll, and knots the splice onto it" {
+  set_time_limit(120s)
+  tab = open_with(first_day())
+  tab.click("Mute")
+  roll_face(tab, 4)
+  wait(2s)
+  expect text(tab, "#remark") == "“Short! But a splice might save it yet.”"
+  tab.click("Back to the bench")
+  expect tab.count(css(".scene .knot")) == 0
+  tab.click("Strand 1, d20")
+
+  // The average total is 14.5, which is 4 above the middle of the eye.
+  expect tab.attribute(css(".reaching"), "transform") == "translate(-140 -20)"
+  expect tab.count(css(".scene .knot")) == 1
+  roll_face(tab, 6)
+  wait(2s)
+  expect text(tab, "#remark") == "“The knot holds! That's the trawler's mainsail mended.”"
+  expect tab.count(css(".scene .knot")) == 1 and tab.count(css(".sparkle")) == 1
+  tab.click("Next needle")
+  tab.click("Strand 1, d20")
+  expect tab.count(css(".scene .knot")) == 0
 }

@@ -23,9 +23,11 @@ fn standard_deviation(thread: [Sides]) -> F64 {
 
 expect average([6, 6]) == 7.0 and standard_deviation([5, 5]) == 2.0
 
-pub view Threading(needle: Needle, thread: List<Sides>, rolled: Int?, is_trying: Bool) {
+// For a splice, `start` is the first roll's total, and the thread is knotted onto that one's end.
+pub view Threading(needle: Needle, start: Int, thread: List<Sides>, rolled: Int?, is_trying: Bool) {
   live is_through = rolled is some(total) and needle.fit(total) == :through
-  live drop = offset(needle, if rolled is some(total) { F64(total) } else { average(thread) })
+  live aim = if rolled is some(total) { F64(total) } else { F64(start) + average(thread) }
+  live drop = offset(needle, @aim)
   live reach = if @is_through { 56 } else if is_trying { 42 } else { 0 }
 
   <g transform="translate(300 208)">
@@ -33,6 +35,8 @@ pub view Threading(needle: Needle, thread: List<Sides>, rolled: Int?, is_trying:
     <g class="reaching" transform="translate({@reach - 140} {@drop})">
       <g class.trembling={is_trying and rolled is none}>
         if not thread.is_empty() { <Thread thread={thread} is_smooth={@is_through}/> }
+        if start > 0 { <path class="yarn" d="M -5 0 H 28" stroke-width="4"/> }
+        if start > 0 and not thread.is_empty() { <Knot/> }
         <Hand/>
       </g>
     </g>
@@ -56,6 +60,14 @@ view HeldNeedle(needle: Needle) {
   <path class="shaft" d="M -4 {@half} h 8 L 2.5 80 L 0 102 L -2.5 80 Z"/>
   <rect class="steel" x="-6" y={-@half} width="12" height={@half * 2.0} rx="6"/>
   <g transform="translate(2 64) scale(-1 1)"><Hand/></g>
+}
+
+view Knot() {
+  <g class="knot" transform="translate(28 0)">
+    <path class="yarn" d="M 0 0 q -2 -10 -9 -14 M 0 0 q 2 10 9 14" stroke-width="3"/>
+    <ellipse cx="-3" rx="5" ry="8" transform="rotate(20)"/>
+    <ellipse cx="3" rx="5" ry="8" transform="rotate(20)"/>
+  </g>
 }
 
 view Thread(thread: List<Sides>, is_smooth: Bool) {
