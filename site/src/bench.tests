@@ -170,11 +170,12 @@ test "the bench says why a splice can't be rolled, and refuses a trim that would
   tab.click("Mute")
   expect text(tab, "#obstacle") == "Pick one strand to splice on, or let it go."
   tab.click("Strand 1, d3")
-  expect text(tab, "#obstacle") == "A d3 can't reach the eye. Pick a thicker strand, or twist one."
+  expect text(tab, "#obstacle")
+    == "A d3 can't reach the eye. Pick a thicker strand, or twist two together."
   expect tab.is_disabled("Roll the splice")
   tab.click("Strand 2, d2")
   tab.press("r")
-  expect text(tab, "#obstacle").starts_with("A splice is just one strand.")
+  expect text(tab, "#obstacle") == "A splice is just one strand, and 2 are picked."
   expect tab.is_disabled("Roll the splice") and text(tab, "#verdict") == ""
   tab.click("Twist")
   for strand in [1, 2] { tab.press_in("Twist strand {strand}", "enter") }

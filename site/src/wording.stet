@@ -87,8 +87,8 @@ pub fn splice_obstacle(day: Game) -> Text? {
   if dice.can_roll(day) { return none }
   match day.thread() {
     [] => "Pick one strand to splice on, or let it go."
-    [sides] => "A d{sides} can't reach the eye. Pick a thicker strand, or twist one."
-    else => "A splice is just one strand. Leave only one picked, or twist them together."
+    [sides] => "A d{sides} can't reach the eye. Pick a thicker strand, or twist two together."
+    else => "A splice is just one strand, and {day.thread().size} are picked."
   }
 }
 
