@@ -1,5 +1,6 @@
-import test_tabs { css, open_tab, wait }
-import ./helpers { settle }
+import json
+import test_tabs { css, open_blank_tab, open_tab, wait }
+import ./helpers { new_day, roll, settle, text }
 
 with test_tabs
 
@@ -47,4 +48,30 @@ test "every tip that a mouse can bring up, the keyboard can too" {
   }
 
   expect tips.size == tab.count(css("[data-tip]"))
+}
+
+test "a splice can be played by touch on a small phone, after the most dice that can fall short" {
+  set_time_limit(120s)
+
+  // Saddle's eye starts at 12, and eleven dice show 1.
+  var day = new_day()
+  for _ in 0..2 { day.pass() }
+
+  for at in 0..9 { day.make(:split(at, 2)) }
+
+  roll(edit day, List.filled_by(11, at => at), List.filled(11, 1))
+  tab = open_blank_tab()
+  tab.add_touch_screen()
+  tab.resize(320, 640)
+  tab.visit("/")
+  tab.store(:unsent, "day", json.encode(day))
+  expect tab.count(css(".faces span")) == 11 and not tab.overflows_horizontally(css(".bench"))
+  tab.tap("Strand 1, d20")
+  tab.tap("Roll the splice")
+  wait(2s)
+  expect text(tab, "#start") == "11 +" and not tab.overflows_horizontally(css("html"))
+  tab.tap("Next needle")
+  for _ in 0..4 { tab.tap("Pass this needle") }
+
+  expect tab.is_visible("Saddle splice") and not tab.overflows_horizontally(css("html"))
 }

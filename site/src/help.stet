@@ -15,7 +15,7 @@ const commands: List<Command<Shortcut>> = [
   Command { id: Shortcut.choose(:trim), label: "Take up Trim", keys: "3" },
   Command { id: Shortcut.let_go, label: "Call off a cut or a twist", keys: "escape" },
   Command { id: Shortcut.undo, label: "Undo a move", keys: "mod+z" },
-  Command { id: Shortcut.roll, label: "Roll", keys: "r" },
+  Command { id: Shortcut.roll, label: "Roll the thread or the splice", keys: "r" },
   Command { id: Shortcut.help, label: "Show this page", keys: "?" },
 ]
 
@@ -60,6 +60,12 @@ pub view Help() {
         <dd>
           "Rolled strands are used up, hit or miss. The last needles pay the most, "
           "and one that your rope can't reach isn't offered. So skimp early, or pass."
+        </dd>
+        <dt>"Splice"</dt>
+        <dd>
+          "If a roll falls short and your rope could close the gap, you may roll one more strand and add its face. "
+          "A total in the eye then pays half, rounded down, and there's no second splice. "
+          "Or let it go, and keep the rope."
         </dd>
       </dl>
       <details>

@@ -1,5 +1,5 @@
-import test_tabs { css, open_tab }
-import ./helpers { aim, settle, strands, text }
+import test_tabs { css, open_tab, wait }
+import ./helpers { aim, first_day, open_with, roll_face, settle, strands, text }
 
 with test_tabs
 
@@ -7,6 +7,7 @@ test "the instructions open and close, and the shortcuts wait meanwhile" {
   tab = open_tab("/")
   tab.click("How to play")
   expect tab.is_visible("How to thread a needle")
+  expect text(tab, ".moves dt").ends_with("Roll | Splice")
   tab.press("r")
   tab.click("To work")
   expect not tab.is_visible("How to thread a needle") and text(tab, "#verdict") == ""
@@ -35,4 +36,26 @@ test "a key that interrupts a press calls off its cut" {
   tab.pointer_up()
   tab.reload()
   expect strands(tab) == left
+}
+
+test "a splice can be let go, brought back, picked and rolled with just a keyboard" {
+  set_time_limit(120s)
+  tab = open_with(first_day())
+  tab.press_in("Mute", "enter")
+  roll_face(tab, 4)
+  wait(2s)
+  tab.press("enter")
+
+  // Each of the four strands has a die and a rope.
+  for _ in 0..9 { tab.press("tab") }
+
+  expect tab.is_focused("Let it go")
+  tab.press("enter")
+  expect text(tab, ".slot small").starts_with("Missed, 4")
+  for key in ["ctrl+z", "shift+tab", "shift+tab", "enter"] { tab.press(key) }
+
+  roll_face(tab, 6)
+  wait(2s)
+  tab.press("enter")
+  expect text(tab, ".slot small").starts_with("Spliced, 10") and tab.is_focused(css("#strands"))
 }
