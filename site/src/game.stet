@@ -110,9 +110,13 @@ pub fn Game.offered(self) -> Needle? {
   claim (result is none) == (@outcomes.size == 7)
   claim if result is some(needle) { needle == @needles[@outcomes.size] }
   claim if result is some(needle) and not @is_open() { needles.some_roll_fits(needle, @strands) }
+  claim if result is some(needle) and @is_open() {
+    needles.twists_can_splice(needle, @start(), @strands)
+  }
 
   needle = try @needles.get(@outcomes.size)
   proof needles.reach_is_exact(needle, @strands)
+  proof if @is_open() { needles.splicing_is_exact(needle, @start(), @strands) }
   needle
 }
 
@@ -120,7 +124,12 @@ pub fn Game.offered(self) -> Needle? {
 pub fn Game.is_open(self) -> Bool { not @open_roll.is_empty() }
 
 // What the thread's faces will be added to.
-pub fn Game.start(self) -> Size { total(@open_roll) }
+pub fn Game.start(self) -> Size {
+  claim result == @open_roll.sum(die => die.face)
+  claim (result > 0) == not @open_roll.is_empty()
+
+  total(@open_roll)
+}
 
 pub fn Game.thread(self) -> List<Sides> {
   claim result.sum() <= odds.most_sides_counted
@@ -223,8 +232,15 @@ pub fn Game.roll(edit self, dice: List<Die>) {
   claim total_sides(@strands) == total_sides(old @strands) - dice.sum(die => die.sides)
   claim records_roll(old self, dice, self)
 
+  // Nobody is denied a splice that could have saved a first roll.
+  spec needle = (old @needles)[old @outcomes.size]
+  claim if not old @is_open() and not @is_open() and needle.fit(total(dice)) != :through {
+    needles.no_moves_can_splice(needle, total(dice), @strands)
+  }
+
   proof rope.thread_and_spare_are_all(@strands)
   left = rope.spare(@strands)
+  proof needles.splicing_is_exact(@needles[@outcomes.size], total(dice), left)
   if @is_open() {
     @finish_needle(:spliced(@open_roll, dice[0]), left)
   } else if @needles[@outcomes.size].allows_splice(total(dice), left) {

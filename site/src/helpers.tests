@@ -45,8 +45,8 @@ pub fn open_with(day: Game) -> BrowserTab {
   tab
 }
 
-// A test can't load the page's dice. So this presses R, and puts back what was saved, until the thread's
-// one die is saved with this face. It returns while that die is still tumbling.
+// A test can't load the page's dice. So this presses R, and puts back what was saved, until the
+// thread's one die is saved with this face. It returns while that die is still tumbling.
 pub fn roll_face(tab: BrowserTab, face: Int) {
   before = tab.stored(:unsent, "day") else panic("no day is saved")
   best = tab.stored(:unsent, "best")

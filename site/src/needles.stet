@@ -2,7 +2,7 @@
 import json { Json }
 import random
 import ./odds { Odds }
-import ./rope { Sides, Strand, total_sides }
+import ./rope { Move, Sides, Strand, total_sides }
 
 // A day goes through these in order. `width` is how many totals fit the eye.
 pub table Kind | title: Str | job: Str                       | width: Int | coins: Int {
@@ -77,6 +77,12 @@ pub fn Needle.odds(self, thread: [Sides], start: Size = 0) -> Odds {
   claim result.rolls() == odds.product(thread)
 
   alone = Odds(thread, @low - start, @high() - start)
+
+  // No roll has a total below the start.
+  prove every total in 0..start { odds.ways(thread, total - start) == 0 } by {
+    odds.possible_totals(thread, total - start)
+  }
+
   Odds { ..alone, counts: List.filled(start, 0) + alone.counts }
 }
 
@@ -139,4 +145,71 @@ proof fn no_roll_is_longer(faces: [Int], strands: [Strand]) {
   claim faces.sum() <= total_sides(strands)
 
   if faces.size > 0 { no_roll_is_longer(faces[1..], strands[1..]) }
+}
+
+// After these moves, some face of some one strand would bring the total into the eye.
+pub spec fn splice_fits(needle: Needle, total: Int, strands: [Strand], moves: [Move]) -> Bool {
+  decreases moves.size
+
+  if moves.size > 0 {
+    after = rope.reworked(strands, moves[0]) else return false
+    return splice_fits(needle, total, after, moves[1..])
+  }
+
+  any at in 0..strands.size {
+    any face in 1..=strands[at].sides { needle.low <= total + face <= needle.high() }
+  }
+}
+
+// Twists cost nothing, so a player can always make these.
+pub spec fn twists_can_splice(needle: Needle, total: Int, strands: [Strand]) -> Bool {
+  any moves: List<Move> {
+    (every move in moves { move is :twist(_, _) }) and splice_fits(needle, total, strands, moves)
+  }
+}
+
+pub spec fn no_moves_can_splice(needle: Needle, total: Int, strands: [Strand]) -> Bool {
+  every moves: List<Move> { not splice_fits(needle, total, strands, moves) }
+}
+
+// Counting the rope is enough to tell whether one strand made from it could save a miss.
+pub proof fn splicing_is_exact(needle: Needle, total: Size, strands: [Strand]) {
+  require total > 0
+  claim if needle.allows_splice(total, strands) { twists_can_splice(needle, total, strands) }
+  claim if not needle.allows_splice(total, strands) and needle.fit(total) != :through {
+    no_moves_can_splice(needle, total, strands)
+  }
+
+  if needle.allows_splice(total, strands) {
+    moves = twists_for(needle, total, strands)
+    prove (every move in moves { move is :twist(_, _) })
+      and splice_fits(needle, total, strands, moves)
+  } else if needle.fit(total) != :through {
+    prove every moves: List<Move> { not splice_fits(needle, total, strands, moves) } by {
+      no_move_helps(needle, total, strands, moves)
+    }
+  }
+}
+
+// A gap is at most 11, so two strands that are both too fine for it are never too thick to twist.
+spec fn twists_for(needle: Needle, total: Size, strands: [Strand]) -> List<Move> {
+  require total > 0 and needle.allows_splice(total, strands)
+  decreases strands.size
+  claim every move in result { move is :twist(_, _) }
+  claim splice_fits(needle, total, strands, result)
+
+  gap = needle.low - total
+  if strands[0].sides >= gap or strands[1].sides >= gap { return [] }
+  after = rope.reworked(strands, :twist(0, 1)) else return []
+  [Move.twist(0, 1)] + twists_for(needle, total, after)
+}
+
+proof fn no_move_helps(needle: Needle, total: Int, strands: [Strand], moves: [Move]) {
+  require total > needle.high() or total + total_sides(strands) < needle.low
+  decreases moves.size
+  claim not splice_fits(needle, total, strands, moves)
+
+  if moves.size > 0 and rope.reworked(strands, moves[0]) is some(after) {
+    no_move_helps(needle, total, after, moves[1..])
+  }
 }
