@@ -1,6 +1,6 @@
 # The Giant Threads a Needle
 
-A dice game about controlling spread, in HTML and SVG. A giant tailor has five d20s of ship's rope to last seven needles, each with a narrower eye and better pay than the last. Land a roll's total in the eye to earn the needle's coins. A perfect day pays 100.
+A dice game about controlling spread, in HTML and SVG. A giant tailor has five d20s of ship's rope to last seven needles, each with a narrower eye and better pay than the last. Land a roll's total in the eye to earn the needle's coins, or splice one that falls short for half. A perfect day pays 100.
 
     stet run --watch    # serves it at http://127.0.0.1:8080 (needs Node 22.15 or later)
     stet prove          # proves its claims
@@ -29,6 +29,7 @@ The day and your best score are kept in the browser, and outlast its being kille
 - **The odds** are those of the first total plus what's picked, against the same eye.
 - **Until the needle is settled,** its three new splits don't come, no later needle is offered or skipped, and the day isn't over. A reload or another tab finds it still open. Neither roll can be undone.
 - **In the takings** a splice has its own row. The average and the remark on luck go by first rolls alone. The rank and the best score count all coins.
+- The needle case shows the half pay for a needle that's open or spliced. One whose splice missed shows as missed, with the final total.
 - A miss in a day that was saved before there were splices stays final.
 
 ## What the brief left open
@@ -46,37 +47,40 @@ The day and your best score are kept in the browser, and outlast its being kille
 
 These are **proved**, in the files of site/src that are named. A proof is about calls that return, and none says what a view draws.
 
-- **Moves** (rope.stet, game.stet). Splitting and twisting keep the total number of sides, and a trim always lowers it. A move leaves just the strands that were asked for, and the others as they were. A move that leaves strands of 2 to 20 sides is refused only for want of a split, for putting the needle out of reach, or once the day is over. A refused move changes nothing.
-- **Counts** (odds.stet, needles.stet). For any thread that a day can have, the count for each total is exactly the number of rolls that give it, and so are the counts below, inside and above the eye. Those three add up to the product of the sides, and none overflows.
+- **Moves** (rope.stet, game.stet). Splitting and twisting keep the total number of sides, and a trim always lowers it. A move leaves just the strands that were asked for, and the others as they were. A move that leaves strands of 2 to 20 sides is refused only for want of a split, for putting the needle out of reach (with its first total counted, if it's open), or once the day is over. A refused move changes nothing.
+- **Counts** (odds.stet, needles.stet). For any thread that a day can have, the count for each total is exactly the number of rolls that give it, and so are the counts below, inside and above the eye. Those three add up to the product of the sides, and none overflows. For a splice, the same holds with the first total added to each roll.
 - **Percentages** (wording.stet). Only the impossible is written "0%", and only the certain "100%". The rounding is to the nearest tenth. Writing out its digits is only tested.
-- **Dice** (dice.stet, app.stet). A roll has one die for each strand of the thread, and each die has one draw of its own, over all of its faces. A thread can be rolled just when it could fit. Nothing on the page records a roll in another way.
-- **Needles** (needles.stet, game.stet, ledger.stet). One is on offer only if some roll of some of the remaining strands would fit it, and is skipped only if none would. A later one is "lost if you roll" just when it's in reach now, and the spare strands couldn't fit it. The needles that the bench counts as still to come are the later ones that some roll could fit. Each eye is narrower than those before it, and pays more. A deal has each lower end once. That it's shuffled is only tested.
-- **Rope and splits** (game.stet). A day begins with five d20s and three splits. A roll takes away just the picked strands and settles no other needle that's in reach, and the rope that's left and the rope that's been rolled never add up to more than 100 sides. A split needs and costs one of your splits, and each roll or pass adds three to those that you have.
-- **Verdicts and coins** (needles.stet, wording.stet, ledger.stet). A total is too short if it's below the eye, and too long if it's above, and the verdict says which and by how much. A roll earns the needle's coins if its total is in the eye, and otherwise none. The total that the case gives for a needle is the sum of its faces. The purse is the sum of those, and is at most 100.
-- **No roll is taken back** (game.stet, play.stet, app.stet). A move, a roll or a pass leaves the earlier outcomes as they were. Every day that the page passes to `play.save` keeps the rolls of the one that it's to replace, unless it comes from the summary's buttons or New day, which start over. Only that function and Mute can write to storage. This rests on Stet's experimental model of a page. The few lines of `play.save` itself are only tested.
+- **Dice** (dice.stet, wording.stet, app.stet). A roll has one die for each strand of the thread, and each die has one draw of its own, over all of its faces. A thread can be rolled just when it could fit, and a splice just when it's one strand that could. The bench has a reason to give whenever a splice can't. Nothing on the page records a roll in another way.
+- **Needles** (needles.stet, game.stet, ledger.stet). One is offered for a first roll only if some roll of some of the remaining strands would fit it, and is skipped only if none would. A later one is "lost if you roll" just when it's in reach now, and the spare strands couldn't fit it. The needles that the bench counts as still to come are the later ones that some roll could fit. Each eye is narrower than those before it, and pays more. A deal has each lower end once. That it's shuffled is only tested.
+- **Splices** (needles.stet, game.stet). A first roll that misses leaves its needle open just when one strand, made from the rope that's left, could bring the total into the eye. For as long as it's open, twists alone can make such a strand, and no other needle is offered or skipped. A splice is one die, and settles the needle, as letting go does.
+- **Rope and splits** (game.stet). A day begins with five d20s and three splits. A roll takes away just the picked strands and settles no other needle that's in reach, and the rope that's left and the rope that's been rolled, splices included, never add up to more than 100 sides. A split needs and costs one of your splits, and settling a needle adds three to those that you have. A roll that leaves it open adds none.
+- **Verdicts and coins** (needles.stet, wording.stet, ledger.stet). A total is too short if it's below the eye, and too long if it's above, and the verdict says which and by how much. A needle pays once: its coins if the first roll is in the eye, half of them rounded down if a splice brings the total there, and otherwise none. The total that the case gives for a needle is the sum of its faces. The purse is the sum of what the needles paid, and is at most 100.
+- **No roll is taken back** (game.stet, play.stet, app.stet). A move, a roll or a pass leaves the earlier outcomes as they were, and an open needle's first roll too. Every day that the page passes to `play.save` keeps the rolls of the one that it's to replace, unless it comes from the summary's buttons or New day, which start over. That allows a short miss to reopen with the same dice, as Undo needs, but never a splice. Only that function and Mute can write to storage. This rests on Stet's experimental model of a page. The few lines of `play.save` itself are only tested.
 
 These are **checked at run time**:
 
 - Undo's history can't be seen by a proof. So each Undo checks that its day has all the rolls, and panics if it doesn't. The proof above relies on that check.
 - A day is saved only over the one that the player saw. A tab that has missed another's save catches up, and its press does nothing else.
-- A saved day is checked as it's read, and is replaced by a first day if it has too much rope, too many splits or strands for the needles so far, a needle on offer that its rope can't reach, or a skipped one that the rope that's left could. The rest of its past isn't checked, such as whether a thread could have been rolled. A saved best score that's outside 0 to 100 counts as 0. So anyone can write a day or a score by hand. Where an earlier release left a day or a score, that stands in for the first day or the 0.
+- A saved day is checked as it's read, and is replaced by a first day if it has too much rope, too many splits or strands for the needles so far, a needle on offer that its rope can't reach, an open or spliced roll that wasn't short, or a skipped one that the rope that's left could. The rest of its past isn't checked, such as whether a thread could have been rolled. A saved best score that's outside 0 to 100 counts as 0. So anyone can write a day or a score by hand. Where an earlier release left a day or a score, that stands in for the first day or the 0.
 
 These are **only tested**:
 
-- Everything that's drawn, including the bars and the preview, and that each view is given the right thread and day. Page tests read them back and compare them with answers worked out by hand.
+- Everything that's drawn, including the bars and the preview, and that each view is given the right thread, first total and day. Page tests read them back and compare them with answers worked out by hand.
 - That the proof's definition of "the number of rolls" is right. The counts are compared with a list of every roll, for up to four dice.
-- That a press makes the move that was meant, and that Undo brings back the step before it.
+- That a press makes the move that was meant, and that Undo brings back the step before it. So it's only tested that nothing but a roll that was let go reopens.
 - That a press of Roll throws just once, and shows the faces that it saves. In 200 rolls on the page, a d20 has to show every face, and hit about as often as the chart says.
 - That a day isn't given up without asking.
-- The average takings, and that the best score never falls.
+- The average takings, the share that splices earned, and that the best score never falls.
+- The giant's remarks. Whether a split would help is compared with a list of every roll, for up to three dice.
 - Saving and reloading, a save that fails, and two tabs that take turns, including one that has missed a save. A killed browser is only imitated, and a real one was tried by hand.
-- That the keyboard can reach every tip.
+- That the keyboard can reach every tip, and that a splice can be played by keyboard and by touch.
 
 The proof of the dice takes it that Stet's `Random` is fair, and no test listens to the sounds. A roll can still be lost with the browser's storage:
 
 - By leaving while it can't be saved.
 - If two tabs save within a few milliseconds, when both end up with one of the two days.
 - If another tab saves while this one's save is failing. This tab then plays on with its own day, and can't save it. A reload brings the other's.
+- If a release from before splices saves over the day, after a rollback or in a tab that's been open since then. It doesn't see an open needle's first roll, and takes a day that has a splice for a first day.
 
 ## The code
 
