@@ -14,10 +14,11 @@ It's written in Stet, whose pages are experimental. It has been tried only in Ch
 - **Press a die** to put its strand in the thread, or to take it out.
 - **Press a rope** to split, twist or trim it. Hover, or slide a finger along it, and the chart previews the new odds. By keyboard, the arrows move the cut and Enter makes it.
 - **Point at a bar** of the chart to see how many rolls give its total. By keyboard, Tab to the chart and use the arrows.
+- **Reset rope** puts the strands, the picks and the splits back as they were when the needle came up, even after a reload, and Undo takes that back. During a splice it goes back only as far as the first roll.
 - **Roll the thread,** which uses it up whether it hits or misses, or pass the needle and keep your rope. A thread that can't fit can't be rolled.
 - **Splice a roll that falls short,** with one more strand and for half the coins, or let it go.
 
-Undo takes back moves, passes and letting go, up to 1,000 of them, as far as the last roll, reload or change in another tab. New day asks first, unless the takings are on show.
+Undo takes back moves, resets, passes and letting go, up to 1,000 of them, as far as the last roll, reload or change in another tab. New day asks first, unless the takings are on show.
 
 The day and your best score are kept in the browser, and outlast its being killed. A save that fails is tried again every two seconds, and until it works the browser asks before you leave.
 
@@ -31,6 +32,16 @@ The day and your best score are kept in the browser, and outlast its being kille
 - **In the takings** a splice has its own row. The average and the remark on luck go by first rolls alone. The rank and the best score count all coins.
 - The needle case shows the half pay for a needle that's open or spliced. One whose splice missed shows as missed, with the final total.
 - A miss in a day that was saved before there were splices stays final.
+
+## Resetting the rope
+
+**A question for the owner:** is this what Reset should do during a splice? The bench that the needle came up with has the strands that were rolled, and no roll is ever taken back. So Reset goes back to the bench that the first roll left, and trims and splits from before that roll stay spent.
+
+- Reset returns trimmed rope and spent splits, and doesn't ask first. Earlier needles stay as they are, with the work that was done on them.
+- It's one step for Undo. If Undo takes back a pass or letting go, Reset applies to the needle that's on offer again.
+- It's disabled when the strands, their order, the picks and the splits are already as it would leave them, even if a twist is half made. The takings don't have it.
+- It keeps the tool in hand, and calls off half a twist, which Undo doesn't bring back.
+- It works the same after a reload or in another tab. In a day that was saved before there was a Reset, it goes back to the bench as it was saved, for that needle.
 
 ## What the brief left open
 
