@@ -38,14 +38,20 @@ fn Outcome.dice_used(self) -> Int {
 
 pub type Refusal = day_is_over | impossible | no_splits | needle_out_of_reach
 
+// The part of a day that moves can change.
+pub data Stock { strands: List<Strand>, splits: Size }
+
 // `outcomes` has one item for each needle that's done with, so the next needle is the one on offer.
 // While that one is open for a splice, `open_roll` has its first roll, and otherwise it's empty.
+// `before_moves` is the stock that the last roll or pass left, for Reset to go back to. It's none
+// while the stock is still the same, and in a day that was saved before there was a Reset.
 pub type Game {
   pub readonly needles: List<Needle>,
   pub readonly strands: List<Strand>,
   pub readonly splits: Size,
   pub readonly outcomes: List<Outcome>,
   pub readonly open_roll: List<Die> = [],
+  pub readonly before_moves: Stock? = none,
 }
   claim @needles.size == Kind.all.size and @outcomes.size <= @needles.size
   claim every at, needle in @needles { Int(needle.kind) == at }
@@ -60,7 +66,7 @@ pub type Game {
   claim every at, outcome in @outcomes {
     if outcome is :spliced(first_roll, _) { 0 < total(first_roll) < @needles[at].low }
   }
-  // Rope never grows, so a needle that was skipped is still out of reach.
+  // Rope never grows past what a needle came up with, so one that was skipped stays out of reach.
   claim every at, outcome in @outcomes {
     if outcome is :out_of_reach { not @needles[at].is_in_reach(@strands) }
   }
@@ -74,6 +80,29 @@ pub type Game {
   // Each strand beyond the first five, whether it's left or has been rolled, cost one of those.
   claim @strands.size + @open_roll.size + @outcomes.sum(outcome => outcome.dice_used()) + @splits
     <= starting_strands + splits_given(@outcomes)
+  // Reset has something to take back just when it has a stock to go to, and never costs anything.
+  claim if @before_moves is some(stock) {
+    @outcomes.size < @needles.size
+      and (stock.strands != @strands or stock.splits != @splits)
+      and total_sides(stock.strands) >= total_sides(@strands)
+      and stock.splits >= @splits
+  }
+  // That stock is held to the same limits, so Reset can't hand out rope that's been rolled.
+  claim if @before_moves is some(stock) {
+    total_sides(stock.strands)
+          + @open_roll.sum(die => die.sides)
+          + @outcomes.sum(outcome => outcome.sides_used())
+        <= starting_sides
+      and stock.splits <= splits_given(@outcomes)
+      and stock.strands.size
+          + @open_roll.size
+          + @outcomes.sum(outcome => outcome.dice_used())
+          + stock.splits
+        <= starting_strands + splits_given(@outcomes)
+      and every at, outcome in @outcomes {
+        if outcome is :out_of_reach { not @needles[at].is_in_reach(stock.strands) }
+      }
+  }
   // What's done stays done, and the needles never change.
   claim every method {
     @outcomes.starts_with(old @outcomes) and @needles == old @needles
@@ -202,13 +231,17 @@ pub fn Game.make(edit self, move: Move) fails Refusal {
   needle = @offered() else fail Refusal.day_is_over
   strands = rope.reworked(@strands, move) else fail Refusal.impossible
   if not needle.is_in_reach(strands, start: @start()) { fail Refusal.needle_out_of_reach }
+  before = @before_moves else @stock()
   if move is :split(_, _) {
     if @splits == 0 { fail Refusal.no_splits }
     @splits -= 1
   }
 
   @strands = strands
+  @before_moves = if before == Stock { strands, splits: @splits } { none } else { before }
 }
+
+fn Game.stock(self) -> Stock { Stock { strands: @strands, splits: @splits } }
 
 // The page makes and previews every move through this, so it promises all that `make` does.
 pub fn Game.after(self, move: Move) -> Game {
@@ -221,6 +254,14 @@ pub fn Game.after(self, move: Move) -> Game {
   var next = self
   next.make(move)
   next
+}
+
+pub fn Game.can_reset(self) -> Bool { @before_moves is not none }
+
+// Takes back every move since the needle came up, or since its first roll if it's open.
+pub fn Game.after_reset(self) -> Game {
+  stock = @before_moves else return self
+  Game { ..self, strands: stock.strands, splits: stock.splits, before_moves: none }
 }
 
 // Records how the thread fell. It's used up whether or not it went through.
@@ -246,6 +287,7 @@ pub fn Game.roll(edit self, dice: List<Die>) {
   } else if @needles[@outcomes.size].allows_splice(total(dice), left) {
     @strands = left
     @open_roll = dice
+    @before_moves = none
   } else {
     @finish_needle(:rolled(dice), left)
   }
@@ -311,6 +353,7 @@ fn Game.finish_needle(edit self, take outcome: Outcome, take left: List<Strand>)
 
   @strands = left
   @open_roll = []
+  @before_moves = none
   @outcomes.push(outcome)
   while @outcomes.size < @needles.size and not @needles[@outcomes.size].is_in_reach(@strands) {
     @outcomes.push(:out_of_reach)

@@ -103,6 +103,58 @@ test "any day can be played to its end, and saved and read back along the way" (
   expect game.offered() is none
 }
 
+test "Reset gives the day as the last roll or pass left it, whatever moves came since" (seed: Int) {
+  var game = Game(needles.deal_eyes(seed)), generator = random.new(seed)
+  while game.offered() is not none {
+    before = copy game
+    for _ in 0..8 {
+      expect game.after_reset() == before
+      expect game.can_reset() == (game.strands != before.strands or game.splits != before.splits)
+      _ = game.make(random_move(edit generator, game.strands.size)) catch _ { continue }
+      expect json.try_decode<Game>(json.encode(game)) == game
+    }
+
+    if game.thread().is_empty() or (game.is_open() and game.thread().size > 1) {
+      game.pass()
+    } else {
+      game.roll(game.thread().map(sides => Die { sides, face: 1 + generator.below(sides) }))
+    }
+  }
+
+  expect not game.can_reset() and game.after_reset() == game
+}
+
+test "Reset takes back more moves than Undo can remember" {
+  var game = sample().after(:trim(4, 2))
+  for _ in 0..1501 { game.make(:toggle(1)) }
+
+  expect json.encode(game.after_reset()) == json.encode(sample())
+}
+
+test "during a splice, Reset returns neither the rolled strand nor what was spent before the roll" {
+  var game = sample().after(:split(0, 8)).after(:toggle(1)).after(:trim(5, 4))
+  game.roll([Die { sides: 8, face: 4 }])
+  expect game.is_open() and not game.can_reset()
+  reset = game.after(:toggle(0)).after(:split(0, 6)).after(:trim(2, 9)).after_reset()
+  expect sizes(reset) == [12, 20, 20, 20, 4] and reset.thread().is_empty() and reset.splits == 2
+  expect reset.open_roll == [Die { sides: 8, face: 4 }]
+}
+
+test "a saved day can't have Reset hand out rope or splits that the day never had" {
+  var game = sample().after(:trim(0, 9))
+  roll_ones(edit game)
+  (day, stock) = json.encode(game.after(:trim(0, 2))).cut_text("before_moves")
+  honest = try stock
+  expect json.try_decode<Game>("{day}before_moves{honest}") is not none
+  forged = each(
+    honest.replace(`"splits":6`, `"splits":7`),
+    honest.replace(`"splits":6`, `"splits":5`),
+    honest.replace(`"strands":[`, `"strands":[{"sides":2},`),
+    honest.replace(`"sides":20`, `"sides":2`),
+  )
+  expect json.try_decode<Game>("{day}before_moves{forged}") is none
+}
+
 // The first release wrote this, at the end of a day with one split, one roll and six passes.
 const saved_day = [
   `{"needles":[{"kind":"sail","low":7},{"kind":"sack","low":6},{"kind":"saddle","low":12},`,
