@@ -25,7 +25,7 @@ header, footer { display: flex; flex-wrap: wrap; align-items: center; gap: 0.5re
 /* The hint keeps its height as its words change, so that the rope doesn't move under a finger. */
 #hint { flex: 1; align-content: center; height: 2.3rem; color: var(--muted-foreground); font-size: 0.9rem; line-height: 1.15rem }
 #hint.refused { color: var(--thread) }
-.undo { margin-inline-start: auto }
+.take-back { display: flex; margin-inline-start: auto }
 .budget { flex: 1 1 16rem; line-height: 1.3 }
 #left { color: var(--muted-foreground); font-size: 0.85rem }
 
@@ -47,7 +47,7 @@ header, footer { display: flex; flex-wrap: wrap; align-items: center; gap: 0.5re
   .covered { display: none }
   footer button { flex: 1; min-width: 0; min-height: 2.6rem }
   header { gap: 0.3rem }
-  .segmented button, .undo { gap: 0.25rem; padding-inline: 0.45rem }
+  .segmented button, .take-back button { gap: 0.25rem; padding-inline: 0.45rem }
   #splits { font-size: 0.85rem }
   #hint, #obstacle { font-size: 0.8rem }
   .budget { flex-basis: 100% }

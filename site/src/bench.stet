@@ -83,6 +83,12 @@ view Budget(day: Game) {
 }
 
 view Toolbar() {
+  // The press disables the button, which would leave a keyboard with nothing in focus.
+  fn reset_rope() {
+    play.reset_rope()
+    Window.focus("strands")
+  }
+
   <header>
     <div class="segmented" role="group" aria-label="Tool">
       for tool in Tool.all {
@@ -100,8 +106,13 @@ view Toolbar() {
       "{play.shown.splits.with_noun("split", "splits")} left"
     </b>
     <p id="hint" role="status" class.refused={hands.is_refused}>{hands.hint}</p>
-    <button class="ghost undo" disabled={not play.can_undo} on.click={play.take_back()}>
-      <Icon name={icons.undo_2}/>"Undo"
-    </button>
+    <div class="take-back">
+      <button class="ghost" disabled={not play.can_undo} on.click={play.take_back()}>
+        <Icon name={icons.undo_2}/>"Undo"
+      </button>
+      <button class="ghost" disabled={not play.can_reset} on.click={reset_rope()}>
+        <Icon name={icons.rotate_ccw}/>"Reset rope"
+      </button>
+    </div>
   </header>
 }

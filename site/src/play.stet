@@ -41,6 +41,7 @@ pub live settled: Game = if tumble.running { @shown } else { @day }
 
 pub live is_at_bench = @replay is none and @day.offered() is not none
 pub live can_undo = @history.can_undo()
+pub live can_reset = @is_at_bench and @day.can_reset()
 
 pub live can_roll = @is_at_bench and dice.can_roll(@day)
 
@@ -50,6 +51,13 @@ pub fn make(move: Move) {
   next = seen.after(move)
   @history.record(seen)
   if go_to(seen, next) { sound.strum(next.thread()) }
+}
+
+pub fn reset_rope() {
+  if not @can_reset { return }
+  seen = @day
+  @history.record(seen)
+  _ = go_to(seen, seen.after_reset())
 }
 
 pub fn pass() {

@@ -137,6 +137,7 @@ fn make_unsaved(presses: [Str]) -> BrowserTab {
 const unsaved_changes: List<List<Str>> = [
   ["Strand 2, d20"],
   ["Undo"],
+  ["Reset rope"],
   ["Roll the thread"],
   ["Pass this needle"],
   ["Pass this needle", "Start a new day"],
@@ -301,7 +302,7 @@ test "a short miss that was saved before there were splices stays final" {
   expect text(tab, "#splits") == "6 splits left" and tab.count(css(".first-roll")) == 0
 }
 
-type Step = pick | split | pass | undo | roll | move_on | reload
+type Step = pick | split | pass | undo | reset | roll | move_on | reload
 
 fn take_step(tab: BrowserTab, step: Step) {
   has_bench = tab.count(css(".bench:not(.covered)")) == 1
@@ -310,6 +311,7 @@ fn take_step(tab: BrowserTab, step: Step) {
     :split => if has_bench { tab.press_in(css(".strand:first-child .rope"), "enter") }
     :pass => if has_bench { tab.click(css(".bench footer button:not(.primary)")) }
     :undo => tab.press("ctrl+z")
+    :reset => if has_bench and tab.is_enabled("Reset rope") { tab.click("Reset rope") }
     :roll => {
       // Most rolls would otherwise be refused, since each leaves the thread empty.
       if has_bench and tab.count(css(".picked")) == 0 { tab.click(css(".strand:last-child .die")) }
