@@ -35,6 +35,12 @@ header, footer { display: flex; flex-wrap: wrap; align-items: center; gap: 0.5re
 #gap { flex: 1 1 12rem }
 #obstacle { color: var(--thread); font-size: 0.9rem }
 
+/* The toolbar is still one row here, and the hint needs the room. */
+@media (min-width: 901px) and (max-width: 1000px) {
+  .take-back button { padding-inline: 0.45rem }
+  .take-back :global(svg) { display: none }
+}
+
 @media (max-width: 900px) {
   header { display: grid; grid-template-columns: auto 1fr auto }
   #splits, #hint { grid-column: span 2 }
@@ -52,6 +58,17 @@ header, footer { display: flex; flex-wrap: wrap; align-items: center; gap: 0.5re
   #hint, #obstacle { font-size: 0.8rem }
   .budget { flex-basis: 100% }
   .strands { gap: 0.25rem 0.9rem; padding: 0.8rem }
+}
+
+/* Reset rope takes two lines, so that it shares the hint's row and the rope stays where it is. */
+@media (max-width: 480px) {
+  .take-back button { width: min-content; padding: 0 0.4rem; font-size: 0.85rem; line-height: 1; white-space: normal }
+  .take-back :global(svg) { display: none }
+}
+
+/* The hint may need a third line here, and borrows the room for it from the gaps. */
+@media (max-width: 389px) {
+  #hint { height: 2.85rem; margin-block: -0.275rem; line-height: 0.95rem }
 }
 
 @media (max-width: 359px) {

@@ -83,10 +83,11 @@ view Budget(day: Game) {
 }
 
 view Toolbar() {
-  // The press disables the button, which would leave a keyboard with nothing in focus.
-  fn reset_rope() {
+  // The press disables the button, which would leave a keyboard with nothing in focus. Moving the
+  // focus can scroll the page, so a tap or a click doesn't.
+  fn reset_rope(is_by_key: Bool) {
     play.reset_rope()
-    Window.focus("strands")
+    if is_by_key { Window.focus("strands") }
   }
 
   <header>
@@ -105,12 +106,16 @@ view Toolbar() {
     <b id="splits" class.spent={play.shown.splits == 0}>
       "{play.shown.splits.with_noun("split", "splits")} left"
     </b>
-    <p id="hint" role="status" class.refused={hands.is_refused}>{hands.hint}</p>
+    <p id="hint" role="status" class.refused={hands.is_refused}><span>{hands.hint}</span></p>
     <div class="take-back">
       <button class="ghost" disabled={not play.can_undo} on.click={play.take_back()}>
         <Icon name={icons.undo_2}/>"Undo"
       </button>
-      <button class="ghost" disabled={not play.can_reset} on.click={reset_rope()}>
+      <button
+        class="ghost"
+        disabled={not play.can_reset}
+        on.click={reset_rope(event.click_count == 0)}
+      >
         <Icon name={icons.rotate_ccw}/>"Reset rope"
       </button>
     </div>

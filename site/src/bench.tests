@@ -1,3 +1,4 @@
+import json
 import test_tabs { css, open_blank_tab, open_tab }
 import ./helpers {
   aim, down_to, first_day, new_day, open_with, press_rope, roll, rope_of, strands, text,
@@ -129,6 +130,31 @@ test "at any width, the rope stays where it is as the hint's words change" {
     }
 
     expect tops.min() == tops.max()
+  }
+}
+
+test "at any width, Reset rope is beside Undo, and neither adds a row nor crowds out the hint" {
+  set_time_limit(180s)
+  var day = first_day()
+  for _ in 0..6 { day.pass() }
+
+  // These are the toolbar's three heights from before there was a Reset, rounded up.
+  (is_touch, heights) = each((false, [74.0, 77.0, 37.0]), (true, [93.0, 96.0, 44.0]))
+  tab = open_blank_tab()
+  if is_touch { tab.add_touch_screen() }
+  tab.visit("/")
+  tab.store(:unsent, "day", json.encode(day))
+  expect text(tab, "#splits") == "21 splits left"
+  for width in [320, 359, 360, 375, 389, 390, 480, 481, 760, 761, 900, 901, 1000, 1001, 1280] {
+    tab.resize(width, 1200)
+    [undo, reset] = tab.bounding_boxes(css(".take-back button")) else panic("a button is missing")
+    expect reset.y == undo.y and reset.x > undo.x and reset.height >= 24.0
+    expect not tab.overflows_horizontally(css(".bench header"))
+    tallest = if width <= 760 { heights[0] } else if width <= 900 { heights[1] } else { heights[2] }
+    expect tab.bounding_box(css(".bench header")).height <= tallest
+
+    // The first hint is the longest.
+    expect tab.bounding_box(css("#hint span")).height <= tab.bounding_box(css("#hint")).height
   }
 }
 

@@ -1,6 +1,6 @@
 // Reset rope on the page, and how it meets Undo, splices, reloads and other tabs.
 import json
-import test_tabs { BrowserTab, TabStorageArea, css, open_tab, wait }
+import test_tabs { BrowserTab, TabStorageArea, css, open_blank_tab, open_tab, wait }
 import ./helpers { first_day, open_with, roll_face, rope_of, sail_open, stored_day, strands, text }
 
 with test_tabs
@@ -208,4 +208,18 @@ test "Reset is next after Undo for a keyboard, which then goes on from the rope"
   expect tab.is_focused("Strand 1, d20")
   tab.press("ctrl+z")
   expect strands(tab) == "d8 d6 d20 d20 d20 d20"
+}
+
+test "a tap on Reset doesn't scroll a phone, and the keys still work after it" {
+  tab = open_blank_tab()
+  tab.add_touch_screen()
+  tab.resize(390, 800)
+  tab.visit("/")
+  tab.store(:unsent, "day", json.encode(first_day().after(:split(0, 8))))
+  top = tab.bounding_box(css("#strands")).y
+  tab.tap("Reset rope")
+  wait(1s)
+  expect bench(tab) == fresh and tab.bounding_box(css("#strands")).y == top
+  tab.press("ctrl+z")
+  expect strands(tab) == "d8 d12 d20 d20 d20 d20"
 }
