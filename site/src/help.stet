@@ -56,6 +56,11 @@ pub view Help() {
         <dd>"Two d6s become a d12, which helps when your last scraps barely reach the eye."</dd>
         <dt>"Trim"</dt>
         <dd>"Shorten a strand without using a split. What you cut off is lost."</dd>
+        <dt>"Reset"</dt>
+        <dd>
+          "Reset rope puts your strands, picks and splits back as they were when this needle came up, "
+          "and Undo takes that back. During a splice, it goes back only as far as the first roll."
+        </dd>
         <dt>"Roll"</dt>
         <dd>
           "Rolled strands are used up, hit or miss. The last needles pay the most, "

@@ -7,7 +7,7 @@ test "the instructions open and close, and the shortcuts wait meanwhile" {
   tab = open_tab("/")
   tab.click("How to play")
   expect tab.is_visible("How to thread a needle")
-  expect text(tab, ".moves dt").ends_with("Roll | Splice")
+  expect text(tab, ".moves dt").ends_with("Reset | Roll | Splice")
   tab.press("r")
   tab.click("To work")
   expect not tab.is_visible("How to thread a needle") and text(tab, "#verdict") == ""
