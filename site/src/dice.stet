@@ -27,9 +27,9 @@ pub fn roll(edit day: Game) -> Attempt? {
       and is_thrown(attempt.dice, (old day).thread())
   }
 
-  // It takes just the thread.
+  // It takes just the thread, and Reset can't bring that back.
   claim if result is not none {
-    day.strands == (old day.strands).filter(strand => not strand.is_picked)
+    day.strands == (old day.strands).filter(strand => not strand.is_picked) and not day.can_reset()
   }
 
   if not can_roll(day) { return none }

@@ -122,6 +122,7 @@ pub fn Game.new(eyes: [EyeStart]) -> Game {
   claim result.strands.map(strand => strand.sides) == [20, 20, 20, 20, 20]
   claim result.splits == 3 and result.outcomes.is_empty() and result.open_roll.is_empty()
   claim result.needles.map(needle => needle.low) == eyes
+  claim not result.can_reset()
 
   Game {
     needles: List.filled_by(eyes.size, at => Needle { kind: Kind.all[at], low: eyes[at] }),
@@ -227,6 +228,7 @@ pub fn Game.make(edit self, move: Move) fails Refusal {
   claim if succeeds { rope.reworked(old @strands, move) == @strands }
   claim if succeeds { @splits == old @splits - cost(move) }
   claim @needles == old @needles and @outcomes == old @outcomes and @open_roll == old @open_roll
+  claim @after_reset() == old @after_reset()
 
   needle = @offered() else fail Refusal.day_is_over
   strands = rope.reworked(@strands, move) else fail Refusal.impossible
@@ -250,18 +252,49 @@ pub fn Game.after(self, move: Move) -> Game {
   claim if succeeds { rope.reworked(@strands, move) == result.strands }
   claim if succeeds { result.needles == @needles and result.outcomes == @outcomes }
   claim if succeeds { result.open_roll == @open_roll }
+  claim if succeeds { result.after_reset() == @after_reset() }
 
   var next = self
   next.make(move)
   next
 }
 
-pub fn Game.can_reset(self) -> Bool { @before_moves is not none }
+pub fn Game.can_reset(self) -> Bool {
+  claim result == (@after_reset().strands != @strands or @after_reset().splits != @splits)
+  claim result == (@after_reset() != self)
+
+  @before_moves is not none
+}
 
 // Takes back every move since the needle came up, or since its first roll if it's open.
 pub fn Game.after_reset(self) -> Game {
+  claim result.needles == @needles and result.outcomes == @outcomes
+  claim result.open_roll == @open_roll and result.before_moves is none
+
+  // Nobody loses rope or a split by pressing it.
+  claim total_sides(result.strands) >= total_sides(@strands) and result.splits >= @splits
+
   stock = @before_moves else return self
   Game { ..self, strands: stock.strands, splits: stock.splits, before_moves: none }
+}
+
+// The day after these moves, leaving out any that are refused.
+spec fn after_moves(day: Game, moves: [Move]) -> Game {
+  decreases moves.size
+
+  move = moves.last() else return day
+  earlier = after_moves(day, moves[..moves.size - 1])
+  earlier.after(move) catch _ { earlier }
+}
+
+// A new day, a roll and a pass each leave nothing to reset. However many moves follow, Reset gives
+// that very day.
+pub proof fn reset_leaves_no_trace(day: Game, moves: [Move]) {
+  require not day.can_reset()
+  decreases moves.size
+  claim after_moves(day, moves).after_reset() == day
+
+  if moves.size > 0 { reset_leaves_no_trace(day, moves[..moves.size - 1]) }
 }
 
 // Records how the thread fell. It's used up whether or not it went through.
@@ -272,6 +305,9 @@ pub fn Game.roll(edit self, dice: List<Die>) {
   claim @strands == (old @strands).filter(strand => not strand.is_picked)
   claim total_sides(@strands) == total_sides(old @strands) - dice.sum(die => die.sides)
   claim records_roll(old self, dice, self)
+
+  // Reset can't reach back past a roll, even one that leaves its needle open.
+  claim not @can_reset()
 
   // Nobody is denied a splice that could have saved a first roll.
   spec needle = (old @needles)[old @outcomes.size]
@@ -311,7 +347,7 @@ pub spec fn records_roll(was: Game, dice: List<Die>, now: Game) -> Bool {
 // Goes on to the next needle and keeps the rope. If this one is open, that lets its roll go.
 pub fn Game.pass(edit self) {
   require @outcomes.size < @needles.size
-  claim @strands == old @strands
+  claim @strands == old @strands and not @can_reset()
   claim settles(old self, if old @is_open() { :rolled(old @open_roll) } else { :passed }, self)
 
   @finish_needle(if @is_open() { :rolled(@open_roll) } else { :passed }, copy @strands)
@@ -341,7 +377,7 @@ fn Game.finish_needle(edit self, take outcome: Outcome, take left: List<Strand>)
     :out_of_reach => false
   }
 
-  claim @splits == old @splits + 3 and not @is_open()
+  claim @splits == old @splits + 3 and not @is_open() and not @can_reset()
   claim @strands == old left and @needles == old @needles
   claim @outcomes.get(old @outcomes.size) == old outcome
   claim skips_the_rest(@outcomes, old @outcomes.size)
