@@ -41,7 +41,7 @@ The day and your best score are kept in the browser, and outlast its being kille
 - It's one step for Undo. If Undo takes back a pass or letting go, Reset applies to the needle that's on offer again.
 - It's disabled when the strands, their order, the picks and the splits are already as it would leave them, even if a twist is half made. The takings don't have it.
 - It keeps the tool in hand, and calls off half a twist, which Undo doesn't bring back.
-- It works the same after a reload or in another tab. In a day that was saved before there was a Reset, it goes back to the bench as it was saved, for that needle.
+- It works the same after a reload or in another tab. In a day that was saved before there was a Reset, it goes back to the bench as it was saved, for that needle. The same goes for a day that an earlier release saves over, after a rollback or in a tab that's been open since then.
 
 ## What the brief left open
 
@@ -65,26 +65,29 @@ These are **proved**, in the files of site/src that are named. A proof is about 
 - **Needles** (needles.stet, game.stet, ledger.stet). One is offered for a first roll only if some roll of some of the remaining strands would fit it, and is skipped only if none would. A later one is "lost if you roll" just when it's in reach now, and the spare strands couldn't fit it. The needles that the bench counts as still to come are the later ones that some roll could fit. Each eye is narrower than those before it, and pays more. A deal has each lower end once. That it's shuffled is only tested.
 - **Splices** (needles.stet, game.stet). A first roll that misses leaves its needle open just when one strand, made from the rope that's left, could bring the total into the eye. For as long as it's open, twists alone can make such a strand, and no other needle is offered or skipped. A splice is one die, and settles the needle, as letting go does.
 - **Rope and splits** (game.stet). A day begins with five d20s and three splits. A roll takes away just the picked strands and settles no other needle that's in reach, and the rope that's left and the rope that's been rolled, splices included, never add up to more than 100 sides. A split needs and costs one of your splits, and settling a needle adds three to those that you have. A roll that leaves it open adds none.
+- **Reset** (game.stet, dice.stet). After any number of moves, it gives the very day that the last roll or pass left, or the new day, or the one that was saved before there was a Reset. It changes no outcome and no open roll, and never leaves you less rope or fewer splits. A day can be reset just when that would change its strands or its splits. That the button does this is only tested.
 - **Verdicts and coins** (needles.stet, wording.stet, ledger.stet). A total is too short if it's below the eye, and too long if it's above, and the verdict says which and by how much. A needle pays once: its coins if the first roll is in the eye, half of them rounded down if a splice brings the total there, and otherwise none. The total that the case gives for a needle is the sum of its faces. The purse is the sum of what the needles paid, and is at most 100.
-- **No roll is taken back** (game.stet, play.stet, app.stet). A move, a roll or a pass leaves the earlier outcomes as they were, and an open needle's first roll too. Every day that the page passes to `play.save` keeps the rolls of the one that it's to replace, unless it comes from the summary's buttons or New day, which start over. That allows a short miss to reopen with the same dice, as Undo needs, but never a splice. Only that function and Mute can write to storage. This rests on Stet's experimental model of a page. The few lines of `play.save` itself are only tested.
+- **No roll is taken back** (game.stet, play.stet, app.stet). A move, a reset, a roll or a pass leaves the earlier outcomes as they were, and an open needle's first roll too. Every day that the page passes to `play.save` keeps the rolls of the one that it's to replace, unless it comes from the summary's buttons or New day, which start over. That allows a short miss to reopen with the same dice, as Undo needs, but never a splice. Only that function and Mute can write to storage. This rests on Stet's experimental model of a page. The few lines of `play.save` itself are only tested.
 
 These are **checked at run time**:
 
 - Undo's history can't be seen by a proof. So each Undo checks that its day has all the rolls, and panics if it doesn't. The proof above relies on that check.
 - A day is saved only over the one that the player saw. A tab that has missed another's save catches up, and its press does nothing else.
-- A saved day is checked as it's read, and is replaced by a first day if it has too much rope, too many splits or strands for the needles so far, a needle on offer that its rope can't reach, an open or spliced roll that wasn't short, or a skipped one that the rope that's left could. The rest of its past isn't checked, such as whether a thread could have been rolled. A saved best score that's outside 0 to 100 counts as 0. So anyone can write a day or a score by hand. Where an earlier release left a day or a score, that stands in for the first day or the 0.
+- A saved day is checked as it's read, and is replaced by a first day if it has too much rope, too many splits or strands for the needles so far, a needle on offer that its rope can't reach, an open or spliced roll that wasn't short, or a skipped one that the rope that's left could. The bench that Reset goes back to is held to the same limits, and has to differ from the present one and have at least its rope and splits. The rest of its past isn't checked, such as whether a thread could have been rolled. A saved best score that's outside 0 to 100 counts as 0. So anyone can write a day or a score by hand. Where an earlier release left a day or a score, that stands in for the first day or the 0.
 
 These are **only tested**:
 
 - Everything that's drawn, including the bars and the preview, and that each view is given the right thread, first total and day. Page tests read them back and compare them with answers worked out by hand.
 - That the proof's definition of "the number of rolls" is right. The counts are compared with a list of every roll, for up to four dice.
 - That a press makes the move that was meant, and that Undo brings back the step before it. So it's only tested that nothing but a roll that was let go reopens.
+- That Reset rope is disabled when it should be, keeps the tool, calls off half a twist and works after a reload or in another tab, and that Undo straight after it brings back the same day.
+- That the toolbar is no taller for Reset rope, at widths from 320 to 1,280 pixels.
 - That a press of Roll throws just once, and shows the faces that it saves. In 200 rolls on the page, a d20 has to show every face, and hit about as often as the chart says.
 - That a day isn't given up without asking.
 - The average takings, the share that splices earned, and that the best score never falls.
 - The giant's remarks. Whether a split would help is compared with a list of every roll, for up to three dice.
 - Saving and reloading, a save that fails, and two tabs that take turns, including one that has missed a save. A killed browser is only imitated, and a real one was tried by hand.
-- That the keyboard can reach every tip, and that a splice can be played by keyboard and by touch.
+- That the keyboard can reach every tip, and that a splice can be played, and the rope reset, by keyboard and by touch.
 
 The proof of the dice takes it that Stet's `Random` is fair, and no test listens to the sounds. A roll can still be lost with the browser's storage:
 
