@@ -56,18 +56,18 @@ The day and your best score are kept in the browser, and outlast its being kille
 
 ## The rules that it keeps
 
-These are **proved**, in the files of site/src that are named. A proof is about calls that return, and none says what a view draws.
+These are **proved**, in the files of site/src that are named. The proofs are about the rules, and don't rule out a panic. That a press does just what was meant, that the result is saved, and that the page shows it in the right words and pictures, are only tested. REVIEWS.md lists the known bugs there.
 
-- **Moves** (rope.stet, game.stet). Splitting and twisting keep the total number of sides, and a trim always lowers it. A move leaves just the strands that were asked for, and the others as they were. A move that leaves strands of 2 to 20 sides is refused only for want of a split, for putting the needle out of reach (with its first total counted, if it's open), or once the day is over. A refused move changes nothing.
-- **Counts** (odds.stet, needles.stet). For any thread that a day can have, the count for each total is exactly the number of rolls that give it, and so are the counts below, inside and above the eye. Those three add up to the product of the sides, and none overflows. For a splice, the same holds with the first total added to each roll.
+- **Moves** (rope.stet, game.stet). A move is a pick, a split, a twist or a trim. Splitting and twisting keep the total number of sides, and a trim always lowers it. A move leaves just the strands that were asked for, and the others as they were. It's refused only if a strand would have under 2 sides or over 20, you have no split for it, the needle would be out of reach, or the day is over. A refused move changes nothing.
+- **Counts** (odds.stet, needles.stet). For any thread that a day can have, the count for each total is exactly the number of rolls that give it. So are the counts below, inside and above the eye, which add up to all the rolls there are. For a splice, the same holds with the first total added to each roll.
 - **Percentages** (wording.stet). Only the impossible is written "0%", and only the certain "100%". The rounding is to the nearest tenth. Writing out its digits is only tested.
-- **Dice** (dice.stet, wording.stet, app.stet). A roll has one die for each strand of the thread, and each die has one draw of its own, over all of its faces. A thread can be rolled just when it could fit, and a splice just when it's one strand that could. The bench has a reason to give whenever a splice can't. Nothing on the page records a roll in another way.
-- **Needles** (needles.stet, game.stet, ledger.stet). One is offered for a first roll only if some roll of some of the remaining strands would fit it, and is skipped only if none would. A later one is "lost if you roll" just when it's in reach now, and the spare strands couldn't fit it. The needles that the bench counts as still to come are the later ones that some roll could fit. Each eye is narrower than those before it, and pays more. A deal has each lower end once. That it's shuffled is only tested.
-- **Splices** (needles.stet, game.stet). A first roll that misses leaves its needle open just when one strand, made from the rope that's left, could bring the total into the eye. For as long as it's open, twists alone can make such a strand, and no other needle is offered or skipped. A splice is one die, and settles the needle, as letting go does.
-- **Rope and splits** (game.stet). A day begins with five d20s and three splits. A roll takes away just the picked strands and settles no other needle that's in reach, and the rope that's left and the rope that's been rolled, splices included, never add up to more than 100 sides. A split needs and costs one of your splits, and settling a needle adds three to those that you have. A roll that leaves it open adds none.
-- **Reset** (game.stet, dice.stet). After any number of moves, it gives the very day that the last roll or pass left, or the new day, or the one that was saved before there was a Reset. It changes no outcome and no open roll, and never leaves you less rope or fewer splits. A day can be reset just when that would change its strands or its splits. That the button does this is only tested.
-- **Verdicts and coins** (needles.stet, wording.stet, ledger.stet). A total is too short if it's below the eye, and too long if it's above, and the verdict says which and by how much. A needle pays once: its coins if the first roll is in the eye, half of them rounded down if a splice brings the total there, and otherwise none. The total that the case gives for a needle is the sum of its faces. The purse is the sum of what the needles paid, and is at most 100.
-- **No roll is taken back** (game.stet, play.stet, app.stet). A move, a reset, a roll or a pass leaves the earlier outcomes as they were, and an open needle's first roll too. Every day that the page passes to `play.save` keeps the rolls of the one that it's to replace, unless it comes from the summary's buttons or New day, which start over. That allows a short miss to reopen with the same dice, as Undo needs, but never a splice. Only that function and Mute can write to storage. This rests on Stet's experimental model of a page. The few lines of `play.save` itself are only tested.
+- **Dice** (dice.stet, app.stet). A roll has one die for each strand of the thread. Each die is thrown by itself, with the same chance for every face, and the page has no other way to make a roll. A thread can be rolled just when it could fit, and a splice just when it's one strand that could.
+- **Needles** (needles.stet, game.stet, ledger.stet). A needle is offered only if some roll of your remaining rope could fit it, and is skipped only if none could. A later needle is "lost if you roll" just when your whole rope could fit it, but the strands outside the thread couldn't. The bench's count of needles to come leaves out just those that are out of reach. Each eye is narrower than those before it, and pays more. A deal starts one eye at each of 6 to 12. That it's shuffled is only tested.
+- **Splices** (needles.stet, game.stet). A first roll that misses leaves its needle open just when one strand, made from the rope that's left, could bring the total into the eye. For as long as it's open, you can get such a strand without spending a split, and no other needle is offered or skipped. A splice is one die, and settles the needle, as letting go does.
+- **Rope and splits** (game.stet). A day begins with five d20s and three splits. A roll takes away just the picked strands. The rope that's left and the rope that's been rolled, splices included, never add up to more than 100 sides. Each split costs one of your splits, and settling a needle gives you three more. A roll that leaves it open gives none.
+- **Reset** (game.stet, dice.stet). After any number of moves, Reset puts the day back exactly as the last roll or pass left it. If there's been neither, it goes back to the start of the day. A day that was saved before there was a Reset goes back to how it was saved. Reset changes no roll and no earlier needle, and never leaves you less rope or fewer splits. There's something to reset just when it would change the strands, their order, the picks or the splits. How it works with Undo is only tested.
+- **Verdicts and coins** (needles.stet, wording.stet, ledger.stet). A total is too short if it's below the eye, and too long if it's above, and the verdict says which and by how much. A needle pays once: its coins if the first roll is in the eye, half of them rounded down if a splice brings the total there, and otherwise none. A needle's total is the sum of its faces. The purse is the sum of what the needles paid, and is at most 100.
+- **No roll is taken back** (game.stet, play.stet, app.stet). No move, reset, roll or pass changes an earlier needle's outcome, or the dice of an open needle's first roll. Whatever the page sends to be saved keeps the day's earlier rolls, unless you start over by New day or from the takings. Undo can reopen a short miss with the same dice, but never a splice. This rests on Stet's experimental model of a page. It doesn't prove that a new roll gets saved, and the end of this section lists ways to lose one.
 
 These are **checked at run time**:
 
@@ -79,14 +79,14 @@ These are **only tested**:
 
 - Everything that's drawn, including the bars and the preview, and that each view is given the right thread, first total and day. Page tests read them back and compare them with answers worked out by hand.
 - That the proof's definition of "the number of rolls" is right. The counts are compared with a list of every roll, for up to four dice.
-- That a press makes the move that was meant, and that Undo brings back the step before it. So it's only tested that nothing but a roll that was let go reopens.
+- That a press makes the move that was meant, which a tap doesn't always do (REVIEWS.md), and that Undo brings back the step before it. So it's only tested that nothing but a roll that was let go reopens.
 - That Reset rope is disabled when it should be, keeps the tool, calls off half a twist and works after a reload or in another tab, and that Undo straight after it brings back the same day.
 - That the toolbar is no taller for Reset rope, at widths from 320 to 1,280 pixels.
 - That a press of Roll throws just once, and shows the faces that it saves. In 200 rolls on the page, a d20 has to show every face, and hit about as often as the chart says.
 - That a day isn't given up without asking.
 - The average takings, the share that splices earned, and that the best score never falls.
 - The giant's remarks. Whether a split would help is compared with a list of every roll, for up to three dice.
-- Saving and reloading, a save that fails, and two tabs that take turns, including one that has missed a save. A killed browser is only imitated, and a real one was tried by hand.
+- Saving (`play.save`) and reloading, a save that fails, and two tabs that take turns, including one that has missed a save. A killed browser is only imitated, and a real one was tried by hand.
 - That the keyboard can reach every tip, and that a splice can be played, and the rope reset, by keyboard and by touch.
 
 The proof of the dice takes it that Stet's `Random` is fair, and no test listens to the sounds. A roll can still be lost with the browser's storage:
