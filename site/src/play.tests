@@ -357,3 +357,33 @@ test "whatever two tabs do in turn, each roll stays, and both show the same rope
 
   expect rolls.size > 0
 }
+
+// Opens the page as it is after a crash, on a day that was saved some rolls ago.
+fn open_stale(stale: Game) -> BrowserTab {
+  tab = open_tab("/")
+  tab.store(:local, "muted", "true")
+  tab.store(:unsent, "day", json.encode(stale))
+  tab.reload()
+  tab
+}
+
+// Stet puts the latest day back a moment later, unless the page has saved another by then.
+fn put_back(tab: BrowserTab, stale: Game, latest: Game) {
+  if stored_day(tab) == stale { tab.store(:unsent, "day", json.encode(latest)) }
+}
+
+test "after a crash, a click or R as the page opens doesn't lose the latest rolls" {
+  var latest = helpers.first_day()
+  for face in [10, 20, 12] { helpers.roll(edit latest, [0], [face]) }
+
+  tab = open_stale(helpers.first_day())
+  if each(true, false) { tab.click("Strand 2, d20") } else { tab.press("r") }
+  wait(600ms)
+  put_back(tab, helpers.first_day(), latest)
+  for _ in 0..2 {
+    expect text(tab, ".slot small")
+      .starts_with("Threaded, 10 | Missed, 20 | Threaded, 12 | On offer")
+    expect strands(tab) == "d20 d20" and text(tab, "#splits") == "12 splits left"
+    tab.reload()
+  }
+}

@@ -1,0 +1,82 @@
+// Drives the built site in Chromium, for what a page test can't do.
+import { spawn } from "node:child_process"
+import { mkdtempSync, readFileSync, rmSync } from "node:fs"
+import { createServer } from "node:http"
+import { tmpdir } from "node:os"
+import { extname, join } from "node:path"
+import { setTimeout as sleep } from "node:timers/promises"
+
+const types = { ".html": "text/html", ".js": "text/javascript", ".css": "text/css" }
+const address = `http://127.0.0.1:${process.env.PORT}/`
+
+createServer((request, response) => {
+  const file = join(process.env.SITE, request.url === "/" ? "index.html" : request.url)
+  try {
+    const body = readFileSync(file)
+    response.writeHead(200, { "content-type": types[extname(file)] ?? "image/svg+xml" }).end(body)
+  } catch {
+    response.writeHead(404).end()
+  }
+}).listen(process.env.PORT, "127.0.0.1").unref()
+
+for (const signal of ["SIGINT", "SIGTERM"]) process.on(signal, () => process.exit(1))
+
+// A browser that's launched again has the storage that the last one left.
+const profile = mkdtempSync(join(tmpdir(), "giant-"))
+process.on("exit", () => rmSync(profile, { recursive: true, force: true, maxRetries: 10 }))
+
+export async function launch() {
+  const browser = spawn(
+    process.env.CHROME ?? process.env.CHROME_PATH ?? "chromium",
+    ["--headless", "--no-sandbox", "--remote-debugging-pipe", `--user-data-dir=${profile}`],
+    { stdio: ["ignore", "ignore", "ignore", "pipe", "pipe"], detached: true },
+  )
+  const exited = new Promise(resolve => browser.on("exit", resolve))
+  const killNow = () => process.kill(-browser.pid, "SIGKILL")
+  process.prependListener("exit", killNow)
+
+  const waiting = new Map()
+  let lastId = 0, unread = "", sessionId
+
+  browser.stdio[4].setEncoding("utf8").on("error", () => {}).on("data", text => {
+    const messages = (unread + text).split("\0")
+    unread = messages.pop()
+    for (const message of messages.map(JSON.parse)) waiting.get(message.id)?.(message)
+  })
+
+  async function send(method, params = {}) {
+    const id = ++lastId
+    browser.stdio[3].write(JSON.stringify({ id, method, params, sessionId }) + "\0")
+    const { result, error } = await new Promise(resolve => waiting.set(id, resolve))
+    if (error) throw new Error(`${method}: ${error.message}`)
+    return result
+  }
+
+  async function read(expression) {
+    const options = { expression, returnByValue: true, awaitPromise: true }
+    const { result, exceptionDetails } = await send("Runtime.evaluate", options)
+    if (exceptionDetails) throw new Error(`${expression}: ${result.description}`)
+    return result.value
+  }
+
+  // Returns as soon as the rope is drawn.
+  async function open() {
+    await send("Page.navigate", { url: address })
+    while (!(await read(`!!document.querySelector(".rope")`))) await sleep(5)
+  }
+
+  // The strands, with a star on those that are picked, and then the splits.
+  const bench = () => read(`[...document.querySelectorAll(".strand")]
+    .map(it => it.querySelector("text").textContent + (it.matches(".picked") ? "*" : ""))
+    .join(" ") + ", " + document.querySelector("#splits").textContent`)
+
+  async function kill() {
+    process.off("exit", killNow)
+    killNow()
+    await exited
+  }
+
+  const { targetId } = await send("Target.createTarget", { url: "about:blank" })
+  sessionId = (await send("Target.attachToTarget", { targetId, flatten: true })).sessionId
+  return { send, read, open, bench, kill }
+}
