@@ -387,3 +387,32 @@ test "after a crash, a click or R as the page opens doesn't lose the latest roll
     tab.reload()
   }
 }
+
+fn stale_days() -> List<Game> {
+  var finished = new_day()
+  for _ in 0..7 { finished.pass() }
+
+  [new_day().after(:split(0, 8)), sail_open().after(:toggle(0)), finished]
+}
+
+// This presses whatever Tab reaches, so it covers a control that's added later too.
+test "for most of its first second, the page saves nothing, whatever it shows and is pressed" {
+  set_time_limit(180s)
+  stale = stale_days()[each(0..3)]
+  tab = open_stale(stale)
+  wait(each(0ms, 900ms))
+  var pressed = Set<Text>()
+  for _ in 0..30 {
+    tab.press("tab")
+    if tab.count(css("button:focus")) == 0 { continue }
+    pressed.add(tab.name_of(css(":focus")))
+    tab.press("enter")
+    if tab.is_visible("Start over") { tab.press_in("Start over", "enter") }
+    if tab.is_visible("To work") { tab.press_in("To work", "enter") }
+    for key in ["r", "ctrl+z"] { tab.press(key) }
+
+    expect tab.stored_keys(:unsent) == ["day"] and stored_day(tab) == stale
+  }
+
+  expect pressed.has("New day") and pressed.size >= tab.count(css("button:enabled"))
+}
