@@ -4,7 +4,7 @@ A dice game about controlling spread, in HTML and SVG. A giant tailor has five d
 
     stet run --watch    # serves it at http://127.0.0.1:8080 (needs Node 22.15 or later)
     stet prove          # proves its claims
-    stet test           # runs its tests, some of them in Chromium
+    stet test --scripts # runs its tests, some of them in Chromium
     stet release        # writes the site to site/dist
 
 It's written in Stet, whose pages are experimental. It has been tried only in Chromium.
@@ -21,6 +21,8 @@ It's written in Stet, whose pages are experimental. It has been tried only in Ch
 Undo takes back moves, resets, passes and letting go, up to 1,000 of them, as far as the last roll, reload or change in another tab. New day asks first, unless the takings are on show.
 
 The day and your best score are kept in the browser, and outlast its being killed. A save that fails is tried again every two seconds, and until it works the browser asks before you leave.
+
+For its first second, the page ignores any press or key that would change the day. After a crash it opens on an older day, and it can't tell when the browser has brought the latest one back.
 
 ## Splicing
 
@@ -86,12 +88,13 @@ These are **only tested**:
 - That a day isn't given up without asking.
 - The average takings, the share that splices earned, and that the best score never falls.
 - The giant's remarks. Whether a split would help is compared with a list of every roll, for up to three dice.
-- Saving (`play.save`) and reloading, a save that fails, and two tabs that take turns, including one that has missed a save. A killed browser is only imitated, and a real one was tried by hand.
+- Saving (`play.save`) and reloading, a save that fails, and two tabs that take turns, including one that has missed a save. That no press is saved as the page opens. test/crash.mjs kills a real Chromium after three rolls, and presses R as soon as the page is drawn again.
 - That the keyboard can reach every tip, and that a splice can be played, and the rope reset, by keyboard and by touch.
 
 The proof of the dice takes it that Stet's `Random` is fair, and no test listens to the sounds. A roll can still be lost with the browser's storage:
 
 - By leaving while it can't be saved.
+- If the browser takes over a second to bring the latest day back after a crash, and you change the older one in between.
 - If two tabs save within a few milliseconds, when both end up with one of the two days.
 - If another tab saves while this one's save is failing. This tab then plays on with its own day, and can't save it. A reload brings the other's.
 - If a release from before splices saves over the day, after a rollback or in a tab that's been open since then. It doesn't see an open needle's first roll, and takes a day that has a splice for a first day.

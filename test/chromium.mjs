@@ -1,5 +1,6 @@
 // Drives the built site in Chromium, for what a page test can't do.
 import { spawn } from "node:child_process"
+import { once } from "node:events"
 import { mkdtempSync, readFileSync, rmSync } from "node:fs"
 import { createServer } from "node:http"
 import { tmpdir } from "node:os"
@@ -7,9 +8,7 @@ import { extname, join } from "node:path"
 import { setTimeout as sleep } from "node:timers/promises"
 
 const types = { ".html": "text/html", ".js": "text/javascript", ".css": "text/css" }
-const address = `http://127.0.0.1:${process.env.PORT}/`
-
-createServer((request, response) => {
+const server = createServer((request, response) => {
   const file = join(process.env.SITE, request.url === "/" ? "index.html" : request.url)
   try {
     const body = readFileSync(file)
@@ -17,7 +16,10 @@ createServer((request, response) => {
   } catch {
     response.writeHead(404).end()
   }
-}).listen(process.env.PORT, "127.0.0.1").unref()
+})
+
+await once(server.listen(0, "127.0.0.1").unref(), "listening")
+const address = `http://127.0.0.1:${server.address().port}/`
 
 for (const signal of ["SIGINT", "SIGTERM"]) process.on(signal, () => process.exit(1))
 
@@ -31,7 +33,7 @@ export async function launch() {
     ["--headless", "--no-sandbox", "--remote-debugging-pipe", `--user-data-dir=${profile}`],
     { stdio: ["ignore", "ignore", "ignore", "pipe", "pipe"], detached: true },
   )
-  const exited = new Promise(resolve => browser.on("exit", resolve))
+  const exited = once(browser, "exit")
   const killNow = () => process.kill(-browser.pid, "SIGKILL")
   process.prependListener("exit", killNow)
 

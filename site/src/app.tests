@@ -1,11 +1,11 @@
 import json
-import test_tabs { css, open_blank_tab, open_tab, wait }
-import ./helpers { new_day, roll, settle, text }
+import test_tabs { css, wait }
+import ./helpers { new_day, open_game, open_touch_screen, roll, settle, text }
 
 with test_tabs
 
 test "the page remembers that it was muted" {
-  tab = open_tab("/")
+  tab = open_game()
   expect tab.attribute("Mute", "aria-pressed") == "false"
   tab.click("Mute")
   tab.reload()
@@ -14,7 +14,7 @@ test "the page remembers that it was muted" {
 
 test "every screen fits a small phone" {
   set_time_limit(120s)
-  tab = open_tab("/")
+  tab = open_game()
   tab.resize(320, 640)
   expect not tab.overflows_horizontally(css("html"))
     and not tab.overflows_horizontally(css(".bench"))
@@ -29,12 +29,12 @@ test "every screen fits a small phone" {
 
 test "pressing things at random never breaks the page" {
   set_time_limit(180s)
-  open_tab("/").run_random_steps(100)
+  open_game().run_random_steps(100)
 }
 
 test "every tip that a mouse can bring up, the keyboard can too" {
   set_time_limit(120s)
-  tab = open_tab("/")
+  tab = open_game()
   var tips = Set<Text>()
 
   // Tab goes from control to control, and the arrows may move within one.
@@ -60,10 +60,7 @@ test "a splice can be played by touch on a small phone, after the most dice that
   for at in 0..9 { day.make(:split(at, 2)) }
 
   roll(edit day, List.filled_by(11, at => at), List.filled(11, 1))
-  tab = open_blank_tab()
-  tab.add_touch_screen()
-  tab.resize(320, 640)
-  tab.visit("/")
+  tab = open_touch_screen(320, 640)
   tab.store(:unsent, "day", json.encode(day))
   expect tab.count(css(".faces span")) == 11 and not tab.overflows_horizontally(css(".bench"))
   tab.tap("Strand 1, d20")

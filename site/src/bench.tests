@@ -1,13 +1,14 @@
 import json
-import test_tabs { css, open_blank_tab, open_tab }
+import test_tabs { css, open_blank_tab }
 import ./helpers {
-  aim, down_to, first_day, new_day, open_with, press_rope, roll, rope_of, strands, text,
+  aim, down_to, first_day, new_day, open_game, open_touch_screen, open_with, press_rope, roll,
+  rope_of, strands, text,
 }
 
 with test_tabs
 
 test "a split is previewed under the pointer, and then gives the odds that it promised" {
-  tab = open_tab("/")
+  tab = open_game()
   aim(tab, 1, 8)
   expect text(tab, ".cut") == "d8 + d12" and text(tab, "#next-chance") == "→ 62.5%"
   expect text(tab, "#chance") == "40%"
@@ -21,7 +22,7 @@ test "a split is previewed under the pointer, and then gives the odds that it pr
 }
 
 test "a die under the pointer previews picking it" {
-  tab = open_tab("/")
+  tab = open_game()
   tab.hover("Strand 2, d20")
   expect text(tab, "#next-chance") == "→ 19%"
   tab.hover("Split")
@@ -29,7 +30,7 @@ test "a die under the pointer previews picking it" {
 }
 
 test "a preview that runs off the chart's right edge is still shaded down to the axis" {
-  tab = open_tab("/")
+  tab = open_game()
   tab.hover("Strand 2, d20")
 
   // A total of 30 has 11 rolls in 400, and the chart is 20% high.
@@ -37,7 +38,7 @@ test "a preview that runs off the chart's right edge is still shaded down to the
 }
 
 test "a trim loses rope but no split, and Undo brings the rope back" {
-  tab = open_tab("/")
+  tab = open_game()
   tab.click("Trim")
   aim(tab, 1, 14)
   expect text(tab, ".cut") == "d14, lose 6"
@@ -49,7 +50,7 @@ test "a trim loses rope but no split, and Undo brings the rope back" {
 }
 
 test "a twist joins two strands, unless they're too thick" {
-  tab = open_tab("/")
+  tab = open_game()
   press_rope(tab, 1, 5)
   press_rope(tab, 3, 7)
   tab.click("Twist")
@@ -62,7 +63,7 @@ test "a twist joins two strands, unless they're too thick" {
 
 test "half a twist is dropped by a second press, another tool or Undo" {
   set_time_limit(120s)
-  tab = open_tab("/")
+  tab = open_game()
   press_rope(tab, 1, 5)
   tab.click("Twist")
   press_rope(tab, 6)
@@ -72,7 +73,7 @@ test "half a twist is dropped by a second press, another tool or Undo" {
 }
 
 test "a split that can't be made says why" {
-  tab = open_tab("/")
+  tab = open_game()
   press_rope(tab, 1, 3)
   press_rope(tab, 1)
   expect text(tab, "#hint") == "That's too fine to split. Each strand needs at least 2 sides."
@@ -83,7 +84,7 @@ test "a split that can't be made says why" {
 }
 
 test "a press cuts nothing if it ends away from its rope, or began elsewhere" {
-  tab = open_tab("/")
+  tab = open_game()
   aim(tab, 1, 8)
   tab.pointer_down()
   tab.point_at(css("#splits"), 5.0, 5.0)
@@ -95,7 +96,7 @@ test "a press cuts nothing if it ends away from its rope, or began elsewhere" {
 }
 
 test "the arrow keys move the cut, and Enter makes it" {
-  tab = open_tab("/")
+  tab = open_game()
   tab.focus("Split strand 2 after 10 of its 20 sides")
   for key in ["left", "left", "left", "right", "enter"] { tab.press(key) }
 
@@ -103,9 +104,7 @@ test "the arrow keys move the cut, and Enter makes it" {
 }
 
 test "a finger cuts where it lifts, and a tap cuts just once" {
-  tab = open_blank_tab()
-  tab.add_touch_screen()
-  tab.visit("/")
+  tab = open_touch_screen(1280, 800)
   tab.finger_down(css(rope_of(1)), 200.0, 20.0)
   tab.finger_move(css(rope_of(1)), 90.0, 20.0)
   expect text(tab, ".cut") == "d6 + d14"

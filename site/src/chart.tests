@@ -1,5 +1,5 @@
-import test_tabs { BrowserTab, css, open_tab, role, wait }
-import ./helpers { down_to, new_day, number, open_with, roll, rope_of, sail_open, text }
+import test_tabs { BrowserTab, css, role, wait }
+import ./helpers { down_to, new_day, number, open_game, open_with, roll, rope_of, sail_open, text }
 
 with test_tabs
 
@@ -8,7 +8,7 @@ fn heights(tab: BrowserTab, totals: [Int]) -> List<Text> {
 }
 
 test "one d20 is flat, and eight of its faces fit the first needle" {
-  tab = open_tab("/")
+  tab = open_game()
   expect text(tab, ".chart h2") == "Sail needle: roll 7 to 14"
   expect text(tab, "#count") == "d20 fits in 8 of 20 rolls" and text(tab, "#chance") == "40%"
   expect text(tab, ".legend li") == "Too short 30% | Through 40% | Too long 30%"
@@ -17,7 +17,7 @@ test "one d20 is flat, and eight of its faces fit the first needle" {
 }
 
 test "the eye lies under just the bars that fit" {
-  tab = open_tab("/")
+  tab = open_game()
   expect tab.count(css(".bar.short")) == 6 and tab.count(css(".bar.through")) == 8
   expect number(tab, ".bar.through[data-total='7']", "x") == "20.3"
   expect text(tab, ".axis .eye b") == "7 | 8 | 9 | 10 | 11 | 12 | 13 | 14"
@@ -26,7 +26,7 @@ test "the eye lies under just the bars that fit" {
 }
 
 test "a second d20 makes a triangle, and the axis grows to hold it" {
-  tab = open_tab("/")
+  tab = open_game()
   tab.click("Strand 3, d20")
   expect text(tab, "#count") == "2d20 fits in 76 of 400 rolls"
   expect text(tab, ".legend li") == "Too short 3.8% | Through 19% | Too long 77.3%"
@@ -37,7 +37,7 @@ test "a second d20 makes a triangle, and the axis grows to hold it" {
 }
 
 test "an empty thread has no bars, and says what to do" {
-  tab = open_tab("/")
+  tab = open_game()
   tab.click("Strand 1, d20")
   expect text(tab, "#count") == "The thread is empty. Pick a die below."
   expect text(tab, "#chance") == "0%" and heights(tab, [1]) == ["0.0"]

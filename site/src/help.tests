@@ -1,10 +1,10 @@
-import test_tabs { css, open_tab, wait }
-import ./helpers { aim, first_day, open_with, roll_face, settle, strands, text }
+import test_tabs { css, wait }
+import ./helpers { aim, first_day, open_game, open_with, roll_face, settle, strands, text }
 
 with test_tabs
 
 test "the instructions open and close, and the shortcuts wait meanwhile" {
-  tab = open_tab("/")
+  tab = open_game()
   tab.click("How to play")
   expect tab.is_visible("How to thread a needle")
   expect text(tab, ".moves dt").ends_with("Reset | Roll | Splice")
@@ -14,7 +14,7 @@ test "the instructions open and close, and the shortcuts wait meanwhile" {
 }
 
 test "keys choose a tool, undo and roll, but can't undo or repeat a roll" {
-  tab = open_tab("/")
+  tab = open_game()
   tab.press("3")
   tab.press_in("Trim strand 1 to 10 of its 20 sides", "enter")
   tab.press_in("Trim strand 2 to 10 of its 20 sides", "enter")
@@ -28,7 +28,7 @@ test "keys choose a tool, undo and roll, but can't undo or repeat a roll" {
 
 test "a key that interrupts a press calls off its cut" {
   (key, left) = each(("escape", "d20 d20 d20 d20 d20"), ("r", "d20 d20 d20 d20"))
-  tab = open_tab("/")
+  tab = open_game()
   aim(tab, 2, 8)
   tab.pointer_down()
   tab.press(key)

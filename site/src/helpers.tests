@@ -1,6 +1,6 @@
 // Steps and questions that the page tests share.
 import json
-import test_tabs { BrowserTab, css, open_tab, wait }
+import test_tabs { BrowserTab, css, open_blank_tab, open_tab, wait }
 import ./game { Die, Game }
 import ./needles { Kind }
 
@@ -38,10 +38,33 @@ pub fn down_to(kind: Kind, sides: [Int]) -> Game {
   day.after(:toggle(0))
 }
 
+// How long the page ignores presses as it opens.
+pub const opening = 1s
+
+pub fn open_game() -> BrowserTab {
+  tab = open_tab("/")
+  wait(opening)
+  tab
+}
+
+pub fn open_touch_screen(width: Int, height: Int) -> BrowserTab {
+  tab = open_blank_tab()
+  tab.add_touch_screen()
+  tab.resize(width, height)
+  tab.visit("/")
+  wait(opening)
+  tab
+}
+
+pub fn reload(tab: BrowserTab) {
+  tab.reload()
+  wait(opening)
+}
+
 pub fn open_with(day: Game) -> BrowserTab {
   tab = open_tab("/")
   tab.store(:unsent, "day", json.encode(day))
-  tab.reload()
+  reload(tab)
   tab
 }
 

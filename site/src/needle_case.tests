@@ -1,10 +1,10 @@
-import test_tabs { open_tab, wait }
-import ./helpers { new_day, open_with, roll, sail_open, text }
+import test_tabs { wait }
+import ./helpers { new_day, open_game, open_with, roll, sail_open, text }
 
 with test_tabs
 
 test "every needle is listed with its eye and its pay" {
-  tab = open_tab("/")
+  tab = open_game()
   expect text(tab, ".slot .range") == "7–14 | 6–12 | 9–14 | 6–10 | 11–14 | 8–10 | 10–11"
   expect text(tab, ".slot .coin")
     == "6 coins | 8 coins | 10 coins | 13 coins | 16 coins | 21 coins | 26 coins"

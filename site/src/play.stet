@@ -26,6 +26,15 @@ pub live best: Score = @saved_best.value
 live is_unsaved = @saved_day.has_failed or @saved_best.has_failed
 var history = undo.History<Game>.new()
 
+// After a crash the page opens on an older day, and the latest comes back a moment later, unless
+// the page has saved by then. Nothing says that none is coming, so this waits a fixed time.
+var is_opening = true
+
+task wait_for_latest_day {
+  await sleep(1s)
+  @is_opening = false
+}
+
 // A roll counts as soon as it's made, but the page lingers on it until the player moves on.
 data Replay { before: Game, attempt: Attempt }
 var replay: Replay? = none
@@ -118,9 +127,9 @@ fn go_to(seen: Game, next: Game) -> Bool {
 }
 
 // A tab that was frozen may have missed what another one saved. Its press was then meant for a day
-// that's gone, so it only catches up, and this returns false.
+// that's gone, so it only catches up, and this returns false. It also does while the page opens.
 fn save(seen: Game, next: Game) -> Bool {
-  if not @saved_day.change(saved => replace_if_unchanged(edit saved, seen, next)) {
+  if @is_opening or not @saved_day.change(saved => replace_if_unchanged(edit saved, seen, next)) {
     forget_past()
     return false
   }

@@ -3,13 +3,14 @@ import random
 import test_tabs { BrowserTab, TabStorageArea, css, open_blank_tab, open_tab, wait }
 import ./game { Die }
 import ./helpers {
-  down_to, new_day, open_with, roll_face, rope_of, sail_open, settle, stored_day, strands, text,
+  down_to, new_day, open_game, open_with, opening, reload, roll_face, rope_of, sail_open, settle,
+  stored_day, strands, text,
 }
 
 with test_tabs
 
 test "a reload keeps the bench as it was" {
-  tab = open_tab("/")
+  tab = open_game()
   tab.press_in("Split strand 1 after 10 of its 20 sides", "enter")
   tab.reload()
   expect strands(tab) == "d10 d10 d20 d20 d20 d20" and text(tab, "#splits") == "2 splits left"
@@ -26,7 +27,7 @@ test "reloading while the dice tumble doesn't give the rope back" {
 // A browser that's killed can lose its last minute of writes to :local. A test can't kill it, so
 // this drops those writes by hand.
 test "a killed browser loses neither the day's rolls nor the best score" {
-  tab = open_tab("/")
+  tab = open_game()
   tab.click("Mute")
   tab.click("Pass this needle")
   tab.press("3")
@@ -57,6 +58,7 @@ test "a day and a best score that an earlier release saved carry on, and don't c
   tab.store(:local, "day", json.encode(begun))
   tab.store(:local, "best", "64")
   tab.visit("/")
+  wait(opening)
   expect strands(tab) == "d20 d20 d20 d20" and text(tab, "#purse") == "6"
   for _ in 0..6 { tab.click("Pass this needle") }
 
@@ -65,9 +67,9 @@ test "a day and a best score that an earlier release saved carry on, and don't c
 }
 
 test "one tab can't undo a roll that was made in another" {
-  first = open_tab("/")
+  first = open_game()
   first.click("Strand 2, d20")
-  second = open_tab("/")
+  second = open_game()
   second.click("Roll the thread")
   wait(2s)
   expect strands(first) == "d20 d20 d20" and first.is_disabled("Undo")
@@ -84,7 +86,7 @@ test "a saved game that breaks the rules is replaced by a first day" {
 }
 
 test "the game goes on when the browser can't save it" {
-  tab = open_tab("/")
+  tab = open_game()
   tab.set_storage_full(true)
   tab.click("Strand 2, d20")
   tab.click("Strand 3, d20")
@@ -240,8 +242,8 @@ test "a reload or another tab finds the last needle still open, and the day not 
   tab = open_muted(down_to(:pearl, [10, 3, 2]))
   roll_face(tab, 6)
   wait(each(0s, 2s))
-  tab.reload()
-  for it in [tab, open_tab("/")] {
+  reload(tab)
+  for it in [tab, open_game()] {
     expect text(it, ".faces text") == "6" and strands(it) == "d3 d2"
     expect it.count(css(".summary")) == 0
   }
@@ -321,7 +323,7 @@ fn take_step(tab: BrowserTab, step: Step) {
       wait(2s)
       if tab.count(css(".tray")) == 1 { tab.click(css(".tray button")) }
     }
-    :reload => tab.reload()
+    :reload => reload(tab)
   }
 }
 
@@ -342,7 +344,7 @@ fn saved_rolls(tab: BrowserTab) -> List<(Int, List<Die>)> {
 test "whatever two tabs do in turn, each roll stays, and both show the same rope" {
   set_time_limit(180s)
   var generator = random.new(each(0..4))
-  tabs = [open_with(new_day()), open_tab("/")]
+  tabs = [open_with(new_day()), open_game()]
   tabs[0].click("Mute")
   var rolls = saved_rolls(tabs[0]), turn = 0
   for _ in 0..50 {

@@ -1,7 +1,10 @@
 // Reset rope on the page, and how it meets Undo, splices, reloads and other tabs.
 import json
-import test_tabs { BrowserTab, TabStorageArea, css, open_blank_tab, open_tab, wait }
-import ./helpers { first_day, open_with, roll_face, rope_of, sail_open, stored_day, strands, text }
+import test_tabs { BrowserTab, TabStorageArea, css, open_tab, wait }
+import ./helpers {
+  first_day, open_game, open_touch_screen, open_with, reload, roll_face, rope_of, sail_open,
+  stored_day, strands, text,
+}
 
 with test_tabs
 
@@ -115,7 +118,7 @@ test "Reset works after a reload, and from either of two tabs" {
   first = open_muted()
   split_and_trim(first)
   first.reload()
-  second = open_tab("/")
+  second = open_game()
   expect first.is_disabled("Undo")
   tabs = [first, second]
   tabs[each(0, 1)].click("Reset rope")
@@ -134,14 +137,14 @@ const saved_before_reset = [
 test "in a day that was saved before there was a Reset, it goes back to the bench as it was saved" {
   tab = open_tab("/")
   tab.store(each(TabStorageArea.unsent, :local), "day", saved_before_reset)
-  tab.reload()
+  reload(tab)
   expect bench(tab) == "d14* d20 d20 d20 d20, 6 splits left" and tab.is_disabled("Reset rope")
   expect text(tab, ".slot small").starts_with("Passed | On offer")
   tab.click("Trim")
   tab.focus(css(rope_of(1)))
   for key in ["right", "right", "enter"] { tab.press(key) }
 
-  tab.reload()
+  reload(tab)
   expect strands(tab) == "d9 d20 d20 d20 d20"
   tab.click("Reset rope")
   expect bench(tab) == "d14* d20 d20 d20 d20, 6 splits left"
@@ -211,10 +214,7 @@ test "Reset is next after Undo for a keyboard, which then goes on from the rope"
 }
 
 test "a tap on Reset doesn't scroll a phone, and the keys still work after it" {
-  tab = open_blank_tab()
-  tab.add_touch_screen()
-  tab.resize(390, 800)
-  tab.visit("/")
+  tab = open_touch_screen(390, 800)
   tab.store(:unsent, "day", json.encode(first_day().after(:split(0, 8))))
   top = tab.bounding_box(css("#strands")).y
   tab.tap("Reset rope")

@@ -1,10 +1,10 @@
-import test_tabs { css, open_tab, wait }
-import ./helpers { first_day, new_day, open_with, roll_face, text }
+import test_tabs { css, wait }
+import ./helpers { first_day, new_day, open_game, open_with, roll_face, text }
 
 with test_tabs
 
 test "the giant aims a long thread above the eye, and worries about it" {
-  tab = open_tab("/")
+  tab = open_game()
   expect tab.attribute(css(".reaching"), "transform") == "translate(-140 0)"
   tab.click("Strand 2, d20")
   expect tab.attribute(css(".reaching"), "transform") == "translate(-140 -45)"

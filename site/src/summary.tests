@@ -1,7 +1,9 @@
 import json
-import test_tabs { css, open_tab, wait }
+import test_tabs { css, wait }
 import ./game { Game }
-import ./helpers { down_to, new_day, open_with, roll, sail_open, settle, strands, text }
+import ./helpers {
+  down_to, new_day, open_game, open_with, reload, roll, sail_open, settle, strands, text,
+}
 
 with test_tabs
 
@@ -45,7 +47,7 @@ test "the same needles come back with fresh rope, and a worse day leaves the bes
   expect text(tab, "#purse") == "0" and tab.is_disabled("Undo")
   for _ in 0..7 { tab.click("Pass this needle") }
 
-  tab.reload()
+  reload(tab)
   expect text(tab, "#best") == "Best day: 22 coins"
   expect text(tab, "#luck") == "You didn't roll a single thread."
   tab.click("Start a new day")
@@ -61,7 +63,7 @@ test "passing the last needle by mistake can be undone" {
 }
 
 test "a day isn't given up without asking, and giving up in mid-roll leaves nothing behind" {
-  tab = open_tab("/")
+  tab = open_game()
   tab.click("Roll the thread")
   tab.click("New day")
   tab.click("Keep playing")
@@ -90,7 +92,7 @@ test "at every stage of a day, New day asks unless the takings are on show" {
 
   for at in 1..each(1, 5) { day.make(:toggle(at)) }
 
-  tab = open_tab("/")
+  tab = open_game()
   tab.click("Mute")
   tab.store(:unsent, "day", json.encode(day))
   stage = each(0..4)
@@ -109,7 +111,7 @@ test "a saved best score that no day could earn is dropped" {
   (saved, shown) = each(("100", 100), ("101", 22), ("5000", 22), ("-1", 22), ("21", 22))
   tab = open_with(at_last_needle())
   tab.store(:unsent, "best", saved)
-  tab.reload()
+  reload(tab)
   tab.click("Pass this needle")
   expect text(tab, "#best") == "Best day: {shown} coins"
     and tab.stored(:unsent, "best") == "{shown}"
@@ -123,7 +125,7 @@ test "a tab that missed a better day doesn't lower the best score" {
 }
 
 test "each new day has a deal of its own" {
-  tab = open_tab("/")
+  tab = open_game()
   var deals = Set<Text>()
   for _ in 0..4 {
     tab.click("New day")

@@ -1,15 +1,15 @@
 import json
-import test_tabs { css, open_tab, wait }
+import test_tabs { css, wait }
 import ./game { Die, Game, Outcome }
 import ./helpers {
-  down_to, first_day, new_day, open_with, roll_face, sail_open, settle, strands, text,
+  down_to, first_day, new_day, open_game, open_with, roll_face, sail_open, settle, strands, text,
 }
 
 with test_tabs
 
 test "each roll gets the verdict that its face deserves, and uses up its strand" {
   set_time_limit(120s)
-  tab = open_tab("/")
+  tab = open_game()
   tab.click("Strand 1, d20")
   for at, (low, high, coins) in [(7, 14, 6), (6, 12, 8), (9, 14, 10), (6, 10, 13)] {
     tab.click("Strand 1, d20")
@@ -31,7 +31,7 @@ test "each roll gets the verdict that its face deserves, and uses up its strand"
 }
 
 test "the total is the sum of the faces, and the chart stays on the thread that was rolled" {
-  tab = open_tab("/")
+  tab = open_game()
   tab.click("Strand 2, d20")
   tab.click("Roll the thread")
   wait(2s)
@@ -42,7 +42,7 @@ test "the total is the sum of the faces, and the chart stays on the thread that 
 }
 
 test "a roll happens once, can't be hurried and can't be undone" {
-  tab = open_tab("/")
+  tab = open_game()
   tab.click("Strand 2, d20")
   tab.double_click("Roll the thread")
   expect text(tab, "#verdict") == "Steady…" and tab.is_disabled("Next needle")
@@ -55,7 +55,7 @@ test "a roll happens once, can't be hurried and can't be undone" {
 }
 
 test "a pass keeps the rope, brings more splits and can be undone" {
-  tab = open_tab("/")
+  tab = open_game()
   tab.click("Pass this needle")
   expect text(tab, ".chart h2") == "Sack needle: roll 6 to 12"
   expect strands(tab) == "d20 d20 d20 d20 d20" and text(tab, "#splits") == "6 splits left"
@@ -79,7 +79,7 @@ test "each die is rolled by itself, and can land on its lowest face or its highe
 
 test "a d20 shows every face, hits about as often as the chart says, and is saved as it's shown" {
   set_time_limit(180s)
-  tab = open_tab("/")
+  tab = open_game()
   tab.click("Mute")
   var faces = List<Int>()
   for _ in 0..200 {
