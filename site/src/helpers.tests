@@ -111,6 +111,19 @@ pub fn number(tab: BrowserTab, selector: Str, attribute: Str) -> Text {
 
 pub fn strands(tab: BrowserTab) -> Text { tab.texts(css(".strand .die text")).join(" ") }
 
+// The strands, with a star on those that are picked, and then the splits.
+pub fn bench(tab: BrowserTab) -> Text {
+  var dice = List<Text>()
+  for at, die in tab.texts(css(".strand .die text")) {
+    is_picked = tab.count(css(".strand:nth-child({at + 1}).picked")) == 1
+    dice.push(if is_picked { "{die}*" } else { die })
+  }
+
+  "{dice.join(" ")}, {text(tab, "#splits")}"
+}
+
+pub const fresh = "d20* d20 d20 d20 d20, 3 splits left"
+
 pub fn rope_of(strand: Int) -> Text { ".strand:nth-child({strand}) .rope" }
 
 // Strands are numbered from 1, as on the page. In a wide window each side is 15 pixels of rope.

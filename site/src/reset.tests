@@ -1,25 +1,9 @@
 // Reset rope on the page, and how it meets Undo, splices, reloads and other tabs.
 import json
 import test_tabs { BrowserTab, TabStorageArea, css, open_tab, wait }
-import ./helpers {
-  first_day, open_game, open_touch_screen, open_with, reload, roll_face, rope_of, sail_open,
-  stored_day, strands, text,
-}
+import ./helpers { bench, first_day, fresh, open_game, open_touch_screen, open_with, reload, roll_face, rope_of, sail_open, stored_day, strands, text }
 
 with test_tabs
-
-// The strands, with a star on those that are picked, and then the splits.
-fn bench(tab: BrowserTab) -> Text {
-  var dice = List<Text>()
-  for at, die in tab.texts(css(".strand .die text")) {
-    is_picked = tab.count(css(".strand:nth-child({at + 1}).picked")) == 1
-    dice.push(if is_picked { "{die}*" } else { die })
-  }
-
-  "{dice.join(" ")}, {text(tab, "#splits")}"
-}
-
-const fresh = "d20* d20 d20 d20 d20, 3 splits left"
 
 // Takes up a tool, and uses it on a strand by keyboard.
 fn cut(tab: BrowserTab, tool: Str, strand: Int, after: Int) {
