@@ -67,9 +67,15 @@ async function stopScroll(tool, finger) {
   assert.fail("no finger stopped the page on a rope")
 }
 
-for (const tool of ["Split", "Trim"]) {
-  await stopScroll(tool, {})
-  assert.equal(await tab.bench(), fresh, `a tap with ${tool}`)
+// However the finger then wobbles, slides or rests, all that it meant was to stop the page.
+const fingers = [{}, { slide: 5 }, { slide: 12 }, { slide: 60 }, { hold: 100 }, { hold: 600 }]
+for (const tool of ["Split", "Trim", "Twist"]) {
+  for (const finger of fingers) {
+    await stopScroll(tool, finger)
+    const what = `${tool}, ${JSON.stringify(finger)}`
+    assert.equal(await tab.bench(), fresh, what)
+    assert.ok(await tab.read(`!document.querySelector(".held, .take-back :enabled")`), what)
+  }
 }
 
 await choose("Split")
