@@ -12,7 +12,7 @@ It's written in Stet, whose pages are experimental. It has been tried only in Ch
 ## How to play
 
 - **Press a die** to put its strand in the thread, or to take it out.
-- **Press a rope** to split, twist or trim it. Hover, or slide a finger along it, and the chart previews the new odds. By keyboard, the arrows move the cut and Enter makes it.
+- **Press a rope** to split, twist or trim it. Hover, or slide a finger along it, and the chart previews the new odds. By keyboard, the arrows move the cut and Enter makes it. A finger that comes down on a moving page only stops it, even if it then slides or rests.
 - **Point at a bar** of the chart to see how many rolls give its total. By keyboard, Tab to the chart and use the arrows.
 - **Reset rope** puts the strands, the picks and the splits back as they were when the needle came up, even after a reload, and Undo takes that back. During a splice it goes back only as far as the first roll.
 - **Roll the thread,** which uses it up whether it hits or misses, or pass the needle and keep your rope. A thread that can't fit can't be rolled.
@@ -81,7 +81,8 @@ These are **only tested**:
 
 - Everything that's drawn, including the bars and the preview, and that each view is given the right thread, first total and day. Page tests read them back and compare them with answers worked out by hand.
 - That the proof's definition of "the number of rolls" is right. The counts are compared with a list of every roll, for up to four dice.
-- That a press makes the move that was meant, which a tap doesn't always do (REVIEWS.md), and that Undo brings back the step before it. So it's only tested that nothing but a roll that was let go reopens.
+- That a press makes just the move that was meant, whether it's a click, a drag, a tap, or a finger that slides or rests, and that Undo brings back the step before it. So it's only tested that nothing but a roll that was let go reopens.
+- That a finger which stops a scroll changes nothing. test/scroll.mjs flicks the page in Chromium, with emulated touch.
 - That Reset rope is disabled when it should be, keeps the tool, calls off half a twist and works after a reload or in another tab, and that Undo straight after it brings back the same day.
 - That the toolbar is no taller for Reset rope, at widths from 320 to 1,280 pixels.
 - That a press of Roll throws just once, and shows the faces that it saves. In 200 rolls on the page, a d20 has to show every face, and hit about as often as the chart says.
@@ -105,7 +106,7 @@ The proof of the dice takes it that Stet's `Random` is fair, and no test listens
 |-|-|
 | Rules, with no vars or views | rope, odds, needles, game, dice, ledger |
 | Other plain functions | tools, plot, wording, remarks |
-| State | play (the day), hands (the gesture under way), sound |
+| State | play (the day), hands (the gesture under way), presses (which clicks count), sound |
 | Views, each with its own CSS | app, needle_case, chart, bench, strand_view, die_shape, tray, summary, help |
 | The picture | scene, giant, threading, harbor |
 

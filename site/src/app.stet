@@ -11,6 +11,7 @@ import ./help { Help }
 import ./ledger
 import ./needle_case { NeedleCase }
 import ./play
+import ./presses
 import ./scene { Scene }
 import ./sound
 import ./summary { Summary }
@@ -27,7 +28,7 @@ claim never uses play.save except [play.go_to, play.start]
 claim never uses play.start except [Summary, ask_for_new_day]
 
 view Page() {
-  <main class="light" on.keydown={help.hear_key(event)}>
+  <main class="light" on.mount={presses.listen()} on.keydown={help.hear_key(event)}>
     <Masthead/>
     <NeedleCase day={play.settled}/>
     <Scene/>

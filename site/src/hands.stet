@@ -1,8 +1,13 @@
 // What the player's hands are doing: the tool that they hold, and where they're pointing it.
 import ./play
+import ./presses
 import ./rope { Move }
 import ./tools { Spot, Tool }
 import ./wording
+
+// A press that moves this many pixels, or lasts this many milliseconds, may get no click.
+const slide_distance = 8.0
+const rest_time = 300.0
 
 pub var tool = Tool.split
 pub var aim: Spot? = none
@@ -10,8 +15,12 @@ pub var aim: Spot? = none
 // The first strand of a twist, while the second is being chosen.
 pub var held: Int? = none
 
-// The rope that a pointer went down on, until it comes up or something interrupts it.
-var pressed: Int? = none
+// A press on a rope, until its pointer comes up or something interrupts it.
+data Press { index: Int, down: PointerEvent, has_slid: Bool = false, has_scrolled: Bool = false }
+var pressed: Press? = none
+
+// Where a press was lifted, until the browser says that it was a click.
+var lifted: Spot? = none
 var hovered_die: Int? = none
 
 // Why the last move was refused. A finger can't hover, so this stays after it lifts.
@@ -53,6 +62,7 @@ pub fn let_go() {
   @aim = none
   @held = none
   @pressed = none
+  @lifted = none
   @hovered_die = none
   @complaint = none
 }
@@ -74,20 +84,52 @@ pub fn stop_aiming(index: Int) {
   if @aim?.index == index { @aim = none }
 }
 
-pub fn press(index: Int) { @pressed = index }
+pub fn press(index: Int, down: PointerEvent) {
+  @pressed = Press { index, down }
+  @lifted = none
+}
 
-pub fn release(index: Int) {
-  if @pressed == index and @aim?.index == index { use_tool() }
+pub fn slide(to: PointerEvent) {
+  if edit @pressed is some(press) {
+    distance = (to.client_x - press.down.client_x).hypot(to.client_y - press.down.client_y)
+    if distance >= slide_distance { press.has_slid = true }
+  }
+}
+
+// A finger that comes down on a moving page is followed by the end of that scroll.
+task notice_scrolling {
+  run while @pressed?.has_scrolled == false
+
+  await Window.wait_for(["scroll", "scrollend"])
+  if edit @pressed is some(press) { press.has_scrolled = true }
+}
+
+// A tap waits for its click, which a browser holds back if the tap only stopped a scroll. A finger
+// that slides or rests can't count on one, so it acts now, unless it came down on a moving page.
+pub fn release(index: Int, up: PointerEvent) {
+  if @pressed is some(press) and press.index == index and @aim?.index == index {
+    has_rested = up.time_stamp - press.down.time_stamp >= rest_time
+    is_past_a_tap = press.has_slid or has_rested
+    @lifted = @aim
+    if is_past_a_tap and not press.has_scrolled {
+      click(index)
+      presses.spend()
+    }
+  }
+
   leave(index)
 }
 
+pub fn click(index: Int) {
+  if @lifted.take() is some(spot) and spot.index == index { use_tool(spot) }
+}
+
 pub fn leave(index: Int) {
-  if @pressed == index { @pressed = none }
+  if @pressed?.index == index { @pressed = none }
   stop_aiming(index)
 }
 
-pub fn use_tool() {
-  spot = @aim else return
+pub fn use_tool(spot: Spot) {
   if @tool.move_at(spot, @held) is some(move) { return attempt(move) }
   @held = if @held is none { spot.index } else { none }
   @complaint = none

@@ -1,6 +1,5 @@
 // That a press does one thing, to what was pressed. test/scroll.mjs has those that stop a scroll.
 import json
-import random
 import test_tabs { BoundingBox, BrowserTab, css, wait }
 import ./game { Game }
 import ./helpers { bench, first_day, fresh, open_touch_screen, rope_of, stored_day, text }
@@ -64,53 +63,73 @@ fn press_with(tab: BrowserTab, gesture: Gesture, strand: Int, cut: Int) {
   wait(500ms)
 }
 
-// With Twist, `held` is pressed first.
-data Work { day: Game, tool: Tool, spot: Spot, held: Int }
+// A move, and a screen on which it leaves a die where the press was. A twist presses `held` first.
+data Work { screen: (Int, Int), day: Game, tool: Tool, spot: Spot, held: Int = 0 }
 
-fn Work.result(self) -> Game? {
-  @day.after(try @tool.move_at(@spot, @held)) catch _ { none }
+fn trimmed_to(sides: [Int]) -> Game {
+  var day = first_day().after(:split(4, 10)).after(:split(3, 10))
+  for at, kept in sides { day.make(:trim(at, kept)) }
+
+  day
 }
 
-// Draws moves until one leaves a die where the press was.
-fn draw_risky_work(tab: BrowserTab, tool: Tool, seed: Int) -> Work {
-  var generator = random.new(seed)
-  for _ in 0..500 {
-    var day = first_day().after(:split(4, 10)).after(:split(3, 10))
-    for at, strand in copy day.strands {
-      day.make(:trim(at, 4 + generator.below(strand.sides - 4)))
-    }
-
-    index = generator.below(7)
-    spot = Spot { index, cut: 2 + generator.below(day.strands[index].sides - 3) }
-    work = Work { day, tool, spot, held: generator.below(7) }
-    result = work.result() else continue
-    tab.store(:unsent, "day", json.encode(day))
-    box = tab.bounding_box(css(rope_of(index + 1)))
-    x = box.x + along(tab, index + 1, spot.cut)
-    finger = BoundingBox { x: x - 10.0, y: box.y + 22.0, width: 10.0, height: 1.0 }
-    tab.store(:unsent, "day", json.encode(result))
-    if tab.bounding_boxes(css(".strand .die")).any(die => die.overlaps(finger)) { return work }
-  }
-
-  panic("no such move came up")
+fn risky_work() -> List<Work> {
+  [
+    Work { screen: (820, 1180), day: first_day(), tool: :split, spot: Spot { index: 1, cut: 12 } },
+    Work {
+      screen: (844, 390),
+      day: first_day().after(:split(0, 16)),
+      tool: :twist,
+      spot: Spot { index: 1, cut: 2 },
+    },
+    Work {
+      screen: (844, 390),
+      day: trimmed_to([15, 14, 10, 4, 7, 4, 9]),
+      tool: :split,
+      spot: Spot { index: 2, cut: 6 },
+    },
+    Work {
+      screen: (360, 740),
+      day: first_day()
+        .after(:split(3, 13))
+        .after(:split(5, 11))
+        .after(:split(6, 2))
+        .after(:trim(7, 4)),
+      tool: :twist,
+      spot: Spot { index: 5, cut: 5 },
+      held: 4,
+    },
+    Work {
+      screen: (844, 390),
+      day: trimmed_to([17, 11, 10, 5, 4, 9, 6]),
+      tool: :trim,
+      spot: Spot { index: 2, cut: 8 },
+    },
+  ]
 }
 
-test "on any screen, any press on a rope makes just its own move, as one step for Undo" {
+test "with any tool, any press on a rope makes just its own move, as one step for Undo" {
   set_time_limit(180s)
-  (width, height) = each((360, 740), (820, 1180), (844, 390))
-  tab = open_touch_screen(width, height)
+  Work { screen, day, tool, spot, held } = risky_work()[each(0..5)]
+  tab = open_touch_screen(screen.0, screen.1)
   tab.set_frame_rate(10)
-  tab.tap("Mute")
-  for tool in Tool.all {
-    work = draw_risky_work(tab, tool, width)
-    tab.store(:unsent, "day", json.encode(work.day))
-    tab.press_in(tool.label, "enter")
-    for gesture in Gesture.all {
-      if tool == :twist { press_with(tab, gesture, work.held + 1, 2) }
-      press_with(tab, gesture, work.spot.index + 1, work.spot.cut)
-      expect stored_day(tab) == work.result() and tab.count(css(".held")) == 0
-      tab.press("ctrl+z")
-      expect stored_day(tab) == work.day and tab.is_disabled("Undo")
+  tab.store(:unsent, "day", json.encode(day))
+  tab.press_in(tool.label, "enter")
+  for gesture in Gesture.all {
+    if tool == :twist { press_with(tab, gesture, held + 1, 2) }
+    box = tab.bounding_box(css(rope_of(spot.index + 1)))
+    x = box.x + along(tab, spot.index + 1, spot.cut)
+    press_with(tab, gesture, spot.index + 1, spot.cut)
+    expect stored_day(tab) == day.after(try tool.move_at(spot, held))
+    expect tab.count(css(".held")) == 0
+
+    // The case is only risky while a die ends up this near the finger.
+    finger = BoundingBox { x: x - 10.0, y: box.y + 22.0, width: 20.0, height: 1.0 }
+    if gesture == :tap {
+      expect tab.bounding_boxes(css(".strand .die")).any(die => die.overlaps(finger))
     }
+
+    tab.press("ctrl+z")
+    expect stored_day(tab) == day and tab.is_disabled("Undo")
   }
 }

@@ -1,7 +1,10 @@
 // Reset rope on the page, and how it meets Undo, splices, reloads and other tabs.
 import json
 import test_tabs { BrowserTab, TabStorageArea, css, open_tab, wait }
-import ./helpers { bench, first_day, fresh, open_game, open_touch_screen, open_with, reload, roll_face, rope_of, sail_open, stored_day, strands, text }
+import ./helpers {
+  bench, first_day, fresh, open_game, open_touch_screen, open_with, reload, roll_face, rope_of,
+  sail_open, stored_day, strands, text,
+}
 
 with test_tabs
 

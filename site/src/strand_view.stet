@@ -42,7 +42,7 @@ view Rope(index: Int, sides: Int) {
 
   fn press_by_key() {
     hands.aim_at(index, @cut)
-    hands.use_tool()
+    if hands.aim is some(spot) { hands.use_tool(spot) }
   }
 
   <button
@@ -55,17 +55,20 @@ view Rope(index: Int, sides: Int) {
       :twist => "Twist strand {index + 1}"
     }}
     on.pointerdown={
-      if event.button == 0 { hands.press(index) }
+      if event.button == 0 { hands.press(index, event) }
       follow(event)
     }
-    on.pointermove={follow(event)}
-    on.pointerup={hands.release(index)}
+    on.pointermove={
+      hands.slide(event)
+      follow(event)
+    }
+    on.pointerup={hands.release(index, event)}
     on.pointerleave={hands.leave(index)}
     on.pointercancel={hands.leave(index)}
     on.blur={hands.stop_aiming(index)}
     on.keydown.left.prevent={hands.aim_at(index, @cut - 1)}
     on.keydown.right.prevent={hands.aim_at(index, @cut + 1)}
-    on.click={if event.click_count == 0 { press_by_key() }}
+    on.click={if event.click_count == 0 { press_by_key() } else { hands.click(index) }}
   >
     <Lays sides={sides} key={sides}/>
     if @aimed_cut is not none and hands.tool != :twist and not hands.is_refused {
