@@ -2,7 +2,9 @@
 import json
 import test_tabs { BoundingBox, BrowserTab, css, wait }
 import ./game { Game }
-import ./helpers { bench, first_day, fresh, open_touch_screen, rope_of, stored_day, text }
+import ./helpers {
+  bench, first_day, fresh, open_game, open_touch_screen, roll_face, rope_of, stored_day, text,
+}
 import ./tools { Spot, Tool }
 
 with test_tabs
@@ -132,4 +134,75 @@ test "with any tool, any press on a rope makes just its own move, as one step fo
     tab.press("ctrl+z")
     expect stored_day(tab) == day and tab.is_disabled("Undo")
   }
+}
+
+fn heading(tab: BrowserTab) -> Text { text(tab, ".chart h2").cut(' ').0 }
+
+// The second tap is in the same place on the screen, whatever the first has put there.
+fn tap_again(tab: BrowserTab, place: (F64, F64)) {
+  page = tab.bounding_box(css("main"))
+  tab.finger_down(css("main"), place.0 - page.x, place.1 - page.y)
+  tab.finger_up()
+}
+
+// Returns where it was.
+fn tap_at(tab: BrowserTab, target: Str, share: F64 = 0.5) -> (F64, F64) {
+  size = tab.bounding_box(target)
+  tab.finger_down(target, size.width * share, size.height / 2.0)
+  box = tab.bounding_box(target)
+  tab.finger_up()
+  (box.x + box.width * share, box.y + box.height / 2.0)
+}
+
+fn double_tap(tab: BrowserTab, target: Str, share: F64 = 0.5) {
+  place = tap_at(tab, target, share: share)
+  wait(150ms)
+  tap_again(tab, place)
+}
+
+test "a double click passes one needle, but undoes two steps" {
+  tab = open_game()
+  tab.double_click("Pass this needle")
+  expect heading(tab) == "Sack" and text(tab, "#splits") == "6 splits left"
+  wait(1s)
+  tab.click("Pass this needle")
+  expect heading(tab) == "Saddle" and text(tab, "#splits") == "9 splits left"
+  tab.point_at(css(".take-back button:first-child"), 20.0, 10.0)
+  tab.double_click("Undo")
+  expect heading(tab) == "Sail" and text(tab, "#splits") == "3 splits left"
+}
+
+fn roll_on_phone(face: Int) -> BrowserTab {
+  tab = open_touch_screen(390, 844)
+  tab.store(:local, "muted", "true")
+  tab.store(:unsent, "day", json.encode(first_day()))
+  roll_face(tab, face)
+  wait(2s)
+  tab
+}
+
+test "a double tap goes back to the bench and cuts nothing, or lets go and passes nothing" {
+  set_time_limit(120s)
+  tab = roll_on_phone(4)
+  double_tap(tab, "Back to the bench")
+  expect bench(tab) == "d20 d20 d20 d20, 3 splits left"
+  expect text(tab, ".slot small").starts_with("Open, short by 3")
+  wait(1s)
+  double_tap(tab, "Let it go")
+  expect text(tab, ".slot small").starts_with("Missed, 4 | On offer")
+  expect bench(tab) == "d20 d20 d20 d20, 6 splits left"
+}
+
+test "a double tap goes on to the next needle and cuts nothing" {
+  set_time_limit(120s)
+  tab = roll_on_phone(10)
+  double_tap(tab, "Next needle")
+  expect heading(tab) == "Sack" and text(tab, "#purse") == "6"
+  expect bench(tab) == "d20 d20 d20 d20, 6 splits left"
+}
+
+test "a double tap on a rope cuts it once" {
+  tab = open_touch_screen(390, 844)
+  double_tap(tab, css(rope_of(1)), share: 0.4)
+  expect bench(tab) == "d8* d12* d20 d20 d20 d20, 2 splits left"
 }
