@@ -3,7 +3,8 @@ import json
 import test_tabs { BoundingBox, BrowserTab, css, wait }
 import ./game { Game }
 import ./helpers {
-  bench, first_day, fresh, open_game, open_touch_screen, roll_face, rope_of, stored_day, text,
+  bench, down_to, first_day, fresh, open_game, open_touch_screen, roll_face, rope_of, sail_open,
+  stored_day, text,
 }
 import ./tools { Spot, Tool }
 
@@ -205,4 +206,93 @@ test "a double tap on a rope cuts it once" {
   tab = open_touch_screen(390, 844)
   double_tap(tab, css(rope_of(1)), share: 0.4)
   expect bench(tab) == "d8* d12* d20 d20 d20 d20, 2 splits left"
+}
+
+// Each kind of press that the rule of double presses covers.
+type First = pass | last_pass | let_go | leave_tray | count_coins | split | trim | twist
+
+// Sets the page up for that press, and returns its target.
+fn prepare(tab: BrowserTab, first: First) -> Text {
+  day = match first {
+    :last_pass | :count_coins => down_to(:pearl, [20])
+    :let_go => sail_open()
+    :twist => first_day().after(:split(0, 16))
+    else => first_day()
+  }
+
+  tab.store(:local, "muted", "true")
+  tab.store(:unsent, "day", json.encode(day))
+  if first is :leave_tray | :count_coins {
+    tab.press("r")
+    wait(2s)
+    return css(".tray button")
+  }
+
+  if first is :pass | :last_pass | :let_go { return css(".bench footer button:not(.primary)") }
+  tab.press(match first {
+    :split => "1"
+    :twist => "2"
+    else => "3"
+  })
+
+  if first == :twist { tab.press_in(css(rope_of(2)), "enter") }
+  css(rope_of(1))
+}
+
+test "whatever then lies there, no press in the same place counts for half a second" {
+  set_time_limit(180s)
+  first = First.all[each(0..First.all.size)]
+  tab = open_touch_screen(390, 844)
+  tab.set_frame_rate(10)
+  target = prepare(tab, first)
+  before = tab.screen()
+  (x, y) = tap_at(tab, target, share: 0.4)
+  (shown, day) = (tab.screen(), stored_day(tab))
+  expect shown != before
+
+  // None of these is quite where the first was, and the last is lifted after the half second.
+  for offset in [(-12.0, 6.0), (9.0, -9.0)] {
+    wait(150ms)
+    tap_again(tab, (x + offset.0, y + offset.1))
+    expect tab.screen() == shown
+  }
+
+  wait(150ms)
+  page = tab.bounding_box(css("main"))
+  tab.finger_down(css("main"), x - page.x - 5.0, y - page.y)
+  tab.finger_move(css("main"), x - page.x + 5.0, y - page.y)
+  wait(400ms)
+  tab.finger_up()
+  expect tab.screen() == shown and stored_day(tab) == day
+}
+
+test "a press counts once the half second is over, and one that was dropped doesn't prolong it" {
+  tab = open_game()
+  for delay in [490ms, 20ms, 510ms] {
+    tab.click("Pass this needle")
+    wait(delay)
+  }
+
+  expect heading(tab) == "Saddle"
+  tab.click("Pass this needle")
+  expect heading(tab) == "Darning"
+}
+
+test "quick presses in different places all count, and so do quick keys" {
+  set_time_limit(120s)
+  tab = open_touch_screen(390, 844)
+  tap_rope(tab, 1, 16)
+  tap_rope(tab, 1, 13)
+  tap_rope(tab, 4, 13)
+  tab.tap("Strand 3, d4")
+  tab.tap("Pass this needle")
+  expect bench(tab) == "d13* d3* d4 d13 d7 d20 d20 d20, 3 splits left"
+
+  // A key neither waits for a tap, nor holds one up.
+  for _ in 0..2 { tab.press_in("Pass this needle", "enter") }
+
+  wait(500ms)
+  tab.press_in("Pass this needle", "enter")
+  tab.tap("Pass this needle")
+  expect heading(tab) == "Silk"
 }
