@@ -20,6 +20,8 @@ It's written in Stet, whose pages are experimental. It has been tried only in Ch
 
 Undo takes back moves, resets, passes and letting go, up to 1,000 of them, as far as the last roll, reload or change in another tab. New day asks first, unless the takings are on show.
 
+**A double press acts once.** After a click or tap that passes, lets go, leaves the tray or cuts, another in the same place within half a second does nothing. Quick presses on Undo, presses in different places, and keys all count.
+
 The day and your best score are kept in the browser, and outlast its being killed. A save that fails is tried again every two seconds, and until it works the browser asks before you leave.
 
 For its first second, the page ignores any press or key that would change the day. After a crash it opens on an older day, and it can't tell when the browser has brought the latest one back.
@@ -54,6 +56,7 @@ For its first second, the page ignores any press or key that would change the da
 - The first day counts toward the best score. A day that's given up doesn't.
 - The chart keeps its axis for a preview, so a preview's highest totals can be cut off. The eye and the previewed chance always show.
 - A roll that can't be saved is still allowed, with a notice.
+- For a double press, the same place is within 24 pixels, and the half second runs from the end of one press to the start of the next. A slide counts where it lifts. A twist counts as a cut, but half a twist and a refused cut don't.
 - The giant suggests a split only if one split of a strand in the thread would raise its chance.
 
 ## The rules that it keeps
@@ -82,6 +85,7 @@ These are **only tested**:
 - Everything that's drawn, including the bars and the preview, and that each view is given the right thread, first total and day. Page tests read them back and compare them with answers worked out by hand.
 - That the proof's definition of "the number of rolls" is right. The counts are compared with a list of every roll, for up to four dice.
 - That a press makes just the move that was meant, whether it's a click, a drag, a tap, or a finger that slides or rests, and that Undo brings back the step before it. So it's only tested that nothing but a roll that was let go reopens.
+- That a double press acts once, and that other quick presses count.
 - That a finger which stops a scroll changes nothing. test/scroll.mjs flicks the page in Chromium, with emulated touch.
 - That Reset rope is disabled when it should be, keeps the tool, calls off half a twist and works after a reload or in another tab, and that Undo straight after it brings back the same day.
 - That the toolbar is no taller for Reset rope, at widths from 320 to 1,280 pixels.

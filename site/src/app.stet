@@ -28,7 +28,12 @@ claim never uses play.save except [play.go_to, play.start]
 claim never uses play.start except [Summary, ask_for_new_day]
 
 view Page() {
-  <main class="light" on.mount={presses.listen()} on.keydown={help.hear_key(event)}>
+  <main
+    class="light"
+    on.mount={presses.listen()}
+    on.pointerdown={presses.begin(event)}
+    on.keydown={help.hear_key(event)}
+  >
     <Masthead/>
     <NeedleCase day={play.settled}/>
     <Scene/>

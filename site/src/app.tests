@@ -1,6 +1,6 @@
 import json
 import test_tabs { css, wait }
-import ./helpers { new_day, open_game, open_touch_screen, roll, settle, text }
+import ./helpers { double_press, go_on, new_day, open_game, open_touch_screen, roll, settle, text }
 
 with test_tabs
 
@@ -22,7 +22,7 @@ test "every screen fits a small phone" {
   wait(2s)
   expect not tab.overflows_horizontally(css("html"))
   settle(tab)
-  for _ in 0..6 { tab.click("Pass this needle") }
+  for _ in 0..6 { go_on(tab, "Pass this needle") }
 
   expect tab.is_visible("Start a new day") and not tab.overflows_horizontally(css("html"))
 }
@@ -68,7 +68,10 @@ test "a splice can be played by touch on a small phone, after the most dice that
   wait(2s)
   expect text(tab, "#start") == "11 +" and not tab.overflows_horizontally(css("html"))
   tab.tap("Next needle")
-  for _ in 0..4 { tab.tap("Pass this needle") }
+  for _ in 0..4 {
+    wait(double_press)
+    tab.tap("Pass this needle")
+  }
 
   expect tab.is_visible("Saddle splice") and not tab.overflows_horizontally(css("html"))
 }

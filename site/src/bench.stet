@@ -6,6 +6,7 @@ import ./hands
 import ./ledger
 import ./needles { Needle }
 import ./play
+import ./presses
 import ./rope
 import ./strand_view { StrandView }
 import ./tools { Tool }
@@ -34,7 +35,10 @@ pub view Bench() {
             "Keep your rope and splits, and go on to the next needle"
           }
         }
-        on.click={play.pass()}
+        on.click={
+          play.pass()
+          if event.click_count > 0 { presses.forbid_repeat(event) }
+        }
       >
         if @is_open { "Let it go" } else { "Pass this needle" }
       </button>

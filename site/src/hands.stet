@@ -91,8 +91,7 @@ pub fn press(index: Int, down: PointerEvent) {
 
 pub fn slide(to: PointerEvent) {
   if edit @pressed is some(press) {
-    distance = (to.client_x - press.down.client_x).hypot(to.client_y - press.down.client_y)
-    if distance >= slide_distance { press.has_slid = true }
+    if presses.distance(press.down, to) >= slide_distance { press.has_slid = true }
   }
 }
 
@@ -111,8 +110,8 @@ pub fn release(index: Int, up: PointerEvent) {
     has_rested = up.time_stamp - press.down.time_stamp >= rest_time
     is_past_a_tap = press.has_slid or has_rested
     @lifted = @aim
-    if is_past_a_tap and not press.has_scrolled {
-      click(index)
+    if is_past_a_tap and not press.has_scrolled and not presses.is_repeat(up) {
+      click(index, up)
       presses.spend()
     }
   }
@@ -120,8 +119,9 @@ pub fn release(index: Int, up: PointerEvent) {
   leave(index)
 }
 
-pub fn click(index: Int) {
-  if @lifted.take() is some(spot) and spot.index == index { use_tool(spot) }
+pub fn click(index: Int, event: PointerEvent) {
+  spot = @lifted.take() else return
+  if spot.index == index and use_tool(spot) { presses.forbid_repeat(event) }
 }
 
 pub fn leave(index: Int) {
@@ -129,12 +129,20 @@ pub fn leave(index: Int) {
   stop_aiming(index)
 }
 
-pub fn use_tool(spot: Spot) {
+// Returns false if that made no move, as half a twist doesn't.
+pub fn use_tool(spot: Spot) -> ignorable Bool {
   if @tool.move_at(spot, @held) is some(move) { return attempt(move) }
   @held = if @held is none { spot.index } else { none }
   @complaint = none
+  false
 }
 
-pub fn attempt(move: Move) {
-  play.make(move) catch refusal { @complaint = wording.explain(refusal, move) }
+// Returns false if the move was refused.
+pub fn attempt(move: Move) -> ignorable Bool {
+  play.make(move) catch refusal {
+    @complaint = wording.explain(refusal, move)
+    return false
+  }
+
+  true
 }

@@ -95,11 +95,20 @@ pub fn stored_day(tab: BrowserTab) -> Game {
   json.try_decode<Game>(tab.stored(:unsent, "day") else "") else panic("no day can be read")
 }
 
+// How long another press in the same place is taken for the second half of a double one.
+pub const double_press = 500ms
+
+// Passes, lets go or leaves the tray, and waits until the next click would count.
+pub fn go_on(tab: BrowserTab, button: Str) {
+  tab.click(button)
+  wait(double_press)
+}
+
 // Waits for the dice and leaves the tray. If the needle stayed open, this lets it go.
 pub fn settle(tab: BrowserTab) {
   wait(2s)
-  tab.click(css(".tray button"))
-  if tab.is_visible("Let it go") { tab.click("Let it go") }
+  go_on(tab, css(".tray button"))
+  if tab.is_visible("Let it go") { go_on(tab, "Let it go") }
 }
 
 pub fn text(tab: BrowserTab, selector: Str) -> Text { tab.texts(css(selector)).join(" | ") }
@@ -135,4 +144,5 @@ pub fn press_rope(tab: BrowserTab, strand: Int, cut: Int = 1) {
   aim(tab, strand, cut)
   tab.pointer_down()
   tab.pointer_up()
+  wait(double_press)
 }

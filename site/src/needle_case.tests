@@ -1,5 +1,5 @@
 import test_tabs { wait }
-import ./helpers { new_day, open_game, open_with, roll, sail_open, text }
+import ./helpers { go_on, new_day, open_game, open_with, roll, sail_open, text }
 
 with test_tabs
 
@@ -38,7 +38,7 @@ test "the bench doesn't save rope for a needle that's out of reach" {
   expect text(tab, ".slot small")
     .ends_with("On offer | Out of reach | Lost if you roll | Out of reach")
   expect text(tab, "#left") == "That leaves 2 for 1 more needle."
-  tab.click("Pass this needle")
+  go_on(tab, "Pass this needle")
   expect text(tab, "#left") == "It's the last needle, so there's no need to save any."
 }
 

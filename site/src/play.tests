@@ -3,8 +3,8 @@ import random
 import test_tabs { BrowserTab, TabStorageArea, css, open_blank_tab, open_tab, wait }
 import ./game { Die }
 import ./helpers {
-  down_to, new_day, open_game, open_with, opening, reload, roll_face, rope_of, sail_open, settle,
-  stored_day, strands, text,
+  down_to, go_on, new_day, open_game, open_with, opening, reload, roll_face, rope_of, sail_open,
+  settle, stored_day, strands, text,
 }
 
 with test_tabs
@@ -29,7 +29,7 @@ test "reloading while the dice tumble doesn't give the rope back" {
 test "a killed browser loses neither the day's rolls nor the best score" {
   tab = open_game()
   tab.click("Mute")
-  tab.click("Pass this needle")
+  go_on(tab, "Pass this needle")
   tab.press("3")
   tab.focus(css(rope_of(1)))
   for key in ["right", "right", "enter", "1"] { tab.press(key) }
@@ -42,8 +42,8 @@ test "a killed browser loses neither the day's rolls nor the best score" {
 
   tab.click("Roll the thread")
   wait(2s)
-  tab.click("Next needle")
-  for _ in 0..5 { tab.click("Pass this needle") }
+  go_on(tab, "Next needle")
+  for _ in 0..5 { go_on(tab, "Pass this needle") }
 
   for key in tab.stored_keys(:local) { tab.store(:local, key, none, is_heard: false) }
 
@@ -60,7 +60,7 @@ test "a day and a best score that an earlier release saved carry on, and don't c
   tab.visit("/")
   wait(opening)
   expect strands(tab) == "d20 d20 d20 d20" and text(tab, "#purse") == "6"
-  for _ in 0..6 { tab.click("Pass this needle") }
+  for _ in 0..6 { go_on(tab, "Pass this needle") }
 
   tab.reload()
   expect text(tab, ".summary h2") == "6 coins of 100" and text(tab, "#best") == "Best day: 64 coins"
@@ -192,7 +192,7 @@ test "a tab that missed a roll catches up at its next press, and doesn't take th
   var elsewhere = new_day()
   helpers.roll(edit elsewhere, [0], [20])
   tab.store(:unsent, "day", json.encode(elsewhere), is_heard: false)
-  tab.click(each("Strand 3, d20", "Pass this needle", "Undo", "Roll the thread"))
+  go_on(tab, each("Strand 3, d20", "Pass this needle", "Undo", "Roll the thread"))
   expect tab.stored(:unsent, "day") == json.encode(elsewhere)
   expect strands(tab) == "d20 d20 d20 d20" and text(tab, "#verdict") == ""
   expect tab.is_disabled("Undo")
@@ -223,11 +223,11 @@ test "Undo takes back letting go and the moves since the first roll, but not tha
   tab.click("Strand 2, d20")
   roll_face(tab, 4)
   wait(2s)
-  tab.click("Back to the bench")
+  go_on(tab, "Back to the bench")
   expect tab.is_disabled("Undo")
   tab.press_in(css(rope_of(1)), "enter")
   tab.click("Undo")
-  tab.click("Let it go")
+  go_on(tab, "Let it go")
   expect text(tab, ".slot small").starts_with("Missed, 4 | On offer")
   expect strands(tab) == "d20 d20 d20 d20" and text(tab, "#splits") == "6 splits left"
   tab.click("Undo")
@@ -268,9 +268,9 @@ test "the best score waits for the last needle to be settled" {
   tab = open_muted(begun.after(:toggle(0)))
   roll_face(tab, 6)
   wait(2s)
-  tab.click("Back to the bench")
+  go_on(tab, "Back to the bench")
   expect tab.stored(:unsent, "best") is none
-  tab.click("Let it go")
+  go_on(tab, "Let it go")
   expect tab.stored(:unsent, "best") == "6"
 }
 
@@ -311,7 +311,7 @@ fn take_step(tab: BrowserTab, step: Step) {
   match step {
     :pick => if has_bench { tab.click(css(".strand:first-child .die")) }
     :split => if has_bench { tab.press_in(css(".strand:first-child .rope"), "enter") }
-    :pass => if has_bench { tab.click(css(".bench footer button:not(.primary)")) }
+    :pass => if has_bench { go_on(tab, css(".bench footer button:not(.primary)")) }
     :undo => tab.press("ctrl+z")
     :reset => if has_bench and tab.is_enabled("Reset rope") { tab.click("Reset rope") }
     :roll => {
@@ -321,7 +321,7 @@ fn take_step(tab: BrowserTab, step: Step) {
     }
     :move_on => {
       wait(2s)
-      if tab.count(css(".tray")) == 1 { tab.click(css(".tray button")) }
+      if tab.count(css(".tray")) == 1 { go_on(tab, css(".tray button")) }
     }
     :reload => reload(tab)
   }

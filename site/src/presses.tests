@@ -3,8 +3,8 @@ import json
 import test_tabs { BoundingBox, BrowserTab, css, wait }
 import ./game { Game }
 import ./helpers {
-  bench, down_to, first_day, fresh, open_game, open_touch_screen, roll_face, rope_of, sail_open,
-  stored_day, text,
+  bench, double_press, down_to, first_day, fresh, open_game, open_touch_screen, roll_face, rope_of,
+  sail_open, stored_day, text,
 }
 import ./tools { Spot, Tool }
 
@@ -63,7 +63,7 @@ fn press_with(tab: BrowserTab, gesture: Gesture, strand: Int, cut: Int) {
     tab.finger_up()
   }
 
-  wait(500ms)
+  wait(double_press)
 }
 
 // A move, and a screen on which it leaves a die where the press was. A twist presses `held` first.
@@ -141,8 +141,8 @@ fn heading(tab: BrowserTab) -> Text { text(tab, ".chart h2").cut(' ').0 }
 
 // The second tap is in the same place on the screen, whatever the first has put there.
 fn tap_again(tab: BrowserTab, place: (F64, F64)) {
-  page = tab.bounding_box(css("main"))
-  tab.finger_down(css("main"), place.0 - page.x, place.1 - page.y)
+  page = tab.bounding_box(css("body"))
+  tab.finger_down(css("body"), place.0 - page.x, place.1 - page.y)
   tab.finger_up()
 }
 
@@ -258,9 +258,9 @@ test "whatever then lies there, no press in the same place counts for half a sec
   }
 
   wait(150ms)
-  page = tab.bounding_box(css("main"))
-  tab.finger_down(css("main"), x - page.x - 5.0, y - page.y)
-  tab.finger_move(css("main"), x - page.x + 5.0, y - page.y)
+  page = tab.bounding_box(css("body"))
+  tab.finger_down(css("body"), x - page.x - 5.0, y - page.y)
+  tab.finger_move(css("body"), x - page.x + 5.0, y - page.y)
   wait(400ms)
   tab.finger_up()
   expect tab.screen() == shown and stored_day(tab) == day
@@ -291,7 +291,7 @@ test "quick presses in different places all count, and so do quick keys" {
   // A key neither waits for a tap, nor holds one up.
   for _ in 0..2 { tab.press_in("Pass this needle", "enter") }
 
-  wait(500ms)
+  wait(double_press)
   tab.press_in("Pass this needle", "enter")
   tab.tap("Pass this needle")
   expect heading(tab) == "Silk"

@@ -2,8 +2,8 @@
 import json
 import test_tabs { BrowserTab, TabStorageArea, css, open_tab, wait }
 import ./helpers {
-  bench, first_day, fresh, open_game, open_touch_screen, open_with, reload, roll_face, rope_of,
-  sail_open, stored_day, strands, text,
+  bench, first_day, fresh, go_on, open_game, open_touch_screen, open_with, reload, roll_face,
+  rope_of, sail_open, stored_day, strands, text,
 }
 
 with test_tabs
@@ -72,7 +72,7 @@ test "Reset leaves an earlier needle's work, roll and coins" {
   tab.click("Strand 2, d12")
   roll_face(tab, 7)
   wait(2s)
-  tab.click("Next needle")
+  go_on(tab, "Next needle")
   expect text(tab, ".chart h2") == "Sack needle: roll 6 to 12" and tab.is_disabled("Reset rope")
   tab.click("Strand 1, d12")
   cut(tab, "Split", 1, 6)
@@ -87,7 +87,7 @@ test "Reset leaves an earlier needle's work, roll and coins" {
 test "Reset leaves a pass, and applies to the passed needle once Undo has brought that back" {
   tab = open_muted()
   cut(tab, "Trim", 1, 14)
-  tab.click("Pass this needle")
+  go_on(tab, "Pass this needle")
   cut(tab, "Split", 1, 7)
   tab.click("Reset rope")
   expect bench(tab) == "d14* d20 d20 d20 d20, 6 splits left"
@@ -156,21 +156,22 @@ test "during a splice Reset goes back to the first roll, even after letting go i
   cut(tab, "Trim", 5, 9)
   roll_face(tab, 4)
   wait(2s)
-  tab.click("Back to the bench")
+  go_on(tab, "Back to the bench")
   expect tab.is_disabled("Reset rope")
   tab.click("Strand 1, d20")
   cut(tab, "Split", 1, 10)
-  for press in ["Let it go", "Undo", "Reset rope"] { tab.click(press) }
+  go_on(tab, "Let it go")
+  for press in ["Undo", "Reset rope"] { tab.click(press) }
 
   expect bench(tab) == "d20 d20 d20 d9, 3 splits left" and text(tab, ".faces text") == "4"
 }
 
 test "the takings have no Reset, but undoing the last pass brings it back" {
   tab = open_muted()
-  for _ in 0..6 { tab.click("Pass this needle") }
+  for _ in 0..6 { go_on(tab, "Pass this needle") }
 
   cut(tab, "Trim", 1, 10)
-  tab.click("Pass this needle")
+  go_on(tab, "Pass this needle")
   expect not tab.is_visible("Reset rope")
   tab.click("Undo the pass")
   tab.click("Reset rope")

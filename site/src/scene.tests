@@ -1,5 +1,5 @@
 import test_tabs { css, wait }
-import ./helpers { first_day, new_day, open_game, open_with, roll_face, text }
+import ./helpers { first_day, go_on, new_day, open_game, open_with, roll_face, text }
 
 with test_tabs
 
@@ -32,7 +32,7 @@ test "he has hope after a short roll, and knots the splice onto it" {
   roll_face(tab, 4)
   wait(2s)
   expect text(tab, "#remark") == "“Short! But a splice might save it yet.”"
-  tab.click("Back to the bench")
+  go_on(tab, "Back to the bench")
   expect tab.count(css(".scene .knot")) == 0
   tab.click("Strand 1, d20")
 
@@ -43,7 +43,7 @@ test "he has hope after a short roll, and knots the splice onto it" {
   wait(2s)
   expect text(tab, "#remark") == "“The knot holds! That's the trawler's mainsail mended.”"
   expect tab.count(css(".scene .knot")) == 1 and tab.count(css(".sparkle")) == 1
-  tab.click("Next needle")
+  go_on(tab, "Next needle")
   tab.click("Strand 1, d20")
   expect tab.count(css(".scene .knot")) == 0
 }

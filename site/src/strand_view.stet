@@ -68,7 +68,7 @@ view Rope(index: Int, sides: Int) {
     on.blur={hands.stop_aiming(index)}
     on.keydown.left.prevent={hands.aim_at(index, @cut - 1)}
     on.keydown.right.prevent={hands.aim_at(index, @cut + 1)}
-    on.click={if event.click_count == 0 { press_by_key() } else { hands.click(index) }}
+    on.click={if event.click_count == 0 { press_by_key() } else { hands.click(index, event) }}
   >
     <Lays sides={sides} key={sides}/>
     if @aimed_cut is not none and hands.tool != :twist and not hands.is_refused {

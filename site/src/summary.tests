@@ -2,7 +2,7 @@ import json
 import test_tabs { css, wait }
 import ./game { Game }
 import ./helpers {
-  down_to, new_day, open_game, open_with, reload, roll, sail_open, settle, strands, text,
+  down_to, go_on, new_day, open_game, open_with, reload, roll, sail_open, settle, strands, text,
 }
 
 with test_tabs
@@ -24,7 +24,7 @@ fn at_last_needle() -> Game {
 
 test "the summary lists each roll, and sets the takings against the odds" {
   tab = open_with(at_last_needle())
-  tab.click("Pass this needle")
+  go_on(tab, "Pass this needle")
   expect text(tab, ".summary h2") == "22 coins of 100" and text(tab, "#rank") == "Net Mender"
   expect text(tab, ".summary tbody td, .summary tbody th")
     == [
@@ -41,11 +41,11 @@ test "the summary lists each roll, and sets the takings against the odds" {
 test "the same needles come back with fresh rope, and a worse day leaves the best alone" {
   tab = open_with(at_last_needle())
   eyes = text(tab, ".slot .range")
-  tab.click("Pass this needle")
+  go_on(tab, "Pass this needle")
   tab.click("Same needles again")
   expect text(tab, ".slot .range") == eyes and strands(tab) == "d20 d20 d20 d20 d20"
   expect text(tab, "#purse") == "0" and tab.is_disabled("Undo")
-  for _ in 0..7 { tab.click("Pass this needle") }
+  for _ in 0..7 { go_on(tab, "Pass this needle") }
 
   reload(tab)
   expect text(tab, "#best") == "Best day: 22 coins"
@@ -56,7 +56,7 @@ test "the same needles come back with fresh rope, and a worse day leaves the bes
 
 test "passing the last needle by mistake can be undone" {
   tab = open_with(at_last_needle())
-  tab.click("Pass this needle")
+  go_on(tab, "Pass this needle")
   tab.click("Undo the pass")
   expect text(tab, ".chart h2") == "Pearl needle: roll 10 to 11"
   expect text(tab, "#left") == "It's the last needle, so there's no need to save any."
@@ -98,7 +98,7 @@ test "at every stage of a day, New day asks unless the takings are on show" {
   stage = each(0..4)
   if stage >= 1 { tab.click("Roll the thread") }
   if stage >= 2 { wait(2s) }
-  if stage >= 3 { tab.click(css(".tray button")) }
+  if stage >= 3 { go_on(tab, css(".tray button")) }
 
   shows_takings = tab.count(css(".summary")) == 1
   saved = tab.stored(:unsent, "day")
@@ -112,7 +112,7 @@ test "a saved best score that no day could earn is dropped" {
   tab = open_with(at_last_needle())
   tab.store(:unsent, "best", saved)
   reload(tab)
-  tab.click("Pass this needle")
+  go_on(tab, "Pass this needle")
   expect text(tab, "#best") == "Best day: {shown} coins"
     and tab.stored(:unsent, "best") == "{shown}"
 }
@@ -120,7 +120,7 @@ test "a saved best score that no day could earn is dropped" {
 test "a tab that missed a better day doesn't lower the best score" {
   tab = open_with(at_last_needle())
   tab.store(:unsent, "best", "64", is_heard: false)
-  tab.click("Pass this needle")
+  go_on(tab, "Pass this needle")
   expect text(tab, "#best") == "Best day: 64 coins" and tab.stored(:unsent, "best") == "64"
 }
 
@@ -168,7 +168,7 @@ test "the rank and the best score count a splice's coins, and one that missed st
   roll(edit day, [0], [face])
   day.pass()
   tab = open_with(day)
-  tab.click("Pass this needle")
+  go_on(tab, "Pass this needle")
   expect text(tab, "#rank, #splices, #best")
     == "{rank} | Splices earned {earned} coins. | Best day: {best} coins"
 }
@@ -177,7 +177,7 @@ test "letting the last needle go by mistake can be undone" {
   var day = each(down_to(:pearl, [10, 5]), down_to(:quilting, [10, 5]))
   roll(edit day, [0], [6])
   tab = open_with(day)
-  tab.click("Let it go")
+  go_on(tab, "Let it go")
   tab.click("Undo letting go")
   expect text(tab, "#gap").starts_with("You rolled 6,") and strands(tab) == "d5"
 }

@@ -2,6 +2,7 @@
 import ./die_shape { DieShape }
 import ./ledger { Attempt }
 import ./play
+import ./presses
 import ./wording
 
 pub view Tray(attempt: Attempt) {
@@ -22,8 +23,9 @@ pub view Tray(attempt: Attempt) {
     }
   }
 
-  fn move_on() {
+  fn move_on(event: PointerEvent) {
     play.move_on()
+    if event.click_count > 0 { presses.forbid_repeat(event) }
     if play.is_at_bench { Window.focus("strands") }
   }
 
@@ -59,7 +61,7 @@ pub view Tray(attempt: Attempt) {
         class="primary big"
         disabled={not @has_landed}
         autofocus={@has_landed}
-        on.click={move_on()}
+        on.click={move_on(event)}
       >
         if @is_open {
           "Back to the bench"

@@ -2,7 +2,8 @@ import json
 import test_tabs { css, wait }
 import ./game { Die, Game, Outcome }
 import ./helpers {
-  down_to, first_day, new_day, open_game, open_with, roll_face, sail_open, settle, strands, text,
+  down_to, first_day, go_on, new_day, open_game, open_with, roll_face, sail_open, settle, strands,
+  text,
 }
 
 with test_tabs
@@ -56,7 +57,7 @@ test "a roll happens once, can't be hurried and can't be undone" {
 
 test "a pass keeps the rope, brings more splits and can be undone" {
   tab = open_game()
-  tab.click("Pass this needle")
+  go_on(tab, "Pass this needle")
   expect text(tab, ".chart h2") == "Sack needle: roll 6 to 12"
   expect strands(tab) == "d20 d20 d20 d20 d20" and text(tab, "#splits") == "6 splits left"
   tab.click("Undo")
@@ -132,7 +133,7 @@ test "a splice's face is added to the first total, and settles the needle either
   wait(2s)
   expect text(tab, "#start, .face text, #total") == "4 + | {face} | = {4 + face}"
   expect text(tab, "#verdict") == verdict and text(tab, ".rolled") == "{4 + face}"
-  tab.click("Next needle")
+  go_on(tab, "Next needle")
   expect text(tab, ".slot small").starts_with("{standing} | On offer")
     and text(tab, "#purse") == purse
   expect strands(tab) == "d10 d20 d20 d20" and text(tab, "#splits") == "5 splits left"
