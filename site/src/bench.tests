@@ -1,8 +1,8 @@
 import json
-import test_tabs { css, open_blank_tab }
+import test_tabs { css, open_blank_tab, wait }
 import ./helpers {
-  aim, down_to, first_day, new_day, open_game, open_touch_screen, open_with, press_rope, roll,
-  rope_of, strands, text,
+  aim, down_to, first_day, go_on, new_day, open_game, open_touch_screen, open_with, press_rope,
+  roll, roll_face, rope_of, strands, text,
 }
 
 with test_tabs
@@ -216,4 +216,19 @@ test "the bench says why a splice can't be rolled, and refuses a trim that would
 
   expect tab.is_focused("Trim strand 1 to 3 of its 4 sides") and strands(tab) == "d4"
   expect text(tab, "#hint") == "That would leave too little rope to reach this needle."
+}
+
+test "the last needle's advice is to keep rope for a splice, until the first roll" {
+  set_time_limit(120s)
+  tab = open_with(down_to(:pearl, [12, 8]))
+  tab.click("Mute")
+  for die in ["Strand 2, d8", "Strand 1, d12", "Strand 1, d12", "Strand 2, d8"] {
+    tab.click(die)
+    expect text(tab, "#left") == "It's the last needle, but a splice would need spare rope."
+  }
+
+  roll_face(tab, 2)
+  wait(2s)
+  go_on(tab, "Back to the bench")
+  expect text(tab, "#left") == "It's the last needle, so there's no need to save any."
 }

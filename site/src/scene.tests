@@ -47,3 +47,13 @@ test "he has hope after a short roll, and knots the splice onto it" {
   tab.click("Strand 1, d20")
   expect tab.count(css(".scene .knot")) == 0
 }
+
+test "his first advice is to choose Split, unless that's in hand" {
+  tab = open_game()
+  tab.click(each("Trim", "Twist"))
+  expect text(tab, "#remark")
+    == "“Only ship's rope to sew with! Choose Split, then press the red rope, and watch my odds.”"
+  tab.click("Split")
+  expect text(tab, "#remark")
+    == "“Only ship's rope to sew with! Press the red rope to split it, and watch my odds.”"
+}
