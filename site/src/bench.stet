@@ -3,7 +3,6 @@ import icons { Icon }
 import ./die_shape { DieShape }
 import ./game { Game }
 import ./hands
-import ./ledger
 import ./needles { Needle }
 import ./play
 import ./presses
@@ -70,19 +69,12 @@ view FirstRoll(day: Game, needle: Needle) {
 view Budget(day: Game) {
   live used = day.thread().sum()
   live owned = rope.total_sides(day.strands)
-  live to_come = ledger.needles_to_come(day)
 
   <div class="budget">
     <p id="cost">
       "This thread uses " <b>"{@used}"</b> " of your " <b>"{@owned}"</b> " sides of rope."
     </p>
-    <p id="left">
-      if @to_come == 0 {
-        "It's the last needle, so there's no need to save any."
-      } else {
-        "That leaves {@owned - @used} for {@to_come.with_noun("more needle", "more needles")}."
-      }
-    </p>
+    <p id="left">{wording.spare_rope(day)}</p>
   </div>
 }
 

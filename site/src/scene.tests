@@ -1,5 +1,6 @@
 import test_tabs { css, wait }
-import ./helpers { first_day, go_on, new_day, open_game, open_with, roll_face, text }
+import ./helpers { first_day, go_on, new_day, open_game, open_with, roll_face, strands, text }
+import ./tools { Tool }
 
 with test_tabs
 
@@ -56,4 +57,17 @@ test "his first advice is to choose Split, unless that's in hand" {
   tab.click("Split")
   expect text(tab, "#remark")
     == "“Only ship's rope to sew with! Press the red rope to split it, and watch my odds.”"
+}
+
+test "with any tool in hand, doing as he first says splits the rope and raises the chance" {
+  tab = open_game()
+  tab.click(Tool.all[each(0..Tool.all.size)].label)
+  advice = text(tab, "#remark")
+  for tool in Tool.all {
+    if advice.contains("Choose {tool.label}") { tab.click(tool.label) }
+  }
+
+  expect advice.lower_ascii().contains("press the red rope")
+  tab.press_in(css(".picked .rope"), "enter")
+  expect strands(tab) == "d10 d10 d20 d20 d20 d20" and text(tab, "#chance") == "64%"
 }

@@ -92,6 +92,19 @@ pub fn splice_obstacle(day: Game) -> Text? {
   }
 }
 
+// Says what the rope outside the thread is good for.
+pub fn spare_rope(day: Game) -> Text {
+  require day.outcomes.size < day.needles.size
+
+  to_come = ledger.needles_to_come(day)
+  if to_come == 0 {
+    return "It's the last needle, so there's no need to save any."
+  }
+
+  spare = rope.total_sides(day.strands) - day.thread().sum()
+  "That leaves {spare} for {to_come.with_noun("more needle", "more needles")}."
+}
+
 pub fn describe(standing: Standing) -> Text {
   match standing {
     :offered => "On offer"

@@ -1,3 +1,5 @@
+import ./helpers { down_to, roll }
+import ./needles { Kind }
 import ./game { Die }
 import ./needles { Needle }
 
@@ -10,4 +12,24 @@ test "the verdict says which side of the eye a roll missed on, and by how much" 
       "Through the eye! You earn 21 coins.",
       "Too long by 3.",
     ]
+}
+
+type Scraps = List<Sides> where 1 <= it.size <= 3
+
+test "there's no need to save rope only if no roll of any strand could leave a use for the rest" (
+  kind: Kind,
+  scraps: Scraps,
+  is_open: Bool,
+) {
+  // Every needle is in reach until the first strand is rolled, and a 1 is short of them all.
+  var day = down_to(kind, [12] + scraps.map(sides => Int(sides)))
+  if is_open { roll(edit day, [0], [1]) }
+  if day.offered() is none or not spare_rope(day).contains("no need to save") { return }
+  for at, strand in day.strands {
+    for face in 1..=strand.sides {
+      var after = copy day
+      roll(edit after, [at], [face])
+      expect after.offered() is none
+    }
+  }
 }
