@@ -57,7 +57,8 @@ For its first second, the page ignores any press or key that would change the da
 - The chart keeps its axis for a preview, so a preview's highest totals can be cut off. The eye and the previewed chance always show.
 - A roll that can't be saved is still allowed, with a notice.
 - For a double press, the same place is within 24 pixels, and the half second runs from the end of one press to the start of the next. A slide counts where it lifts. A twist counts as a cut, but half a twist and a refused cut don't.
-- The giant suggests a split only if one split of a strand in the thread would raise its chance.
+- The giant suggests a split only if one split of a strand in the thread would raise its chance. He says that a press will split the rope only with Split in hand.
+- On the last needle that's in reach, the bench says that a splice would need spare rope. Only during the splice does it say that there's no need to save any.
 
 ## The rules that it keeps
 
@@ -92,7 +93,8 @@ These are **only tested**:
 - That a press of Roll throws just once, and shows the faces that it saves. In 200 rolls on the page, a d20 has to show every face, and hit about as often as the chart says.
 - That a day isn't given up without asking.
 - The average takings, the share that splices earned, and that the best score never falls.
-- The giant's remarks. Whether a split would help is compared with a list of every roll, for up to three dice.
+- The giant's remarks. Whether a split would help is compared with a list of every roll, for up to three dice, and his first advice is followed with each tool in hand.
+- That the bench says not to save rope only when no roll of one strand could leave a use for the rest.
 - Saving (`play.save`) and reloading, a save that fails, and two tabs that take turns, including one that has missed a save. That no press is saved as the page opens. test/crash.mjs kills a real Chromium after three rolls, and presses R as soon as the page is drawn again.
 - That the keyboard can reach every tip, and that a splice can be played, and the rope reset, by keyboard and by touch.
 

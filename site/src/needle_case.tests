@@ -39,7 +39,7 @@ test "the bench doesn't save rope for a needle that's out of reach" {
     .ends_with("On offer | Out of reach | Lost if you roll | Out of reach")
   expect text(tab, "#left") == "That leaves 2 for 1 more needle."
   go_on(tab, "Pass this needle")
-  expect text(tab, "#left") == "It's the last needle, so there's no need to save any."
+  expect text(tab, "#left") == "It's the last needle, but a splice would need spare rope."
 }
 
 test "the purse and the needles wait for the dice to land" {

@@ -3,6 +3,7 @@ import ./game { Game }
 import ./ledger { Attempt }
 import ./needles { Needle }
 import ./rope
+import ./tools { Tool }
 
 pub type Mood = calm | worried | straining | glad | glum
 pub data Remark { mood: Mood, words: Text }
@@ -27,7 +28,7 @@ pub fn on_landing(attempt: Attempt, is_open: Bool = false) -> Remark {
   say(:glum, "Blast these thumbs. So much for {job}.")
 }
 
-pub fn on_bench(day: Game) -> Remark {
+pub fn on_bench(day: Game, tool: Tool) -> Remark {
   needle = day.offered() else return on_takings(ledger.coins(day))
   if day.is_open() { return on_splice(day, needle) }
   if day.thread().is_empty() {
@@ -38,10 +39,13 @@ pub fn on_bench(day: Game) -> Remark {
   }
 
   if day.outcomes.is_empty() and day.thread() == [20] and would_split_help(day, needle) {
-    return say(
-      :calm,
-      "Only ship's rope to sew with! Press the red rope to split it, and watch my odds.",
-    )
+    advice = if tool == :split {
+      "Press the red rope to split it"
+    } else {
+      "Choose Split, then press the red rope"
+    }
+
+    return say(:calm, "Only ship's rope to sew with! {advice}, and watch my odds.")
   }
 
   on_thread(day, needle)

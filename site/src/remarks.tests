@@ -5,20 +5,21 @@ import ./rope { Sides }
 
 test "the giant's advice follows the odds" {
   day = new_day()
-  expect on_bench(day).words.contains("Press the red rope")
-  expect on_bench(day.after(:toggle(0))).words.starts_with("6 coins to mend")
-  expect on_bench(day.after(:toggle(1))).words.starts_with("That runs long")
-  expect on_bench(day.after(:trim(0, 8))).words.starts_with("That falls short")
+  expect on_bench(day, :split).words.contains("Press the red rope")
+  expect on_bench(day.after(:toggle(0)), :split).words.starts_with("6 coins to mend")
+  expect on_bench(day.after(:toggle(1)), :split).words.starts_with("That runs long")
+  expect on_bench(day.after(:trim(0, 8)), :split).words.starts_with("That falls short")
   halves = day.after(:split(0, 10))
-  expect on_bench(halves).words.contains("Another split")
-  expect on_bench(halves.after(:split(1, 5)).after(:split(0, 5))).words.contains("fine thread")
+  expect on_bench(halves, :split).words.contains("Another split")
+  expect on_bench(halves.after(:split(1, 5)).after(:split(0, 5)), :split).words
+    .contains("fine thread")
 }
 
 test "he doesn't suggest a split when there are none left" {
   var day = new_day()
   for at in [4, 3, 2] { day.make(:split(at, 10)) }
 
-  expect on_bench(day).words == "It'll take some luck, but it could go through."
+  expect on_bench(day, :split).words == "It'll take some luck, but it could go through."
 }
 
 test "he's glad only of a thread that went through" {
@@ -44,8 +45,9 @@ fn day_with(low: EyeStart, thread: [Sides]) -> Game {
 }
 
 test "he suggests a split for d18 + d2, but not for 2d8 + d4, which none improves" {
-  expect on_bench(day_with(6, [18, 2])).words.contains("Another split")
-  expect on_bench(day_with(6, [8, 8, 4])).words == "It'll take some luck, but it could go through."
+  expect on_bench(day_with(6, [18, 2]), :split).words.contains("Another split")
+  expect on_bench(day_with(6, [8, 8, 4]), :split).words
+    == "It'll take some luck, but it could go through."
 }
 
 // Goes through every roll, and returns how many fit a Sail, and how many there are.
@@ -76,16 +78,16 @@ test "he suggests a split only if a list of every roll shows that one helps" (
 
   day = day_with(low, thread)
   expect would_split_help(day, day.needles[0]) == helps
-  expect helps or not on_bench(day).words.contains("split")
+  expect helps or not on_bench(day, :split).words.contains("split")
 }
 
 test "his advice on a splice follows the odds of the first total plus one strand" {
   day = sail_open()
-  expect on_bench(day).words.starts_with("Short by 3.")
+  expect on_bench(day, :split).words.starts_with("Short by 3.")
   picked = day.after(:toggle(0))
-  expect on_bench(picked).words.starts_with("That splice runs long.")
-  expect on_bench(picked.after(:split(0, 10))).words.contains("only knot on one")
-  expect [2, 3, 10].map(sides => on_bench(picked.after(:trim(0, sides))).words) == [
+  expect on_bench(picked, :split).words.starts_with("That splice runs long.")
+  expect on_bench(picked.after(:split(0, 10)), :split).words.contains("only knot on one")
+  expect [2, 3, 10].map(sides => on_bench(picked.after(:trim(0, sides)), :split).words) == [
     "Even knotted on, that won't reach.",
     "It'll take some luck, but the splice could go through.",
     "Now that's a fine splice.",

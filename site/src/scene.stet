@@ -1,5 +1,6 @@
 // The picture of the giant at work, with what he has to say.
 import ./giant { Giant }
+import ./hands
 import ./harbor { Backdrop, Foreground }
 import ./play
 import ./remarks { Remark }
@@ -10,7 +11,7 @@ live remark: Remark = if play.landed is some(attempt) {
 } else if play.attempt is not none {
   remarks.on_tumble
 } else {
-  remarks.on_bench(play.day)
+  remarks.on_bench(play.day, hands.tool)
 }
 
 table time_of_day(needles_done: Int) -> Literal {

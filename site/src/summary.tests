@@ -59,7 +59,7 @@ test "passing the last needle by mistake can be undone" {
   go_on(tab, "Pass this needle")
   tab.click("Undo the pass")
   expect text(tab, ".chart h2") == "Pearl needle: roll 10 to 11"
-  expect text(tab, "#left") == "It's the last needle, so there's no need to save any."
+  expect text(tab, "#left") == "It's the last needle, but a splice would need spare rope."
 }
 
 test "a day isn't given up without asking, and giving up in mid-roll leaves nothing behind" {

@@ -97,8 +97,12 @@ pub fn spare_rope(day: Game) -> Text {
   require day.outcomes.size < day.needles.size
 
   to_come = ledger.needles_to_come(day)
-  if to_come == 0 {
+  if to_come == 0 and day.is_open() {
     return "It's the last needle, so there's no need to save any."
+  }
+
+  if to_come == 0 {
+    return "It's the last needle, but a splice would need spare rope."
   }
 
   spare = rope.total_sides(day.strands) - day.thread().sum()
