@@ -39,8 +39,7 @@ For its first second, the page ignores any press or key that would change the da
 
 ## Resetting the rope
 
-**A question for the owner:** is this what Reset should do during a splice? The bench that the needle came up with has the strands that were rolled, and no roll is ever taken back. So Reset goes back to the bench that the first roll left, and trims and splits from before that roll stay spent.
-
+- During a splice, Reset goes back to the bench that the first roll left, since no roll is ever taken back. Trims and splits from before that roll stay spent.
 - Reset returns trimmed rope and spent splits, and doesn't ask first. Earlier needles stay as they are, with the work that was done on them.
 - It's one step for Undo. If Undo takes back a pass or letting go, Reset applies to the needle that's on offer again.
 - It's disabled when the strands, their order, the picks and the splits are already as it would leave them, even if a twist is half made. The takings don't have it.
@@ -62,7 +61,7 @@ For its first second, the page ignores any press or key that would change the da
 
 ## The rules that it keeps
 
-These are **proved**, in the files of site/src that are named. The proofs are about the rules, and don't rule out a panic. That a press does just what was meant, that the result is saved, and that the page shows it in the right words and pictures, are only tested. REVIEWS.md lists the known bugs there.
+These are **proved**, in the files of site/src that are named. The proofs are about the rules, and don't rule out a panic. That a press does just what was meant, that the result is saved, and that the page shows it in the right words and pictures, are only tested.
 
 - **Moves** (rope.stet, game.stet). A move is a pick, a split, a twist or a trim. Splitting and twisting keep the total number of sides, and a trim always lowers it. A move leaves just the strands that were asked for, and the others as they were. It's refused only if a strand would have under 2 sides or over 20, you have no split for it, the needle would be out of reach, or the day is over. A refused move changes nothing.
 - **Counts** (odds.stet, needles.stet). For any thread that a day can have, the count for each total is exactly the number of rolls that give it. So are the counts below, inside and above the eye, which add up to all the rolls there are. For a splice, the same holds with the first total added to each roll.

@@ -1,5 +1,7 @@
 # Reviews
 
+Each review describes the commit that it names. Bugs 1 to 5 have since been fixed, and the owner has confirmed what Reset does during a splice.
+
 ## 2027-01-08, of 581b6b5
 
 Two bugs, both still open. Neither is in Reset, the counts or the coins. All of this was seen in the built page, in Chromium with emulated touch, and not on a real touch screen. Below, a star marks a picked strand.
