@@ -16,7 +16,16 @@ svg { position: absolute; inset: 0; width: 100%; height: 100%; overflow: visible
   text-wrap: balance;
 }
 
+/* The remark keeps its height, so its longest words need a smaller type where it's narrow. */
+@media (max-width: 899px) {
+  #remark { font-size: 0.9rem }
+}
+
 @media (max-width: 760px) {
   .sky { min-height: 9.5rem }
   #remark { height: 2.8rem; font-size: 0.95rem }
+}
+
+@media (max-width: 339px) {
+  #remark { font-size: 0.85rem }
 }

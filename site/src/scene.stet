@@ -46,6 +46,6 @@ pub view Scene() {
         <Foreground/>
       </svg>
     </div>
-    <p id="remark">"“{@remark.words}”"</p>
+    <p id="remark"><span>"“{@remark.words}”"</span></p>
   </section>
 }

@@ -71,3 +71,13 @@ test "with any tool in hand, doing as he first says splits the rope and raises t
   tab.press_in(css(".picked .rope"), "enter")
   expect strands(tab) == "d10 d10 d20 d20 d20 d20" and text(tab, "#chance") == "64%"
 }
+
+test "at any width, his longest advice isn't cut off" {
+  set_time_limit(120s)
+  tab = open_game()
+  tab.click("Trim")
+  for width in [320, 339, 340, 390, 760, 761, 820, 899, 900, 1280] {
+    tab.resize(width, 1200)
+    expect tab.bounding_box(css("#remark span")).height <= tab.bounding_box(css("#remark")).height
+  }
+}
