@@ -67,6 +67,19 @@ export async function launch() {
     while (!(await read(`!!document.querySelector(".rope")`))) await sleep(5)
   }
 
+  // Returns once the page takes presses.
+  async function openOnPhone(width, height) {
+    await send("Emulation.setDeviceMetricsOverride", { width, height, deviceScaleFactor: 1, mobile: true })
+    await send("Emulation.setTouchEmulationEnabled", { enabled: true })
+    await open()
+    await sleep(2000)
+  }
+
+  const box = selector => read(`document.querySelector("${selector}").getBoundingClientRect().toJSON()`)
+
+  const choose = tool =>
+    read(`[...document.querySelectorAll("button")].find(it => it.textContent === "${tool}").click()`)
+
   // The strands, with a star on those that are picked, and then the splits.
   const bench = () => read(`[...document.querySelectorAll(".strand")]
     .map(it => it.querySelector("text").textContent + (it.matches(".picked") ? "*" : ""))
@@ -80,5 +93,5 @@ export async function launch() {
 
   const { targetId } = await send("Target.createTarget", { url: "about:blank" })
   sessionId = (await send("Target.attachToTarget", { targetId, flatten: true })).sessionId
-  return { send, read, open, bench, kill }
+  return { send, read, open, openOnPhone, box, choose, bench, kill }
 }

@@ -6,7 +6,6 @@ import { launch } from "./chromium.mjs"
 
 const tab = await launch()
 const fresh = "d20* d20 d20 d20 d20, 3 splits left"
-const box = selector => tab.read(`document.querySelector("${selector}").getBoundingClientRect().toJSON()`)
 
 const touch = (type, point, timestamp) =>
   tab.send("Input.dispatchTouchEvent", { type, touchPoints: point ? [point] : [], timestamp })
@@ -30,15 +29,7 @@ async function press(point, { slide = 0, hold = 0 }) {
   await touch("touchEnd")
 }
 
-const choose = tool =>
-  tab.read(`[...document.querySelectorAll("button")].find(it => it.textContent === "${tool}").click()`)
-
-await tab.send("Emulation.setDeviceMetricsOverride", {
-  width: 390, height: 664, deviceScaleFactor: 1, mobile: true,
-})
-await tab.send("Emulation.setTouchEmulationEnabled", { enabled: true })
-await tab.open()
-await sleep(2000)
+await tab.openOnPhone(390, 664)
 
 // With room below, the page can't come to its end before the finger lands.
 await tab.read(`
@@ -49,7 +40,7 @@ await tab.read(`
 // A finger can't be aimed exactly at a moving page, so this tries until one has stopped it on a rope.
 async function stopScroll(tool, finger) {
   for (let tries = 0; tries < 20; tries++) {
-    await choose(tool)
+    await tab.choose(tool)
     await tab.read(`document.querySelector(".take-back button:last-child").click(); scrollTo(0, 0)`)
     await sleep(300)
     await tab.read(`landedOn = stoppedBy = null`)
@@ -59,7 +50,7 @@ async function stopScroll(tool, finger) {
       const look = () => scrollY > 260 || performance.now() > deadline ? done() : requestAnimationFrame(look)
       look()
     })`)
-    const rope = await box(".strand:nth-child(2) .rope")
+    const rope = await tab.box(".strand:nth-child(2) .rope")
     await press({ x: rope.x + rope.width * 0.4, y: Math.max(rope.y, 0) }, finger)
     await sleep(400)
     if ((await tab.read(`stoppedBy`)) === "plain rope") return
@@ -78,9 +69,9 @@ for (const tool of ["Split", "Trim", "Twist"]) {
   }
 }
 
-await choose("Split")
+await tab.choose("Split")
 await sleep(600)
-const rope = await box(".strand:first-child .rope")
+const rope = await tab.box(".strand:first-child .rope")
 await press({ x: rope.x + rope.width * 0.2, y: rope.y + 22 }, { slide: rope.width * 0.2 })
 await sleep(400)
 assert.equal(await tab.bench(), "d8* d12* d20 d20 d20 d20, 2 splits left")

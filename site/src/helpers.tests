@@ -146,3 +146,14 @@ pub fn press_rope(tab: BrowserTab, strand: Int, cut: Int = 1) {
   tab.pointer_up()
   wait(double_press)
 }
+
+// How far along a strand's rope a cut is, in pixels.
+pub fn along(tab: BrowserTab, strand: Int, cut: Int) -> F64 {
+  sides = tab.count(css("{rope_of(strand)} .lay"))
+  tab.bounding_box(css(rope_of(strand))).width * F64(cut) / F64(sides)
+}
+
+pub fn tap_rope(tab: BrowserTab, strand: Int, cut: Int) {
+  tab.finger_down(css(rope_of(strand)), along(tab, strand, cut), 22.0)
+  tab.finger_up()
+}

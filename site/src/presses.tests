@@ -3,23 +3,12 @@ import json
 import test_tabs { BoundingBox, BrowserTab, css, wait }
 import ./game { Game }
 import ./helpers {
-  bench, double_press, down_to, first_day, fresh, open_game, open_touch_screen, roll_face, rope_of,
-  sail_open, stored_day, text,
+  along, bench, double_press, down_to, first_day, fresh, open_game, open_touch_screen, roll_face,
+  rope_of, sail_open, stored_day, tap_rope, text,
 }
 import ./tools { Spot, Tool }
 
 with test_tabs
-
-// How far along a strand's rope a cut is, in pixels.
-fn along(tab: BrowserTab, strand: Int, cut: Int) -> F64 {
-  sides = tab.count(css("{rope_of(strand)} .lay"))
-  tab.bounding_box(css(rope_of(strand))).width * F64(cut) / F64(sides)
-}
-
-fn tap_rope(tab: BrowserTab, strand: Int, cut: Int) {
-  tab.finger_down(css(rope_of(strand)), along(tab, strand, cut), 22.0)
-  tab.finger_up()
-}
 
 test "a tap that splits a rope doesn't also pick the die that takes its place" {
   tab = open_touch_screen(820, 1180)
