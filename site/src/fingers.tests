@@ -1,7 +1,11 @@
 // That two fingers never work on a rope. test/pinch.mjs has those that zoom, or move as one.
+import json
 import test_tabs { BrowserTab, css, wait }
-import ./helpers { along, bench, double_press, fresh, open_touch_screen, rope_of, tap_rope, text }
-import ./tools { Tool }
+import ./helpers {
+  along, bench, double_press, first_day, fresh, open_touch_screen, rope_of, stored_day, tap_rope,
+  text,
+}
+import ./tools { Spot, Tool }
 
 with test_tabs
 
@@ -107,4 +111,129 @@ test "half a twist is still held after a pinch" {
   expect text(tab, ".held .die text") == "d4" and not shows_a_move(tab)
   tap_rope(tab, 1, 8)
   expect bench(tab) == "d20* d20 d20 d20 d20, 2 splits left" and text(tab, "#chance") == "40%"
+}
+
+// Where a finger lands. The words under the chance are replaced whenever a preview comes or goes,
+// even from under a finger.
+table Place   | selector: Str {
+  first_rope  | ".strand:nth-child(1) .rope"
+  second_rope | ".strand:nth-child(2) .rope"
+  die         | ".strand:nth-child(2) .die"
+  chart       | ".plot"
+  chance      | ".chances span"
+  undo        | ".take-back button:first-child"
+  giant       | ".scene"
+}
+
+type Share = Int where 1 <= it <= 9
+data Landing { place: Place, tenths_along: Share }
+type Way = stay | left | right | up | down
+
+// `which` counts around the fingers that are down.
+type Step = land(Landing) | move(which: u8, way: Way) | lift(which: u8) | rest
+type Steps = List<Step> where it.size <= 6
+
+// Two fingers land, of which one is on a rope, and the steps follow until none is left.
+data Touch {
+  on_rope: Share,
+  other: Landing,
+  is_rope_first: Bool,
+  lead: Way,
+  steps: Steps,
+  is_interrupted: Bool,
+}
+
+data Finger { number: Int, x: F64, y: F64 }
+
+// Positions are from the page's corner, since a finger may outlast what it landed on.
+fn land(tab: BrowserTab, edit fingers: List<Finger>, landing: Landing) {
+  (page, box) = (tab.bounding_box(css("body")), tab.bounding_box(css(landing.place.selector)))
+  finger = Finger {
+    number: (fingers.map(other => other.number).max() else 0) + 1,
+    x: box.x - page.x + box.width * F64(landing.tenths_along) / 10.0,
+    y: box.y - page.y + box.height / 2.0,
+  }
+
+  tab.finger_down(css("body"), finger.x, finger.y, finger: finger.number)
+  fingers.push(finger)
+}
+
+fn move(tab: BrowserTab, edit finger: Finger, way: Way) {
+  match way {
+    :stay => return
+    :left => finger.x = max(finger.x - 30.0, 5.0)
+    :right => finger.x = min(finger.x + 30.0, 385.0)
+    :up => finger.y -= 25.0
+    :down => finger.y = min(finger.y + 25.0, 840.0)
+  }
+
+  tab.finger_move(css("body"), finger.x, finger.y, finger: finger.number)
+}
+
+test "no touch of several fingers works on a rope, and the next press does" (
+  tool: Tool,
+  is_holding: Bool,
+  touch: Touch,
+  is_next_a_slide: Bool,
+) {
+  set_time_limit(60s)
+  day = first_day().after(:split(0, 16))
+  tab = phone_with(tool)
+  tab.store(:unsent, "day", json.encode(day))
+  held: Int? = if tool == :twist and is_holding { 1 } else { none }
+  if held is not none { tap_rope(tab, 2, 2) }
+  held_die = text(tab, ".held .die text")
+
+  on_rope = Landing { place: :first_rope, tenths_along: touch.on_rope }
+  var fingers = List<Finger>()
+  land(tab, edit fingers, if touch.is_rope_first { on_rope } else { touch.other })
+  move(tab, edit fingers[0], touch.lead)
+  land(tab, edit fingers, if touch.is_rope_first { touch.other } else { on_rope })
+  for step in touch.steps {
+    if fingers.is_empty() { break }
+    expect not shows_a_move(tab)
+    match step {
+      :land(landing) => land(tab, edit fingers, landing)
+      :move(which, way) => move(tab, edit fingers[Int(which) % fingers.size], way)
+      :lift(which) => tab.finger_up(finger: fingers.remove(Int(which) % fingers.size).number)
+      :rest => wait(400ms)
+    }
+  }
+
+  if touch.is_interrupted and not fingers.is_empty() {
+    tab.cancel_touch()
+  } else {
+    lift(tab, fingers.map(finger => finger.number))
+  }
+
+  expect stored_day(tab) == day and tab.is_disabled("Undo")
+  expect text(tab, ".held .die text") == held_die and not shows_a_move(tab)
+
+  if is_next_a_slide {
+    slide_on_first_rope(tab, 4, 8)
+    tab.finger_up()
+  } else {
+    tap_rope(tab, 1, 8)
+  }
+
+  match tool.move_at(Spot { index: 0, cut: 8 }, held) {
+    some(made) => expect stored_day(tab) == day.after(made)
+    none => expect text(tab, ".held .die text") == "d16"
+  }
+}
+
+test "the mouse and the keys wait until the last finger has left, wherever it was" {
+  set_time_limit(120s)
+  tab = phone_with(:split)
+  var fingers = List<Finger>()
+  land(tab, edit fingers, Landing { place: :first_rope, tenths_along: 5 })
+  land(tab, edit fingers, Landing { place: Place.all[each(0..Place.all.size)], tenths_along: 5 })
+  tab.finger_up()
+  tab.click(css(rope_of(1)))
+  tab.press_in(css(rope_of(1)), "enter")
+  expect_untouched(tab)
+  if each(true, false) { tab.finger_up(finger: 2) } else { tab.cancel_touch() }
+  tab.press_in(css(rope_of(2)), "enter")
+  tab.click(css(rope_of(1)))
+  expect bench(tab) == "d10* d10* d10 d10 d20 d20 d20, 1 split left"
 }
