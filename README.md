@@ -22,6 +22,8 @@ Undo takes back moves, resets, passes and letting go, up to 1,000 of them, as fa
 
 **A double press acts once.** After a click or tap that passes, lets go, leaves the tray or cuts, another in the same place within half a second does nothing. Quick presses on Undo, presses in different places, and keys all count.
 
+**Two fingers never work on a rope.** Once two fingers are on the page together, no rope is split, trimmed, twisted or chosen for a twist until all have lifted. It doesn't matter where the other finger is, which lands or lifts first, or whether they move. No cut mark or preview is left on show, half a twist from before is still held, and the next tap or slide counts at once. A pinch on the chart zooms the page. One that starts with a finger on a rope doesn't.
+
 The day and your best score are kept in the browser, and outlast its being killed. A save that fails is tried again every two seconds, and until it works the browser asks before you leave.
 
 For its first second, the page ignores any press or key that would change the day. After a crash it opens on an older day, and it can't tell when the browser has brought the latest one back.
@@ -56,6 +58,8 @@ For its first second, the page ignores any press or key that would change the da
 - The chart keeps its axis for a preview, so a preview's highest totals can be cut off. The eye and the previewed chance always show.
 - A roll that can't be saved is still allowed, with a notice.
 - For a double press, the same place is within 24 pixels, and the half second runs from the end of one press to the start of the next. A slide counts where it lifts. A twist counts as a cut, but half a twist and a refused cut don't.
+- From when a second finger lands until the last has lifted, the mouse and the keys can't work on a rope either.
+- A touch that began as a scroll, or a pinch that's off the ropes, can leave the page gliding, and the next finger then only stops it. A slide along a rope that ends as a flick can make Chromium drop the next tap on a die or a button, whether or not a second finger joined it.
 - The giant suggests a split only if one split of a strand in the thread would raise its chance. He says that a press will split the rope only with Split in hand.
 - On the last needle that's in reach, the bench says that a splice would need spare rope. Only during the splice does it say that there's no need to save any.
 
@@ -86,6 +90,7 @@ These are **only tested**:
 - That the proof's definition of "the number of rolls" is right. The counts are compared with a list of every roll, for up to four dice.
 - That a press makes just the move that was meant, whether it's a click, a drag, a tap, or a finger that slides or rests, and that Undo brings back the step before it. So it's only tested that nothing but a roll that was let go reopens.
 - That a double press acts once, and that other quick presses count.
+- That two or more fingers never work on a rope, and that the next press does. Page tests draw such touches at random. test/pinch.mjs checks which pinches zoom, and fingers that lift together or while they're moving.
 - That a finger which stops a scroll changes nothing. test/scroll.mjs flicks the page in Chromium, with emulated touch.
 - That Reset rope is disabled when it should be, keeps the tool, calls off half a twist and works after a reload or in another tab, and that Undo straight after it brings back the same day.
 - That the toolbar is no taller for Reset rope, at widths from 320 to 1,280 pixels.
@@ -111,8 +116,8 @@ The proof of the dice takes it that Stet's `Random` is fair, and no test listens
 |-|-|
 | Rules, with no vars or views | rope, odds, needles, game, dice, ledger |
 | Other plain functions | tools, plot, wording, remarks |
-| State | play (the day), hands (the gesture under way), presses (which clicks count), sound |
+| State | play (the day), hands (the gesture under way), presses (which clicks count), fingers (whether two are down), sound |
 | Views, each with its own CSS | app, needle_case, chart, bench, strand_view, die_shape, tray, summary, help |
 | The picture | scene, giant, threading, harbor |
 
-It uses Stet's look, icons, dialogs, tooltips, shortcuts, list keys, undo and data table. It leaves out toasts, since the reason for a refusal belongs beside the rope, and shows before the press. The chart is drawn by hand, since this toolchain has no part for one.
+It uses Stet's look, icons, dialogs, tooltips, shortcuts, list keys, undo and data table. It leaves out toasts, since the reason for a refusal belongs beside the rope, and shows before the press. It leaves out gestures and zoomable, since the browser does the zooming, and they go by pointer events, which stop when it takes a finger over. The chart is drawn by hand, since this toolchain has no part for one.

@@ -39,31 +39,36 @@ for (const tool of ["Twist", "Trim", "Split"]) {
   assert.equal(await zoom(), 1, tool)
 }
 
-// Two fingers sweep across the page, and lift while they're moving. The times are given, so that
-// they're as fast on a slow machine.
-async function flick(first, second, [dx, dy]) {
-  const start = Date.now() / 1000 - 0.06
-  const fingers = step => [first, second].map(({ x, y }, id) => ({ x: x + dx * step, y: y + dy * step, id }))
-  await touch("touchStart", fingers(0).slice(0, 1), start)
-  await touch("touchStart", fingers(0), start + 0.01)
-  for (let step = 1; step <= 4; step++) await touch("touchMove", fingers(step), start + 0.01 + step * 0.01)
-  await touch("touchEnd", [], start + 0.06)
+// Two fingers sweep across the page, and lift while they're moving. The second lands after `lead`
+// of the first one's steps. The times are given, so that they're as fast on a slow machine.
+async function flick(points, [dx, dy], lead) {
+  const start = Date.now() / 1000 - 0.07
+  const fingers = (step, count) =>
+    points.slice(0, count).map(({ x, y }, id) => ({ x: x + dx * step, y: y + dy * step, id }))
+  await touch("touchStart", fingers(0, 1), start)
+  for (let step = 0; step < 6; step++) {
+    if (step === lead) await touch("touchStart", fingers(step, 2), start + step * 0.01)
+    await touch("touchMove", fingers(step + 1, step < lead ? 1 : 2), start + (step + 1) * 0.01)
+  }
+  await touch("touchEnd", [], start + 0.07)
 }
 
 // A browser may carry such a flick on unseen, and take the next tap as only stopping it.
 const [rope, sameRope, chart] = [await onRope(2, 7), await onRope(2, 13), await pointOn(".plot", 0.5)]
-for (const fingers of [[rope, sameRope], [rope, chart], [chart, rope]]) {
-  for (const way of [[20, 0], [0, -20]]) {
-    const what = JSON.stringify({ fingers, way })
-    await flick(...fingers, way)
-    await touch("touchStart", [await onRope(1, 8)])
-    await touch("touchEnd")
-    await sleep(600)
-    assert.equal(await tab.bench(), "d8* d12* d20 d20 d20 d20, 2 splits left", what)
-    assert.equal(await tab.read(`scrollY`), 0, what)
-    await tab.read(`document.querySelector(".take-back button").click()`)
-    await expectUntouched(what)
-  }
+const [right, up] = [[20, 0], [0, -20]]
+const flicks = [[rope, sameRope], [rope, chart], [chart, rope]]
+  .flatMap(points => [[points, right, 0], [points, up, 0]])
+  .concat([[[rope, sameRope], right, 3], [[rope, chart], right, 3]])
+for (const how of flicks) {
+  const what = JSON.stringify(how)
+  await flick(...how)
+  await touch("touchStart", [await onRope(1, 8)])
+  await touch("touchEnd")
+  await sleep(600)
+  assert.equal(await tab.bench(), "d8* d12* d20 d20 d20 d20, 2 splits left", what)
+  assert.equal(await tab.read(`scrollY`), 0, what)
+  await tab.read(`document.querySelector(".take-back button").click()`)
+  await expectUntouched(what)
 }
 
 // One finger on a rope is enough to stop a zoom.

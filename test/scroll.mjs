@@ -29,6 +29,18 @@ async function press(point, { slide = 0, hold = 0 }) {
   await touch("touchEnd")
 }
 
+// A tap straight after this doesn't wait for its click, but one after a flick has to again.
+async function pinchRope() {
+  await tab.read(`scrollTo(0, 200)`)
+  await sleep(300)
+  const { x, y } = await tab.box(".strand:first-child .rope")
+  const touchPoints = [1, 2].map(id => ({ x: x + 80 * id, y: y + 22, id }))
+  await tab.send("Input.dispatchTouchEvent", { type: "touchStart", touchPoints })
+  await touch("touchEnd")
+  await tab.read(`scrollTo(0, 0)`)
+  await sleep(300)
+}
+
 await tab.openOnPhone(390, 664)
 
 // With room below, the page can't come to its end before the finger lands.
@@ -43,6 +55,7 @@ async function stopScroll(tool, finger) {
     await tab.choose(tool)
     await tab.read(`document.querySelector(".take-back button:last-child").click(); scrollTo(0, 0)`)
     await sleep(300)
+    if (finger.afterPinch) await pinchRope()
     await tab.read(`landedOn = stoppedBy = null`)
     await flick()
     await tab.read(`new Promise(done => {
@@ -59,7 +72,9 @@ async function stopScroll(tool, finger) {
 }
 
 // However the finger then wobbles, slides or rests, all that it meant was to stop the page.
-const fingers = [{}, { slide: 5 }, { slide: 12 }, { slide: 60 }, { hold: 100 }, { hold: 600 }]
+const fingers = [
+  {}, { slide: 5 }, { slide: 12 }, { slide: 60 }, { hold: 100 }, { hold: 600 }, { afterPinch: true },
+]
 for (const tool of ["Split", "Trim", "Twist"]) {
   for (const finger of fingers) {
     await stopScroll(tool, finger)

@@ -5,6 +5,7 @@ import widgets/tooltips
 import ./bench { Bench }
 import ./chart { Chart }
 import ./dice
+import ./fingers
 import ./game
 import ./hands
 import ./help { Help }
@@ -30,7 +31,10 @@ claim never uses play.start except [Summary, ask_for_new_day]
 view Page() {
   <main
     class="light"
-    on.mount={presses.listen()}
+    on.mount={
+      presses.listen()
+      fingers.listen()
+    }
     on.pointerdown={presses.begin(event)}
     on.keydown={help.hear_key(event)}
   >

@@ -1,4 +1,5 @@
 // What the player's hands are doing: the tool that they hold, and where they're pointing it.
+import ./fingers
 import ./play
 import ./presses
 import ./rope { Move }
@@ -16,8 +17,16 @@ pub var aim: Spot? = none
 pub var held: Int? = none
 
 // A press on a rope, until its pointer comes up or something interrupts it.
-data Press { index: Int, down: PointerEvent, has_slid: Bool = false, has_scrolled: Bool = false }
+data Press {
+  index: Int,
+  down: PointerEvent,
+  follows_pinch: Bool,
+  has_slid: Bool = false,
+  has_scrolled: Bool = false,
+}
+
 var pressed: Press? = none
+pub live is_touching_rope = @pressed is some(press) and press.down.touch
 
 // Where a press was lifted, until the browser says that it was a click.
 var lifted: Spot? = none
@@ -59,12 +68,17 @@ fn objection_to(move: Move) -> Text? {
 
 // Strands are known by their positions, so this has to be called whenever they may have moved.
 pub fn let_go() {
-  @aim = none
+  call_off_press()
   @held = none
+  @complaint = none
+}
+
+// This leaves no cut mark or preview, but keeps half a twist.
+pub fn call_off_press() {
+  @aim = none
   @pressed = none
   @lifted = none
   @hovered_die = none
-  @complaint = none
 }
 
 pub fn choose(chosen: Tool) {
@@ -74,8 +88,9 @@ pub fn choose(chosen: Tool) {
 
 pub fn hover_die(index: Int?) { @hovered_die = index }
 
+// A tool works only where it's aimed, so this is all that has to wait for a pinch to end.
 pub fn aim_at(index: Int, cut: Int) {
-  if not play.is_at_bench { return }
+  if not play.is_at_bench or fingers.is_pinching { return }
   strand = play.day.strands.get(index) else return
   @aim = Spot { index, cut: @tool.nearest_cut(strand.sides, cut) }
 }
@@ -85,7 +100,7 @@ pub fn stop_aiming(index: Int) {
 }
 
 pub fn press(index: Int, down: PointerEvent) {
-  @pressed = Press { index, down }
+  @pressed = Press { index, down, follows_pinch: down.touch and fingers.has_pinched_rope }
   @lifted = none
 }
 
@@ -105,12 +120,13 @@ task notice_scrolling {
 
 // A tap waits for its click, which a browser holds back if the tap only stopped a scroll. A finger
 // that slides or rests can't count on one, so it acts now, unless it came down on a moving page.
+// Nor can the tap after a pinch on a rope, if that began as a slide and ended as a flick.
 pub fn release(index: Int, up: PointerEvent) {
   if @pressed is some(press) and press.index == index and @aim?.index == index {
     has_rested = up.time_stamp - press.down.time_stamp >= rest_time
-    is_past_a_tap = press.has_slid or has_rested
+    may_get_no_click = press.has_slid or has_rested or press.follows_pinch
     @lifted = @aim
-    if is_past_a_tap and not press.has_scrolled and not presses.is_repeat(up) {
+    if may_get_no_click and not press.has_scrolled and not presses.is_repeat(up) {
       click(index, up)
       presses.spend()
     }
