@@ -61,6 +61,7 @@ For its first second, the page ignores any press or key that would change the da
 - From when a second finger lands until the last has lifted, the mouse and the keys can't work on a rope either.
 - A touch that began as a scroll, or a pinch that's off the ropes, can leave the page gliding, and the next finger then only stops it. A slide along a rope that ends as a flick can make Chromium drop the next tap on a die or a button, whether or not a second finger joined it.
 - The giant suggests a split only if one split of a strand in the thread would raise its chance. He says that a press will split the rope only with Split in hand.
+- A hint describes a tool, and a refusal says why it can't be used. So the Twist hint and "You can still twist or trim" show even when no two strands are thin enough to twist.
 - On the last needle that's in reach, the bench says that a splice would need spare rope. Only during the splice does it say that there's no need to save any.
 
 ## The rules that it keeps
