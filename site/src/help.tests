@@ -1,5 +1,7 @@
 import test_tabs { css, wait }
-import ./helpers { aim, first_day, open_game, open_with, roll_face, settle, strands, text }
+import ./helpers {
+  aim, bench, first_day, fresh, open_game, open_with, roll_face, settle, strands, text,
+}
 
 with test_tabs
 
@@ -11,6 +13,14 @@ test "the instructions open and close, and the shortcuts wait meanwhile" {
   tab.press("r")
   tab.click("To work")
   expect not tab.is_visible("How to thread a needle") and text(tab, "#verdict") == ""
+}
+
+test "the key ? opens the instructions, and Escape closes them" {
+  tab = open_game()
+  tab.press("?")
+  expect tab.is_visible("How to thread a needle")
+  tab.press("escape")
+  expect not tab.is_visible("How to thread a needle") and bench(tab) == fresh
 }
 
 test "keys choose a tool, undo and roll, but can't undo or repeat a roll" {

@@ -38,6 +38,21 @@ pub fn down_to(kind: Kind, sides: [Int]) -> Game {
   day.after(:toggle(0))
 }
 
+// The first day at its end, with these needles threaded by their first rolls and the rest passed.
+pub fn day_threading(kinds: [Kind]) -> Game {
+  var day = first_day().after(:split(1, 10)).after(:split(0, 10))
+  while day.offered() is some(needle) {
+    if kinds.has(needle.kind) {
+      at = day.strands.find_where(strand => strand.sides >= needle.low) else panic("none reaches")
+      roll(edit day, [at], [Int(needle.low)])
+    } else {
+      day.pass()
+    }
+  }
+
+  day
+}
+
 // How long the page ignores presses as it opens.
 pub const opening = 1s
 
@@ -69,27 +84,29 @@ pub fn open_with(day: Game) -> BrowserTab {
 }
 
 // A test can't load the page's dice. So this presses R, and puts back what was saved, until the
-// thread's one die is saved with this face. It returns while that die is still tumbling.
-pub fn roll_face(tab: BrowserTab, face: Int) {
+// thread's dice are saved with these faces. It returns while they're still tumbling.
+pub fn roll_faces(tab: BrowserTab, faces: [Int]) {
   before = tab.stored(:unsent, "day") else panic("no day is saved")
   best = tab.stored(:unsent, "best")
   at = stored_day(tab).outcomes.size
-  for _ in 0..500 {
+  for _ in 0..2000 {
     tab.press("r")
     day = stored_day(tab)
     thrown = match day.outcomes.get(at) {
-      some(:rolled(dice)) => dice[0]
-      some(:spliced(_, splice)) => splice
-      else => day.open_roll[0]
+      some(:rolled(dice)) => dice
+      some(:spliced(_, splice)) => [splice]
+      else => day.open_roll
     }
 
-    if thrown.face == face { return }
+    if thrown.map(die => die.face) == faces { return }
     tab.store(:unsent, "day", before)
     if tab.stored(:unsent, "best") != best { tab.store(:unsent, "best", best) }
   }
 
-  panic("that face never came up")
+  panic("those faces never came up")
 }
+
+pub fn roll_face(tab: BrowserTab, face: Int) { roll_faces(tab, [face]) }
 
 pub fn stored_day(tab: BrowserTab) -> Game {
   json.try_decode<Game>(tab.stored(:unsent, "day") else "") else panic("no day can be read")

@@ -28,6 +28,21 @@ test "nor does a tap that twists one" {
   expect bench(tab) == "d20* d20 d20 d20 d20, 2 splits left" and text(tab, "#chance") == "40%"
 }
 
+test "a finger that moves up from a rope scrolls the page, and leaves the rope alone" {
+  set_time_limit(120s)
+  tab = open_touch_screen(390, 664)
+  tab.press_in(Tool.all[each(0..Tool.all.size)].label, "enter")
+  (rope, x) = (css(rope_of(1)), along(tab, 1, 8))
+  tab.finger_down(rope, x, 22.0)
+  top = tab.bounding_box(rope).y
+  tab.finger_move(rope, x, -78.0)
+  tab.finger_up()
+  wait(1s)
+  expect tab.bounding_box(rope).y < top - 50.0
+  expect bench(tab) == fresh and tab.is_disabled("Undo")
+  expect tab.count(css(".held, .cut, .preview, #next-chance")) == 0
+}
+
 // A wobble is far enough to be a slide, and near enough that the browser still counts a click.
 type Gesture = click | tap | wobble | rest | slide | drag
 

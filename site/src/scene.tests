@@ -1,5 +1,9 @@
 import test_tabs { css, wait }
-import ./helpers { first_day, go_on, new_day, open_game, open_with, roll_face, strands, text }
+import ./helpers {
+  day_threading, down_to, first_day, go_on, new_day, open_game, open_with, roll, roll_face,
+  roll_faces, strands, text,
+}
+import ./needles { Kind }
 import ./tools { Tool }
 
 with test_tabs
@@ -80,4 +84,74 @@ test "at any width, his longest advice isn't cut off" {
     tab.resize(width, 1200)
     expect tab.bounding_box(css("#remark span")).height <= tab.bounding_box(css("#remark")).height
   }
+}
+
+const parting_words: List<(List<Kind>, Int, Str)> = [
+  ([:sail, :darning], 19, "Mother always said I should have been a lighthouse."),
+  ([:silk], 21, "That buys supper. There's more rope on the morning tide."),
+  ([:sail, :sack, :pearl], 40, "That buys supper. There's more rope on the morning tide."),
+  ([:darning, :silk, :pearl], 60, "Not bad for a man with thumbs like barrels!"),
+  (Kind.all, 100, "Not bad for a man with thumbs like barrels!"),
+]
+
+test "what he says of the takings goes by their coins" {
+  set_time_limit(120s)
+  (threaded, coins, words) = parting_words[each(0..parting_words.size)]
+  tab = open_with(day_threading(threaded))
+  expect text(tab, "#purse") == "{coins}" and text(tab, "#remark") == "“{words}”"
+}
+
+test "he suggests another die for a short thread only if he has one" {
+  (day, words) = each(
+    (down_to(:pearl, [12]), "That falls short, and it's all I have."),
+    (down_to(:pearl, [12, 8]), "That falls short. Another die, perhaps?"),
+  )
+  tab = open_with(day)
+  expect text(tab, "#chance") == "16.7%" and text(tab, "#remark") == "“{words}”"
+}
+
+test "he's sure of a thread that can't miss" {
+  var day = first_day()
+  day.pass()
+  day.make(:trim(0, 12))
+  for at in 0..5 { day.make(:split(at, 2)) }
+
+  tab = open_with(day)
+  expect text(tab, "#chance") == "100%" and text(tab, "#remark") == "“Even I can't miss with that.”"
+}
+
+test "he's sure of a splice only if it can't miss" {
+  (sides, chance, words) = each(
+    (8, "100%", "Even I can't miss with that splice."),
+    (9, "88.9%", "Now that's a fine splice."),
+  )
+  var day = first_day()
+  roll(edit day, [0], [6])
+  tab = open_with(day.after(:trim(0, sides)).after(:toggle(0)))
+  expect text(tab, "#chance") == chance and text(tab, "#remark") == "“{words}”"
+}
+
+test "after a miss, he mourns a good thread, and otherwise blames his thumbs" {
+  set_time_limit(120s)
+  split = first_day().after(:split(0, 8))
+  (day, chance, words) = each(
+    (split.after(:trim(1, 8)), "71.9%", "And it was such a good thread, too."),
+    (split, "62.5%", "Blast these thumbs. So much for the trawler's mainsail."),
+  )
+  tab = open_with(day)
+  tab.click("Mute")
+  expect text(tab, "#chance") == chance
+  roll_faces(tab, [8, 8])
+  wait(2s)
+  expect text(tab, ".face text") == "8 | 8" and text(tab, "#remark") == "“{words}”"
+}
+
+test "the sky goes from dawn to dusk as the needles go by" {
+  tab = open_game()
+  for sky in ["dawn", "noon", "noon", "noon", "noon", "evening", "evening"] {
+    expect tab.attribute(css(".sky"), "class") == "sky {sky}"
+    go_on(tab, "Pass this needle")
+  }
+
+  expect tab.attribute(css(".sky"), "class") == "sky dusk" and tab.count(css(".summary")) == 1
 }

@@ -2,8 +2,10 @@ import json
 import test_tabs { css, wait }
 import ./game { Game }
 import ./helpers {
-  down_to, go_on, new_day, open_game, open_with, reload, roll, sail_open, settle, strands, text,
+  day_threading, down_to, go_on, new_day, open_game, open_with, reload, roll, sail_open, settle,
+  strands, text,
 }
+import ./needles { Kind }
 
 with test_tabs
 
@@ -180,4 +182,22 @@ test "letting the last needle go by mistake can be undone" {
   go_on(tab, "Let it go")
   tab.click("Undo letting go")
   expect text(tab, "#gap").starts_with("You rolled 6,") and strands(tab) == "d5"
+}
+
+const ranked_days: List<(List<Kind>, Int, Str)> = [
+  ([:sail, :darning], 19, "All Thumbs"),
+  ([:silk], 21, "Net Mender"),
+  ([:darning, :pearl], 39, "Net Mender"),
+  ([:sail, :sack, :pearl], 40, "Journeyman"),
+  ([:darning, :silk, :pearl], 60, "Master Tailor"),
+  ([:sail, :sack, :saddle, :darning, :quilting, :pearl], 79, "Master Tailor"),
+  ([:sack, :saddle, :quilting, :silk, :pearl], 81, "Tailor to the Queen"),
+  ([:sail, :sack, :saddle, :darning, :quilting, :silk, :pearl], 100, "Legend of the Harbor"),
+]
+
+test "the takings give each day its coins and its rank" {
+  set_time_limit(120s)
+  (threaded, coins, rank) = ranked_days[each(0..ranked_days.size)]
+  tab = open_with(day_threading(threaded))
+  expect text(tab, ".summary h2, #rank") == "{coins} coins of 100 | {rank}"
 }
