@@ -5,7 +5,6 @@ import widgets/tooltips
 import ./bench { Bench }
 import ./chart { Chart }
 import ./dice
-import ./fingers
 import ./game
 import ./hands
 import ./help { Help }
@@ -29,15 +28,8 @@ claim never uses play.save except [play.go_to, play.start]
 claim never uses play.start except [Summary, ask_for_new_day]
 
 view Page() {
-  <main
-    class="light"
-    on.mount={
-      presses.listen()
-      fingers.listen()
-    }
-    on.pointerdown={presses.begin(event)}
-    on.keydown={help.hear_key(event)}
-  >
+  <main class="light" on.pointerdown={presses.begin(event)} on.keydown={help.hear_key(event)}>
+    <presses.Listener on.pinch={hands.clear_preview()}/>
     <Masthead/>
     <NeedleCase day={play.settled}/>
     <Scene/>

@@ -36,7 +36,7 @@ pub view Bench() {
         }
         on.click={
           play.pass()
-          if event.click_count > 0 { presses.forbid_repeat(event) }
+          presses.forbid_double_click(event)
         }
       >
         if @is_open { "Let it go" } else { "Pass this needle" }
@@ -110,7 +110,7 @@ view Toolbar() {
       <button
         class="ghost"
         disabled={not play.can_reset}
-        on.click={reset_rope(event.click_count == 0)}
+        on.click={reset_rope(presses.is_by_key(event))}
       >
         <Icon name={icons.rotate_ccw}/>"Reset rope"
       </button>

@@ -7,13 +7,13 @@ import ./needles { Kind }
 import ./play
 import ./tools { Tool }
 
-type Shortcut = choose(Tool) | roll | undo | let_go | help
+type Shortcut = choose(Tool) | roll | undo | call_off_move | help
 
 const commands: List<Command<Shortcut>> = [
   Command { id: Shortcut.choose(:split), label: "Take up Split", keys: "1" },
   Command { id: Shortcut.choose(:twist), label: "Take up Twist", keys: "2" },
   Command { id: Shortcut.choose(:trim), label: "Take up Trim", keys: "3" },
-  Command { id: Shortcut.let_go, label: "Call off a cut or a twist", keys: "escape" },
+  Command { id: Shortcut.call_off_move, label: "Call off a cut or a twist", keys: "escape" },
   Command { id: Shortcut.undo, label: "Undo a move", keys: "mod+z" },
   Command { id: Shortcut.roll, label: "Roll the thread or the splice", keys: "r" },
   Command { id: Shortcut.help, label: "Show this page", keys: "?" },
@@ -28,7 +28,7 @@ pub fn hear_key(event: KeyEvent) {
   shortcut = @listener.press(event, commands) else return
   match shortcut {
     :choose(tool) => hands.choose(tool)
-    :let_go => hands.let_go()
+    :call_off_move => hands.call_off_move()
     :undo => play.take_back()
     :roll => play.roll()
     :help => open()

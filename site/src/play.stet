@@ -141,7 +141,7 @@ fn save(seen: Game, next: Game) -> Bool {
   }
 
   // Saving the same day again mustn't interrupt a cut or a twist.
-  if next != seen { hands.let_go() }
+  if next != seen { hands.call_off_move() }
   true
 }
 
@@ -178,5 +178,5 @@ fn forget_past() {
   @history.clear()
   @replay = none
   tumble.stop()
-  hands.let_go()
+  hands.call_off_move()
 }

@@ -1,10 +1,9 @@
 // One strand on the bench: a die, which picks it, and a length of rope with a twist for each side.
 import ./die_shape { DieShape }
 import ./hands
+import ./presses
 import ./rope { Strand }
-
-// How many pixels a press may stray from its rope before it's called off.
-const slack = 30.0
+import ./tools { Spot }
 
 pub view StrandView(index: Int, strand: Strand) {
   <li class="strand" class.picked={strand.is_picked} class.held={hands.held == index}>
@@ -23,6 +22,7 @@ pub view StrandView(index: Int, strand: Strand) {
 }
 
 // The tool acts when a press ends, so a finger can slide along the rope and watch the chart first.
+// presses.stet says whether a press counts, and hands.stet what it then does.
 view Rope(index: Int, sides: Int) {
   live aimed_cut: Int? = if hands.aim is some(spot) and spot.index == index {
     spot.cut
@@ -32,17 +32,31 @@ view Rope(index: Int, sides: Int) {
 
   live cut = @aimed_cut else hands.tool.nearest_cut(sides, sides / 2)
 
-  fn follow(event: PointerEvent) {
-    if -slack <= event.x <= event.width + slack and -slack <= event.y <= event.height + slack {
-      hands.aim_at(index, (event.x / event.width * F64(sides)).round().to_int_clamped(0, sides))
+  // A tool works only where it's aimed, so this is all that has to wait for a pinch to end.
+  fn aim_at(cut: Int) {
+    if not presses.is_pinching { hands.aim_at(index, cut) }
+  }
+
+  fn follow(pointer: PointerEvent) {
+    if presses.is_on_rope(pointer) {
+      aim_at((pointer.x / pointer.width * F64(sides)).round().to_int_clamped(0, sides))
     } else {
       hands.stop_aiming(index)
     }
   }
 
-  fn press_by_key() {
-    hands.aim_at(index, @cut)
+  fn use_tool_by_pointer(spot: Spot, press: PointerEvent) {
+    if hands.use_tool(spot) { presses.forbid_repeat(press) }
+  }
+
+  fn use_tool_by_key() {
+    aim_at(@cut)
     if hands.aim is some(spot) { hands.use_tool(spot) }
+  }
+
+  fn abandon() {
+    presses.abandon_rope(index)
+    hands.stop_aiming(index)
   }
 
   <button
@@ -55,20 +69,32 @@ view Rope(index: Int, sides: Int) {
       :twist => "Twist strand {index + 1}"
     }}
     on.pointerdown={
-      if event.button == 0 { hands.press(index, event) }
+      presses.land_on_rope(index, event)
       follow(event)
     }
     on.pointermove={
-      hands.slide(event)
+      presses.notice_slide(event)
       follow(event)
     }
-    on.pointerup={hands.release(index, event)}
-    on.pointerleave={hands.leave(index)}
-    on.pointercancel={hands.leave(index)}
+    on.pointerup={
+      if presses.lift_from_rope(index, event, hands.aim) is some(spot) {
+        use_tool_by_pointer(spot, event)
+      }
+
+      hands.stop_aiming(index)
+    }
+    on.click={
+      if presses.is_by_key(event) {
+        use_tool_by_key()
+      } else if presses.take_clicked_spot(index) is some(spot) {
+        use_tool_by_pointer(spot, event)
+      }
+    }
+    on.pointerleave={abandon()}
+    on.pointercancel={abandon()}
     on.blur={hands.stop_aiming(index)}
-    on.keydown.left.prevent={hands.aim_at(index, @cut - 1)}
-    on.keydown.right.prevent={hands.aim_at(index, @cut + 1)}
-    on.click={if event.click_count == 0 { press_by_key() } else { hands.click(index, event) }}
+    on.keydown.left.prevent={aim_at(@cut - 1)}
+    on.keydown.right.prevent={aim_at(@cut + 1)}
   >
     <Lays sides={sides} key={sides}/>
     if @aimed_cut is not none and hands.tool != :twist and not hands.is_refused {

@@ -25,7 +25,7 @@ pub view Tray(attempt: Attempt) {
 
   fn move_on(event: PointerEvent) {
     play.move_on()
-    if event.click_count > 0 { presses.forbid_repeat(event) }
+    presses.forbid_double_click(event)
     if play.is_at_bench { Window.focus("strands") }
   }
 
