@@ -117,7 +117,7 @@ The proof of the dice takes it that Stet's `Random` is fair, and no test listens
 |-|-|
 | Rules, with no vars or views | rope, odds, needles, game, dice, ledger |
 | Other plain functions | tools, plot, wording, remarks |
-| State | play (the day), hands (the gesture under way), presses (which of them count), sound |
+| State | play (the day), saves, history (Undo), replay (the tray), hands (the gesture under way), presses (which of them count), sound |
 | Views, each with its own CSS | app, needle_case, chart, bench, strand_view, die_shape, tray, summary, help |
 | The picture | scene, giant, threading, harbor |
 

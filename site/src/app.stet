@@ -12,6 +12,8 @@ import ./ledger
 import ./needle_case { NeedleCase }
 import ./play
 import ./presses
+import ./replay
+import ./saves
 import ./scene { Scene }
 import ./sound
 import ./summary { Summary }
@@ -23,8 +25,10 @@ claim never uses game.Game.roll except [dice.roll]
 
 // Nothing takes back a roll, short of starting a whole day over. Only the summary and the New day
 // button do that.
-claim never uses Storage.set except [play.save, sound.toggle_muting]
-claim never uses play.save except [play.go_to, play.start]
+claim never uses Storage.set except [saves.replace_day, saves.save_best, sound.toggle_muting]
+claim never uses saves.replace_day except [saves.save_step, saves.save_new_day]
+claim never uses saves.save_best except [play.go_to, play.start, saves.save_again]
+claim never uses saves.save_new_day except [play.start]
 claim never uses play.start except [Summary, ask_for_new_day]
 
 view Page() {
@@ -39,11 +43,11 @@ view Page() {
         start={play.shown.start()}
         thread={play.shown.thread()}
         preview={hands.preview}
-        rolled={play.landed?.total()}
+        rolled={replay.landed?.total()}
       />
       <div class="worktop">
         <Bench/>
-        if play.attempt is some(attempt) { <Tray attempt={attempt}/> }
+        if replay.attempt is some(attempt) { <Tray attempt={attempt}/> }
       </div>
     } else {
       <Summary day={play.day}/>

@@ -3,6 +3,7 @@ import icons { Icon }
 import ./die_shape { DieShape }
 import ./game { Game }
 import ./hands
+import ./history
 import ./needles { Needle }
 import ./play
 import ./presses
@@ -104,7 +105,7 @@ view Toolbar() {
     </b>
     <p id="hint" role="status" class.refused={hands.is_refused}><span>{hands.hint}</span></p>
     <div class="take-back">
-      <button class="ghost" disabled={not play.can_undo} on.click={play.take_back()}>
+      <button class="ghost" disabled={not history.can_undo} on.click={play.take_back()}>
         <Icon name={icons.undo_2}/>"Undo"
       </button>
       <button

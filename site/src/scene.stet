@@ -4,11 +4,12 @@ import ./hands
 import ./harbor { Backdrop, Foreground }
 import ./play
 import ./remarks { Remark }
+import ./replay
 import ./threading { Threading }
 
-live remark: Remark = if play.landed is some(attempt) {
+live remark: Remark = if replay.landed is some(attempt) {
   remarks.on_landing(attempt, is_open: play.day.is_open())
-} else if play.attempt is not none {
+} else if replay.attempt is not none {
   remarks.on_tumble
 } else {
   remarks.on_bench(play.day, hands.tool)
@@ -39,8 +40,8 @@ pub view Scene() {
             needle={needle}
             start={play.shown.start()}
             thread={play.shown.thread()}
-            rolled={play.landed?.total()}
-            is_trying={play.attempt is not none}
+            rolled={replay.landed?.total()}
+            is_trying={replay.attempt is not none}
           />
         }
         <Foreground/>

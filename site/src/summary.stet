@@ -2,8 +2,10 @@
 import fields
 import extra/data_table
 import ./game { Game }
+import ./history
 import ./ledger { Attempt }
 import ./play
+import ./saves
 import ./wording
 
 data Line { needle: Text, thread: Text, chance: Text, rolled: Int, coins: Int }
@@ -50,8 +52,8 @@ pub view Summary(day: Game) {
     </header>
     if not ledger.attempts(day).is_empty() { <Rolls attempts={ledger.attempts(day)}/> }
     <footer>
-      <p id="best">"Best day: {play.best} coins"</p>
-      if play.can_undo {
+      <p id="best">"Best day: {saves.best} coins"</p>
+      if history.can_undo {
         <button class="ghost" on.click={play.take_back()}>
           if @ended_in_pass { "Undo the pass" } else { "Undo letting go" }
         </button>

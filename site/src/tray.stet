@@ -3,11 +3,12 @@ import ./die_shape { DieShape }
 import ./ledger { Attempt }
 import ./play
 import ./presses
+import ./replay
 import ./wording
 
 pub view Tray(attempt: Attempt) {
   var blur = 0
-  live has_landed = play.landed is not none
+  live has_landed = replay.landed is not none
   live is_open = @has_landed and play.day.is_open()
 
   // This is the same however the dice fall, so the button doesn't give them away as they tumble.
@@ -24,7 +25,7 @@ pub view Tray(attempt: Attempt) {
   }
 
   fn move_on(event: PointerEvent) {
-    play.move_on()
+    replay.move_on()
     presses.forbid_double_click(event)
     if play.is_at_bench { Window.focus("strands") }
   }
@@ -33,7 +34,7 @@ pub view Tray(attempt: Attempt) {
     class="tray panel"
     aria-label="Your roll"
     class.tumbling={not @has_landed}
-    class.won={play.landed?.fit() == :through}
+    class.won={replay.landed?.fit() == :through}
   >
     <h2 id="verdict" role="status">
       if @has_landed { {wording.verdict(attempt)} } else { "Steady…" }
