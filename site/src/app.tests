@@ -1,6 +1,5 @@
-import json
 import test_tabs { css, wait }
-import ./helpers { double_press, go_on, new_day, open_game, open_touch_screen, roll, settle, text }
+import ./helpers { double_press, go_on, new_day, open_game, roll, settle, text }
 
 with test_tabs
 
@@ -60,8 +59,7 @@ test "a splice can be played by touch on a small phone, after the most dice that
   for at in 0..9 { day.make(:split(at, 2)) }
 
   roll(edit day, List.filled_by(11, at => at), List.filled(11, 1))
-  tab = open_touch_screen(320, 640)
-  tab.store(:unsent, "day", json.encode(day))
+  tab = open_game(day: day, touch_screen: (320, 640))
   expect tab.count(css(".faces span")) == 11 and not tab.overflows_horizontally(css(".bench"))
   tab.tap("Strand 1, d20")
   tab.tap("Roll the splice")

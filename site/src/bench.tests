@@ -1,8 +1,7 @@
-import json
-import test_tabs { css, open_blank_tab, wait }
+import test_tabs { css, wait }
 import ./helpers {
-  aim, down_to, first_day, go_on, new_day, open_game, open_touch_screen, open_with, press_rope,
-  roll, roll_face, rope_of, strands, text,
+  aim, down_to, first_day, go_on, new_day, open_game, phone, press_rope, roll, roll_face, rope_of,
+  strands, text,
 }
 
 with test_tabs
@@ -104,7 +103,7 @@ test "the arrow keys move the cut, and Enter makes it" {
 }
 
 test "a finger cuts where it lifts, and a tap cuts just once" {
-  tab = open_touch_screen(1280, 800)
+  tab = open_game(touch_screen: (1280, 800))
   tab.finger_down(css(rope_of(1)), 200.0, 20.0)
   tab.finger_move(css(rope_of(1)), 90.0, 20.0)
   expect text(tab, ".cut") == "d6 + d14"
@@ -115,7 +114,7 @@ test "a finger cuts where it lifts, and a tap cuts just once" {
 
 test "at any width, the rope stays where it is as the hint's words change" {
   set_time_limit(180s)
-  tab = open_with(new_day().after(:split(0, 2)).after(:split(1, 2)).after(:split(2, 2)))
+  tab = open_game(day: new_day().after(:split(0, 2)).after(:split(1, 2)).after(:split(2, 2)))
   for width in [320, 390, 760, 900, 901, 950, 1000, 1050, 1280] {
     tab.resize(width, 1200)
     var tops = List<F64>()
@@ -139,10 +138,7 @@ test "at any width, Reset rope is beside Undo, and neither adds a row nor crowds
 
   // These are the toolbar's three heights from before there was a Reset, rounded up.
   (is_touch, heights) = each((false, [74.0, 77.0, 37.0]), (true, [93.0, 96.0, 44.0]))
-  tab = open_blank_tab()
-  if is_touch { tab.add_touch_screen() }
-  tab.visit("/")
-  tab.store(:unsent, "day", json.encode(day))
+  tab = open_game(day: day, touch_screen: if is_touch { phone } else { none })
   expect text(tab, "#splits") == "21 splits left"
   for width in [320, 359, 360, 375, 389, 390, 480, 481, 760, 761, 900, 901, 1000, 1001, 1280] {
     tab.resize(width, 1200)
@@ -158,7 +154,7 @@ test "at any width, Reset rope is beside Undo, and neither adds a row nor crowds
 }
 
 test "the hint invites a split only while there's one left" {
-  tab = open_with(new_day().after(:split(4, 10)).after(:split(3, 10)))
+  tab = open_game(day: new_day().after(:split(4, 10)).after(:split(3, 10)))
   expect text(tab, "#hint").starts_with("Press a rope to split it there.")
   tab.press_in(css(rope_of(1)), "enter")
   expect text(tab, "#hint")
@@ -168,7 +164,7 @@ test "the hint invites a split only while there's one left" {
 }
 
 test "a rope's label offers no cut that it's too fine for" {
-  tab = open_with(new_day().after(:trim(0, 2)).after(:trim(1, 3)).after(:trim(2, 4)))
+  tab = open_game(day: new_day().after(:trim(0, 2)).after(:trim(1, 3)).after(:trim(2, 4)))
   expect [1, 2, 3].map(strand => tab.name_of(css(rope_of(strand)))) == [
     "Strand 1 is too fine to split",
     "Strand 2 is too fine to split",
@@ -182,7 +178,7 @@ test "a rope's label offers no cut that it's too fine for" {
 test "the bench shows the first roll's faces, the gap and what a splice would pay" {
   var day = first_day().after(:split(0, 8))
   roll(edit day, [0, 1], [3, 2])
-  tab = open_with(day)
+  tab = open_game(day: day)
   expect text(tab, ".faces text") == "3 | 2"
   expect tab.name_of(css(".faces span:last-child")) == "d12, showing 2"
   expect text(tab, "#gap") == "You rolled 5, short by 2. A splice would pay 3 coins."
@@ -191,8 +187,7 @@ test "the bench shows the first roll's faces, the gap and what a splice would pa
 test "the bench says why a splice can't be rolled, and refuses a trim that would end it" {
   var day = down_to(:pearl, [10, 3, 2])
   roll(edit day, [0], [6])
-  tab = open_with(day)
-  tab.click("Mute")
+  tab = open_game(day: day, is_muted: true)
   expect text(tab, "#obstacle") == "Pick one strand to splice on, or let it go."
   tab.click("Strand 1, d3")
   expect text(tab, "#obstacle")
@@ -220,8 +215,7 @@ test "the bench says why a splice can't be rolled, and refuses a trim that would
 
 test "the last needle's advice is to keep rope for a splice, until the first roll" {
   set_time_limit(120s)
-  tab = open_with(down_to(:pearl, [12, 8]))
-  tab.click("Mute")
+  tab = open_game(day: down_to(:pearl, [12, 8]), is_muted: true)
   for die in ["Strand 2, d8", "Strand 1, d12", "Strand 1, d12", "Strand 2, d8"] {
     tab.click(die)
     expect text(tab, "#left") == "It's the last needle, but a splice would need spare rope."

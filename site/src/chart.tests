@@ -1,5 +1,5 @@
 import test_tabs { BrowserTab, css, role, wait }
-import ./helpers { down_to, new_day, number, open_game, open_with, roll, rope_of, sail_open, text }
+import ./helpers { down_to, new_day, number, open_game, roll, rope_of, sail_open, text }
 
 with test_tabs
 
@@ -44,7 +44,7 @@ test "an empty thread has no bars, and says what to do" {
 }
 
 test "the scale grows for a tall bar, which gives its count in a tip" {
-  tab = open_with(new_day().after(:trim(0, 7)).after(:split(0, 3)))
+  tab = open_game(day: new_day().after(:trim(0, 7)).after(:split(0, 3)))
   expect text(tab, ".gridline") == "30% | 15%"
   expect heights(tab, [1, 2, 4, 7, 8]) == ["0.0", "27.8", "83.3", "27.8", "0.0"]
   expect tab.attribute(css(".plot g:nth-child(3)"), "data-tip") == "Total 3: 2 of 12"
@@ -62,13 +62,13 @@ test "the finest thread of a day is counted to the last roll" {
     if at % 5 != 4 { day.make(:split(at, 4)) }
   }
 
-  tab = open_with(day)
+  tab = open_game(day: day)
   expect text(tab, "#count") == "25d4 fits in 0 of 1,125,899,906,842,624 rolls"
   expect tab.count(css(".bar")) == 100
 }
 
 test "a roll is marked in the middle of its own bar" {
-  tab = open_with(new_day().after(:toggle(1)))
+  tab = open_game(day: new_day().after(:toggle(1)))
   tab.click("Roll the thread")
   wait(2s)
   total = text(tab, ".rolled").to_float() else panic("no roll is marked")
@@ -77,7 +77,7 @@ test "a roll is marked in the middle of its own bar" {
 }
 
 test "a bar's count can be read with just a keyboard" {
-  tab = open_with(new_day().after(:toggle(1)))
+  tab = open_game(day: new_day().after(:toggle(1)))
   tab.press_in("Split", "shift+tab")
   wait(1s)
   expect tab.texts(role(:tooltip)) == ["Total 7: 6 of 400"]
@@ -92,7 +92,7 @@ test "a roll's line reaches the eye, and leaves its numbers clear" {
   day.make(:trim(0, 12))
   for at in 0..5 { day.make(:split(at, 2)) }
 
-  tab = open_with(day)
+  tab = open_game(day: day)
   tab.click("Roll the thread")
   wait(2s)
   line = tab.bounding_box(css(".rolled"))
@@ -102,7 +102,7 @@ test "a roll's line reaches the eye, and leaves its numbers clear" {
 }
 
 test "a chance of 0% isn't shown in the color of success" {
-  tab = open_with(new_day().after(:trim(1, 6)))
+  tab = open_game(day: new_day().after(:trim(1, 6)))
   expect text(tab, "#chance:not(.hopeless)") == "40%"
   tab.click("Strand 1, d20")
   expect text(tab, "#chance.hopeless") == "0%"
@@ -117,7 +117,7 @@ fn drawn(tab: BrowserTab) -> List<Int> {
 
 test "a splice's bars, counts and preview are of the first total plus what's picked" {
   set_time_limit(120s)
-  tab = open_with(sail_open())
+  tab = open_game(day: sail_open())
   expect text(tab, "#count") == "You have 4 so far. Pick one die below." and drawn(tab) == []
   expect text(tab, ".start") == "4" and tab.count(css(".legend.unused")) == 1
   tab.hover("Strand 1, d20")
@@ -139,7 +139,7 @@ test "a splice's bars, counts and preview are of the first total plus what's pic
 test "the later needles' warnings go by the rope that a splice would leave" {
   var day = down_to(:quilting, [14, 6, 4])
   roll(edit day, [0], [9])
-  tab = open_with(day)
+  tab = open_game(day: day)
   expect text(tab, ".slot small").ends_with("Open, short by 2 | To come | To come")
   tab.click("Strand 2, d4")
   expect text(tab, "#count") == "9 + d4 fits in 3 of 4 rolls"

@@ -1,7 +1,5 @@
 import test_tabs { css, wait }
-import ./helpers {
-  aim, bench, first_day, fresh, open_game, open_with, roll_face, settle, strands, text,
-}
+import ./helpers { aim, bench, first_day, fresh, open_game, roll_face, settle, strands, text }
 
 with test_tabs
 
@@ -50,8 +48,7 @@ test "a key that interrupts a press calls off its cut" {
 
 test "a splice can be let go, brought back, picked and rolled with just a keyboard" {
   set_time_limit(120s)
-  tab = open_with(first_day())
-  tab.press_in("Mute", "enter")
+  tab = open_game(day: first_day(), is_muted: true)
   roll_face(tab, 4)
   wait(2s)
   tab.press("enter")

@@ -1,6 +1,6 @@
 // Steps and questions that the page tests share.
 import json
-import test_tabs { BrowserTab, css, open_blank_tab, open_tab, wait }
+import test_tabs { BrowserTab, css, open_blank_tab, wait }
 import ./game { Die, Game }
 import ./needles { Kind }
 
@@ -56,18 +56,36 @@ pub fn day_threading(kinds: [Kind]) -> Game {
 // How long the page ignores presses as it opens.
 pub const opening = 1s
 
-pub fn open_game() -> BrowserTab {
-  tab = open_tab("/")
-  wait(opening)
-  tab
-}
+pub const phone = (390, 844)
 
-pub fn open_touch_screen(width: Int, height: Int) -> BrowserTab {
+// Opens the page on a saved day, or on what's there already, and waits until it takes presses.
+//
+// The simulated browser has no sound, so the first note moves a test to Chromium. A test that rolls
+// often or waits long is muted to stay out of it, or to be quicker in it. The others play the
+// sounds. A lower frame rate makes waiting in Chromium quicker too.
+pub fn open_game(
+  day: Game? = none,
+  is_muted: Bool = false,
+  touch_screen: (Int, Int)? = none,
+  frame_rate: Int? = none,
+  pause: Duration = opening,
+) -> BrowserTab {
   tab = open_blank_tab()
-  tab.add_touch_screen()
-  tab.resize(width, height)
+  if is_muted { tab.store(:local, "muted", "true") }
+  if touch_screen is some((width, height)) {
+    tab.add_touch_screen()
+    tab.resize(width, height)
+  }
+
+  // A test can reach :unsent only once the page has loaded.
   tab.visit("/")
-  wait(opening)
+  if day is some(saved) {
+    store_day(tab, saved)
+    tab.reload()
+  }
+
+  if frame_rate is some(rate) { tab.set_frame_rate(rate) }
+  wait(pause)
   tab
 }
 
@@ -76,11 +94,9 @@ pub fn reload(tab: BrowserTab) {
   wait(opening)
 }
 
-pub fn open_with(day: Game) -> BrowserTab {
-  tab = open_tab("/")
-  tab.store(:unsent, "day", json.encode(day))
-  reload(tab)
-  tab
+// Saves a day as another tab would. A tab that's frozen doesn't hear of it.
+pub fn store_day(tab: BrowserTab, day: Game, is_heard: Bool = true) {
+  tab.store(:unsent, "day", json.encode(day), is_heard: is_heard)
 }
 
 // A test can't load the page's dice. So this presses R, and puts back what was saved, until the

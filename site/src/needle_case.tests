@@ -1,5 +1,5 @@
 import test_tabs { wait }
-import ./helpers { go_on, new_day, open_game, open_with, roll, sail_open, text }
+import ./helpers { go_on, new_day, open_game, roll, sail_open, text }
 
 with test_tabs
 
@@ -18,7 +18,7 @@ test "each needle says what became of it, or what this roll would do to it" {
   day.pass()
   day.make(:trim(0, 10))
   day.make(:split(0, 2))
-  tab = open_with(day)
+  tab = open_game(day: day)
   past = "Missed, 15 | Threaded, 12 | Passed | On offer | Out of reach"
   expect text(tab, ".slot small") == "{past} | To come | To come" and text(tab, "#purse") == "8"
   tab.click("Strand 1, d2")
@@ -34,7 +34,7 @@ test "the bench doesn't save rope for a needle that's out of reach" {
   day.make(:trim(0, 9))
   day.make(:split(0, 2))
   day.make(:toggle(1))
-  tab = open_with(day)
+  tab = open_game(day: day)
   expect text(tab, ".slot small")
     .ends_with("On offer | Out of reach | Lost if you roll | Out of reach")
   expect text(tab, "#left") == "That leaves 2 for 1 more needle."
@@ -48,7 +48,7 @@ test "the purse and the needles wait for the dice to land" {
   day.make(:trim(0, 12))
   for at in 0..5 { day.make(:split(at, 2)) }
 
-  tab = open_with(day)
+  tab = open_game(day: day)
   expect text(tab, "#count") == "6d2 fits in 64 of 64 rolls" and text(tab, "#chance") == "100%"
   tab.click("Roll the thread")
   expect text(tab, "#purse") == "0" and text(tab, ".slot.threaded .name") == ""
@@ -61,7 +61,7 @@ test "an open needle and a spliced one stand out, and show the half that they pa
   roll(edit day, [0], [6])
   roll(edit day, [0], [6])
   roll(edit day, [0], [2])
-  tab = open_with(day)
+  tab = open_game(day: day)
   expect text(tab, ".slot small")
     .starts_with("Spliced, 10 | Threaded, 6 | Open, short by 7 | To come")
   expect text(tab, ".slot .coin").starts_with("3 coins | 8 coins | 5 coins | 13 coins")

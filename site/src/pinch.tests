@@ -1,22 +1,14 @@
 // That two fingers never work on a rope. test/pinch.mjs has those that zoom, or move as one.
-import json
 import test_tabs { BrowserTab, css, wait }
 import ./helpers {
-  along, bench, double_press, first_day, fresh, open_touch_screen, rope_of, stored_day, tap_rope,
-  text,
+  along, bench, double_press, first_day, fresh, open_game, phone, rope_of, store_day, stored_day,
+  tap_rope, text,
 }
 import ./tools { Spot, Tool }
 
 with test_tabs
 
 const chart = css(".plot")
-
-fn phone_with(tool: Tool) -> BrowserTab {
-  tab = open_touch_screen(390, 844)
-  tab.set_frame_rate(10)
-  tab.tap(tool.label)
-  tab
-}
 
 fn shows_a_move(tab: BrowserTab) -> Bool { tab.count(css(".cut, .preview, #next-chance")) > 0 }
 
@@ -46,7 +38,8 @@ fn slide_on_first_rope(tab: BrowserTab, from: Int, to: Int) {
 
 test "a pinch on a rope leaves it alone, whichever finger lifts first" {
   set_time_limit(120s)
-  tab = phone_with(Tool.all[each(0..3)])
+  tab = open_game(touch_screen: phone, frame_rate: 10)
+  tab.tap(Tool.all[each(0..3)].label)
   for order in [[1, 2], [2, 1]] {
     spread_on(tab, 2)
     lift(tab, order)
@@ -56,7 +49,8 @@ test "a pinch on a rope leaves it alone, whichever finger lifts first" {
 
 test "so does a finger that rests on it while another moves up the chart" {
   set_time_limit(120s)
-  tab = phone_with(Tool.all[each(0..3)])
+  tab = open_game(touch_screen: phone, frame_rate: 10)
+  tab.tap(Tool.all[each(0..3)].label)
   for is_chart_first in [false, true] {
     for order in [[1, 2], [2, 1]] {
       if is_chart_first { tab.finger_down(chart, 150.0, 90.0, finger: 2) }
@@ -71,7 +65,7 @@ test "so does a finger that rests on it while another moves up the chart" {
 }
 
 test "a slide is called off for good by another finger's tap" {
-  tab = phone_with(:split)
+  tab = open_game(touch_screen: phone, frame_rate: 10)
   slide_on_first_rope(tab, 4, 6)
   expect text(tab, ".cut") == "d6 + d14" and tab.count(css(".preview, #next-chance")) == 2
   tab.finger_down(chart, 150.0, 50.0, finger: 2)
@@ -84,7 +78,7 @@ test "a slide is called off for good by another finger's tap" {
 
 test "straight after a pinch, a tap or a slide counts" {
   set_time_limit(120s)
-  tab = phone_with(:split)
+  tab = open_game(touch_screen: phone, frame_rate: 10)
   spread_on(tab, 2)
   lift(tab, [1, 2])
   if each(true, false) {
@@ -100,7 +94,7 @@ test "straight after a pinch, a tap or a slide counts" {
 }
 
 test "half a twist is still held after a pinch" {
-  tab = phone_with(:split)
+  tab = open_game(touch_screen: phone, frame_rate: 10)
   tap_rope(tab, 1, 16)
   tab.tap("Twist")
   wait(double_press)
@@ -178,8 +172,9 @@ test "no touch of several fingers works on a rope, and the next press does" (
 ) {
   set_time_limit(60s)
   day = first_day().after(:split(0, 16))
-  tab = phone_with(tool)
-  tab.store(:unsent, "day", json.encode(day))
+  tab = open_game(touch_screen: phone, frame_rate: 10)
+  tab.tap(tool.label)
+  store_day(tab, day)
   held: Int? = if tool == :twist and is_holding { 1 } else { none }
   if held is not none { tap_rope(tab, 2, 2) }
   held_die = text(tab, ".held .die text")
@@ -224,7 +219,7 @@ test "no touch of several fingers works on a rope, and the next press does" (
 
 test "the mouse and the keys wait until the last finger has left, wherever it was" {
   set_time_limit(120s)
-  tab = phone_with(:split)
+  tab = open_game(touch_screen: phone, frame_rate: 10)
   var fingers = List<Finger>()
   land(tab, edit fingers, Landing { place: :first_rope, tenths_along: 5 })
   land(tab, edit fingers, Landing { place: Place.all[each(0..Place.all.size)], tenths_along: 5 })

@@ -1,10 +1,10 @@
 import json
 import random
-import test_tabs { BrowserTab, TabStorageArea, css, open_blank_tab, open_tab, wait }
+import test_tabs { BrowserTab, TabStorageArea, css, open_blank_tab, wait }
 import ./game { Die }
 import ./helpers {
-  down_to, go_on, new_day, open_game, open_with, opening, reload, roll_face, rope_of, sail_open,
-  settle, stored_day, strands, text,
+  down_to, go_on, new_day, open_game, opening, reload, roll_face, rope_of, sail_open, settle,
+  store_day, stored_day, strands, text,
 }
 
 with test_tabs
@@ -18,7 +18,7 @@ test "a reload keeps the bench as it was" {
 
 test "reloading while the dice tumble doesn't give the rope back" {
   set_time_limit(120s)
-  tab = open_muted(new_day())
+  tab = open_game(day: new_day(), is_muted: true)
   roll_face(tab, 15)
   tab.reload()
   expect strands(tab) == "d20 d20 d20 d20" and text(tab, ".chart h2") == "Sack needle: roll 6 to 12"
@@ -27,8 +27,7 @@ test "reloading while the dice tumble doesn't give the rope back" {
 // A browser that's killed can lose its last minute of writes to :local. A test can't kill it, so
 // this drops those writes by hand.
 test "a killed browser loses neither the day's rolls nor the best score" {
-  tab = open_game()
-  tab.click("Mute")
+  tab = open_game(is_muted: true)
   go_on(tab, "Pass this needle")
   tab.press("3")
   tab.focus(css(rope_of(1)))
@@ -77,7 +76,7 @@ test "one tab can't undo a roll that was made in another" {
 
 test "a saved game that breaks the rules is replaced by a first day" {
   honest = json.encode(new_day().after(:split(0, 5)))
-  tab = open_tab("/")
+  tab = open_game()
   tab.store(:unsent, "day", honest)
   expect strands(tab) == "d5 d15 d20 d20 d20 d20"
   tab.store(:unsent, "day", honest.replace(`"sides":5`, each(`"sides":6`, `"sides":1`, "?")))
@@ -94,7 +93,7 @@ test "the game goes on when the browser can't save it" {
 }
 
 test "a roll that the browser can't save still stands, and is saved once there's room" {
-  tab = open_with(new_day())
+  tab = open_game(day: new_day())
   tab.set_storage_full(true)
   tab.click("Roll the thread")
   settle(tab)
@@ -107,7 +106,7 @@ test "a roll that the browser can't save still stands, and is saved once there's
 }
 
 test "a roll that the browser can't save is saved once there's room, without another move" {
-  tab = open_with(new_day())
+  tab = open_game(day: new_day())
   tab.set_storage_full(true)
   tab.click("Roll the thread")
   wait(2s)
@@ -123,8 +122,7 @@ fn make_unsaved(presses: [Str]) -> BrowserTab {
   helpers.roll(edit begun, [0], [9])
   for _ in 0..5 { begun.pass() }
 
-  tab = open_with(begun)
-  tab.click("Mute")
+  tab = open_game(day: begun, is_muted: true)
   tab.click("Strand 1, d20")
   tab.set_storage_full(true)
   for press in presses {
@@ -179,7 +177,7 @@ test "trying a save again doesn't take back a roll that another tab has saved si
   var elsewhere = new_day()
   helpers.roll(edit elsewhere, [0, 1], [1, 1])
   tab.set_storage_full(false)
-  tab.store(:unsent, "day", json.encode(elsewhere), is_heard: each(true, false))
+  store_day(tab, elsewhere, is_heard: each(true, false))
   wait(5s)
   expect tab.stored(:unsent, "day") == json.encode(elsewhere)
 }
@@ -187,11 +185,11 @@ test "trying a save again doesn't take back a roll that another tab has saved si
 // A tab that's frozen, or in the back/forward cache, isn't told what the others save.
 test "a tab that missed a roll catches up at its next press, and doesn't take the roll back" {
   set_time_limit(120s)
-  tab = open_with(new_day())
+  tab = open_game(day: new_day())
   tab.click("Strand 2, d20")
   var elsewhere = new_day()
   helpers.roll(edit elsewhere, [0], [20])
-  tab.store(:unsent, "day", json.encode(elsewhere), is_heard: false)
+  store_day(tab, elsewhere, is_heard: false)
   go_on(tab, each("Strand 3, d20", "Pass this needle", "Undo", "Roll the thread"))
   expect tab.stored(:unsent, "day") == json.encode(elsewhere)
   expect strands(tab) == "d20 d20 d20 d20" and text(tab, "#verdict") == ""
@@ -204,21 +202,15 @@ test "a tab that still shows a finished day doesn't throw away one that's under 
   var finished = new_day(), elsewhere = new_day()
   for _ in 0..7 { finished.pass() }
   helpers.roll(edit elsewhere, [0], [1])
-  tab = open_with(finished)
-  tab.store(:unsent, "day", json.encode(elsewhere), is_heard: false)
+  tab = open_game(day: finished)
+  store_day(tab, elsewhere, is_heard: false)
   tab.click(each("Start a new day", "Same needles again"))
   expect tab.stored(:unsent, "day") == json.encode(elsewhere) and strands(tab) == "d20 d20 d20 d20"
 }
 
-fn open_muted(day: Game) -> BrowserTab {
-  tab = open_with(day)
-  tab.click("Mute")
-  tab
-}
-
 test "Undo takes back letting go and the moves since the first roll, but not that roll" {
   set_time_limit(120s)
-  tab = open_muted(helpers.first_day())
+  tab = open_game(day: helpers.first_day(), is_muted: true)
   tab.click("Strand 2, d20")
   tab.click("Strand 2, d20")
   roll_face(tab, 4)
@@ -239,7 +231,7 @@ test "Undo takes back letting go and the moves since the first roll, but not tha
 
 test "a reload or another tab finds the last needle still open, and the day not over" {
   set_time_limit(120s)
-  tab = open_muted(down_to(:pearl, [10, 3, 2]))
+  tab = open_game(day: down_to(:pearl, [10, 3, 2]), is_muted: true)
   roll_face(tab, 6)
   wait(each(0s, 2s))
   reload(tab)
@@ -265,7 +257,7 @@ test "the best score waits for the last needle to be settled" {
   helpers.roll(edit begun, [0], [9])
   for _ in 0..5 { begun.pass() }
 
-  tab = open_muted(begun.after(:toggle(0)))
+  tab = open_game(day: begun.after(:toggle(0)), is_muted: true)
   roll_face(tab, 6)
   wait(2s)
   go_on(tab, "Back to the bench")
@@ -276,11 +268,11 @@ test "the best score waits for the last needle to be settled" {
 
 test "a tab that missed a splice can't throw it again, let it go or undo it" {
   set_time_limit(120s)
-  tab = open_muted(sail_open())
+  tab = open_game(day: sail_open(), is_muted: true)
   tab.click("Strand 1, d20")
   var elsewhere = sail_open()
   helpers.roll(edit elsewhere, [0], [1])
-  tab.store(:unsent, "day", json.encode(elsewhere), is_heard: false)
+  store_day(tab, elsewhere, is_heard: false)
   tab.click(each("Roll the splice", "Let it go", "Undo"))
   expect stored_day(tab) == elsewhere and text(tab, ".slot small").starts_with("Missed, 5")
 }
@@ -295,7 +287,7 @@ const missed_before_splices = [
 ].join("")
 
 test "a short miss that was saved before there were splices stays final" {
-  tab = open_tab("/")
+  tab = open_game()
   tab.store(each(TabStorageArea.unsent, :local), "day", missed_before_splices)
   tab.reload()
   expect text(tab, ".slot .range").starts_with("6–13")
@@ -344,8 +336,7 @@ fn saved_rolls(tab: BrowserTab) -> List<(Int, List<Die>)> {
 test "whatever two tabs do in turn, each roll stays, and both show the same rope" {
   set_time_limit(180s)
   var generator = random.new(each(0..4))
-  tabs = [open_with(new_day()), open_game()]
-  tabs[0].click("Mute")
+  tabs = [open_game(day: new_day(), is_muted: true), open_game()]
   var rolls = saved_rolls(tabs[0]), turn = 0
   for _ in 0..50 {
     if generator.chance(0.25) { turn = 1 - turn }
@@ -360,25 +351,17 @@ test "whatever two tabs do in turn, each roll stays, and both show the same rope
   expect rolls.size > 0
 }
 
-// Opens the page as it is after a crash, on a day that was saved some rolls ago.
-fn open_stale(stale: Game) -> BrowserTab {
-  tab = open_tab("/")
-  tab.store(:local, "muted", "true")
-  tab.store(:unsent, "day", json.encode(stale))
-  tab.reload()
-  tab
-}
-
-// Stet puts the latest day back a moment later, unless the page has saved another by then.
+// After a crash, the page opens on a day that was saved some rolls ago. Stet puts the latest day
+// back a moment later, unless the page has saved another by then.
 fn put_back(tab: BrowserTab, stale: Game, latest: Game) {
-  if stored_day(tab) == stale { tab.store(:unsent, "day", json.encode(latest)) }
+  if stored_day(tab) == stale { store_day(tab, latest) }
 }
 
 test "after a crash, a click or R as the page opens doesn't lose the latest rolls" {
   var latest = helpers.first_day()
   for face in [10, 20, 12] { helpers.roll(edit latest, [0], [face]) }
 
-  tab = open_stale(helpers.first_day())
+  tab = open_game(day: helpers.first_day(), is_muted: true, pause: 0s)
   if each(true, false) { tab.click("Strand 2, d20") } else { tab.press("r") }
   wait(600ms)
   put_back(tab, helpers.first_day(), latest)
@@ -401,8 +384,7 @@ fn stale_days() -> List<Game> {
 test "for most of its first second, the page saves nothing, whatever it shows and is pressed" {
   set_time_limit(180s)
   stale = stale_days()[each(0..3)]
-  tab = open_stale(stale)
-  wait(each(0ms, 900ms))
+  tab = open_game(day: stale, is_muted: true, pause: each(0ms, 900ms))
   var pressed = Set<Text>()
   for _ in 0..30 {
     tab.press("tab")

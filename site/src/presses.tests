@@ -1,17 +1,16 @@
 // That a press does one thing, to what was pressed. test/scroll.mjs has those that stop a scroll.
-import json
 import test_tabs { BoundingBox, BrowserTab, css, wait }
 import ./game { Game }
 import ./helpers {
-  along, bench, double_press, down_to, first_day, fresh, open_game, open_touch_screen, roll_face,
-  rope_of, sail_open, stored_day, tap_rope, text,
+  along, bench, double_press, down_to, first_day, fresh, open_game, phone, roll_face, rope_of,
+  sail_open, stored_day, tap_rope, text,
 }
 import ./tools { Spot, Tool }
 
 with test_tabs
 
 test "a tap that splits a rope doesn't also pick the die that takes its place" {
-  tab = open_touch_screen(820, 1180)
+  tab = open_game(touch_screen: (820, 1180))
   tap_rope(tab, 2, 12)
   expect bench(tab) == "d20* d12 d8 d20 d20 d20, 2 splits left" and text(tab, "#chance") == "40%"
   tab.tap("Undo")
@@ -19,7 +18,7 @@ test "a tap that splits a rope doesn't also pick the die that takes its place" {
 }
 
 test "nor does a tap that twists one" {
-  tab = open_touch_screen(844, 390)
+  tab = open_game(touch_screen: (844, 390))
   tap_rope(tab, 1, 16)
   tab.tap("Twist")
   wait(1s)
@@ -30,7 +29,7 @@ test "nor does a tap that twists one" {
 
 test "a finger that moves up from a rope scrolls the page, and leaves the rope alone" {
   set_time_limit(120s)
-  tab = open_touch_screen(390, 664)
+  tab = open_game(touch_screen: (390, 664))
   tab.press_in(Tool.all[each(0..Tool.all.size)].label, "enter")
   (rope, x) = (css(rope_of(1)), along(tab, 1, 8))
   tab.finger_down(rope, x, 22.0)
@@ -118,9 +117,7 @@ fn risky_work() -> List<Work> {
 test "with any tool, any press on a rope makes just its own move, as one step for Undo" {
   set_time_limit(180s)
   Work { screen, day, tool, spot, held } = risky_work()[each(0..5)]
-  tab = open_touch_screen(screen.0, screen.1)
-  tab.set_frame_rate(10)
-  tab.store(:unsent, "day", json.encode(day))
+  tab = open_game(day: day, touch_screen: screen, frame_rate: 10)
   tab.press_in(tool.label, "enter")
   for gesture in Gesture.all {
     if tool == :twist { press_with(tab, gesture, held + 1, 2) }
@@ -177,18 +174,11 @@ test "a double click passes one needle, but undoes two steps" {
   expect heading(tab) == "Sail" and text(tab, "#splits") == "3 splits left"
 }
 
-fn roll_on_phone(face: Int) -> BrowserTab {
-  tab = open_touch_screen(390, 844)
-  tab.store(:local, "muted", "true")
-  tab.store(:unsent, "day", json.encode(first_day()))
-  roll_face(tab, face)
-  wait(2s)
-  tab
-}
-
 test "a double tap goes back to the bench and cuts nothing, or lets go and passes nothing" {
   set_time_limit(120s)
-  tab = roll_on_phone(4)
+  tab = open_game(day: first_day(), is_muted: true, touch_screen: phone)
+  roll_face(tab, 4)
+  wait(2s)
   double_tap(tab, "Back to the bench")
   expect bench(tab) == "d20 d20 d20 d20, 3 splits left"
   expect text(tab, ".slot small").starts_with("Open, short by 3")
@@ -200,14 +190,16 @@ test "a double tap goes back to the bench and cuts nothing, or lets go and passe
 
 test "a double tap goes on to the next needle and cuts nothing" {
   set_time_limit(120s)
-  tab = roll_on_phone(10)
+  tab = open_game(day: first_day(), is_muted: true, touch_screen: phone)
+  roll_face(tab, 10)
+  wait(2s)
   double_tap(tab, "Next needle")
   expect heading(tab) == "Sack" and text(tab, "#purse") == "6"
   expect bench(tab) == "d20 d20 d20 d20, 6 splits left"
 }
 
 test "a double tap on a rope cuts it once" {
-  tab = open_touch_screen(390, 844)
+  tab = open_game(touch_screen: phone)
   double_tap(tab, css(rope_of(1)), share: 0.4)
   expect bench(tab) == "d8* d12* d20 d20 d20 d20, 2 splits left"
 }
@@ -215,17 +207,17 @@ test "a double tap on a rope cuts it once" {
 // Each kind of press that the rule of double presses covers.
 type First = pass | last_pass | let_go | leave_tray | count_coins | split | trim | twist
 
-// Sets the page up for that press, and returns its target.
-fn prepare(tab: BrowserTab, first: First) -> Text {
-  day = match first {
+fn day_before(first: First) -> Game {
+  match first {
     :last_pass | :count_coins => down_to(:pearl, [20])
     :let_go => sail_open()
     :twist => first_day().after(:split(0, 16))
     else => first_day()
   }
+}
 
-  tab.store(:local, "muted", "true")
-  tab.store(:unsent, "day", json.encode(day))
+// Plays by keyboard until that press is the next thing to do, and returns its target.
+fn lead_up_to(tab: BrowserTab, first: First) -> Text {
   if first is :leave_tray | :count_coins {
     tab.press("r")
     wait(2s)
@@ -246,9 +238,8 @@ fn prepare(tab: BrowserTab, first: First) -> Text {
 test "whatever then lies there, no press in the same place counts for half a second" {
   set_time_limit(180s)
   first = First.all[each(0..First.all.size)]
-  tab = open_touch_screen(390, 844)
-  tab.set_frame_rate(10)
-  target = prepare(tab, first)
+  tab = open_game(day: day_before(first), is_muted: true, touch_screen: phone, frame_rate: 10)
+  target = lead_up_to(tab, first)
   before = tab.screen()
   (x, y) = tap_at(tab, target, share: 0.4)
   (shown, day) = (tab.screen(), stored_day(tab))
@@ -284,7 +275,7 @@ test "a press counts once the half second is over, and one that was dropped does
 
 test "quick presses in different places all count, and so do quick keys" {
   set_time_limit(120s)
-  tab = open_touch_screen(390, 844)
+  tab = open_game(touch_screen: phone)
   tap_rope(tab, 1, 16)
   tap_rope(tab, 1, 13)
   tap_rope(tab, 4, 13)

@@ -1,9 +1,9 @@
 // Reset rope on the page, and how it meets Undo, splices, reloads and other tabs.
 import json
-import test_tabs { BrowserTab, TabStorageArea, css, open_tab, wait }
+import test_tabs { BrowserTab, TabStorageArea, css, wait }
 import ./helpers {
-  bench, first_day, fresh, go_on, open_game, open_touch_screen, open_with, reload, roll_face,
-  rope_of, sail_open, stored_day, strands, text,
+  bench, first_day, fresh, go_on, open_game, reload, roll_face, rope_of, sail_open, store_day,
+  stored_day, strands, text,
 }
 
 with test_tabs
@@ -20,19 +20,13 @@ fn cut(tab: BrowserTab, tool: Str, strand: Int, after: Int) {
   tab.press("enter")
 }
 
-fn open_muted() -> BrowserTab {
-  tab = open_with(first_day())
-  tab.click("Mute")
-  tab
-}
-
 fn split_and_trim(tab: BrowserTab) {
   cut(tab, "Split", 1, 8)
   cut(tab, "Trim", 2, 6)
 }
 
 test "Reset returns trimmed rope and spent splits, keeps the tool, and is one step for Undo" {
-  tab = open_muted()
+  tab = open_game(day: first_day(), is_muted: true)
   expect tab.is_disabled("Reset rope")
   split_and_trim(tab)
   expect bench(tab) == "d8* d6* d20 d20 d20 d20, 2 splits left"
@@ -51,7 +45,7 @@ test "Reset returns trimmed rope and spent splits, keeps the tool, and is one st
 }
 
 test "Reset is disabled once moves cancel out, but not while a split is spent" {
-  tab = open_muted()
+  tab = open_game(day: first_day(), is_muted: true)
   tab.click("Strand 2, d20")
   expect tab.is_enabled("Reset rope")
   tab.click("Strand 2, d20")
@@ -67,7 +61,7 @@ test "Reset is disabled once moves cancel out, but not while a split is spent" {
 
 test "Reset leaves an earlier needle's work, roll and coins" {
   set_time_limit(120s)
-  tab = open_muted()
+  tab = open_game(day: first_day(), is_muted: true)
   cut(tab, "Split", 1, 8)
   tab.click("Strand 2, d12")
   roll_face(tab, 7)
@@ -85,7 +79,7 @@ test "Reset leaves an earlier needle's work, roll and coins" {
 }
 
 test "Reset leaves a pass, and applies to the passed needle once Undo has brought that back" {
-  tab = open_muted()
+  tab = open_game(day: first_day(), is_muted: true)
   cut(tab, "Trim", 1, 14)
   go_on(tab, "Pass this needle")
   cut(tab, "Split", 1, 7)
@@ -102,7 +96,7 @@ test "Reset leaves a pass, and applies to the passed needle once Undo has brough
 }
 
 test "Reset works after a reload, and from either of two tabs" {
-  first = open_muted()
+  first = open_game(day: first_day(), is_muted: true)
   split_and_trim(first)
   first.reload()
   second = open_game()
@@ -122,7 +116,7 @@ const saved_before_reset = [
 ].join("")
 
 test "in a day that was saved before there was a Reset, it goes back to the bench as it was saved" {
-  tab = open_tab("/")
+  tab = open_game()
   tab.store(each(TabStorageArea.unsent, :local), "day", saved_before_reset)
   reload(tab)
   expect bench(tab) == "d14* d20 d20 d20 d20, 6 splits left" and tab.is_disabled("Reset rope")
@@ -138,7 +132,7 @@ test "in a day that was saved before there was a Reset, it goes back to the benc
 }
 
 test "Reset calls off half a twist, but half a twist alone doesn't enable it" {
-  tab = open_muted()
+  tab = open_game(day: first_day(), is_muted: true)
   tab.click("Twist")
   tab.press_in("Twist strand 1", "enter")
   expect tab.is_disabled("Reset rope")
@@ -152,7 +146,7 @@ test "Reset calls off half a twist, but half a twist alone doesn't enable it" {
 
 test "during a splice Reset goes back to the first roll, even after letting go is undone" {
   set_time_limit(120s)
-  tab = open_muted()
+  tab = open_game(day: first_day(), is_muted: true)
   cut(tab, "Trim", 5, 9)
   roll_face(tab, 4)
   wait(2s)
@@ -167,7 +161,7 @@ test "during a splice Reset goes back to the first roll, even after letting go i
 }
 
 test "the takings have no Reset, but undoing the last pass brings it back" {
-  tab = open_muted()
+  tab = open_game(day: first_day(), is_muted: true)
   for _ in 0..6 { go_on(tab, "Pass this needle") }
 
   cut(tab, "Trim", 1, 10)
@@ -179,16 +173,16 @@ test "the takings have no Reset, but undoing the last pass brings it back" {
 }
 
 test "a tab that missed a roll can't bring its rope back with Reset, or with Undo after it" {
-  tab = open_muted()
+  tab = open_game(day: first_day(), is_muted: true)
   tab.click("Strand 2, d20")
-  tab.store(:unsent, "day", json.encode(sail_open()), is_heard: false)
+  store_day(tab, sail_open(), is_heard: false)
   tab.click("Reset rope")
   expect stored_day(tab) == sail_open() and bench(tab) == "d20 d20 d20 d20, 3 splits left"
   expect tab.is_disabled("Undo")
 }
 
 test "Reset is next after Undo for a keyboard, which then goes on from the rope" {
-  tab = open_muted()
+  tab = open_game(day: first_day(), is_muted: true)
   split_and_trim(tab)
   tab.focus("Undo")
   tab.press("tab")
@@ -202,8 +196,7 @@ test "Reset is next after Undo for a keyboard, which then goes on from the rope"
 }
 
 test "a tap on Reset doesn't scroll a phone, and the keys still work after it" {
-  tab = open_touch_screen(390, 800)
-  tab.store(:unsent, "day", json.encode(first_day().after(:split(0, 8))))
+  tab = open_game(day: first_day().after(:split(0, 8)), touch_screen: (390, 800))
   top = tab.bounding_box(css("#strands")).y
   tab.tap("Reset rope")
   wait(1s)

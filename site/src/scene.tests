@@ -1,7 +1,7 @@
 import test_tabs { css, wait }
 import ./helpers {
-  day_threading, down_to, first_day, go_on, new_day, open_game, open_with, roll, roll_face,
-  roll_faces, strands, text,
+  day_threading, down_to, first_day, go_on, new_day, open_game, roll, roll_face, roll_faces,
+  strands, text,
 }
 import ./needles { Kind }
 import ./tools { Tool }
@@ -22,7 +22,7 @@ test "he celebrates only once the dice have landed" {
   day.make(:trim(0, 12))
   for at in 0..5 { day.make(:split(at, 2)) }
 
-  tab = open_with(day)
+  tab = open_game(day: day)
   tab.click("Roll the thread")
   expect text(tab, "#remark") == "“Nobody breathe…”" and tab.count(css(".sparkle")) == 0
   wait(2s)
@@ -32,8 +32,7 @@ test "he celebrates only once the dice have landed" {
 
 test "he has hope after a short roll, and knots the splice onto it" {
   set_time_limit(120s)
-  tab = open_with(first_day())
-  tab.click("Mute")
+  tab = open_game(day: first_day(), is_muted: true)
   roll_face(tab, 4)
   wait(2s)
   expect text(tab, "#remark") == "“Short! But a splice might save it yet.”"
@@ -97,7 +96,7 @@ const parting_words: List<(List<Kind>, Int, Str)> = [
 test "what he says of the takings goes by their coins" {
   set_time_limit(120s)
   (threaded, coins, words) = parting_words[each(0..parting_words.size)]
-  tab = open_with(day_threading(threaded))
+  tab = open_game(day: day_threading(threaded))
   expect text(tab, "#purse") == "{coins}" and text(tab, "#remark") == "“{words}”"
 }
 
@@ -106,7 +105,7 @@ test "he suggests another die for a short thread only if he has one" {
     (down_to(:pearl, [12]), "That falls short, and it's all I have."),
     (down_to(:pearl, [12, 8]), "That falls short. Another die, perhaps?"),
   )
-  tab = open_with(day)
+  tab = open_game(day: day)
   expect text(tab, "#chance") == "16.7%" and text(tab, "#remark") == "“{words}”"
 }
 
@@ -116,7 +115,7 @@ test "he's sure of a thread that can't miss" {
   day.make(:trim(0, 12))
   for at in 0..5 { day.make(:split(at, 2)) }
 
-  tab = open_with(day)
+  tab = open_game(day: day)
   expect text(tab, "#chance") == "100%" and text(tab, "#remark") == "“Even I can't miss with that.”"
 }
 
@@ -127,7 +126,7 @@ test "he's sure of a splice only if it can't miss" {
   )
   var day = first_day()
   roll(edit day, [0], [6])
-  tab = open_with(day.after(:trim(0, sides)).after(:toggle(0)))
+  tab = open_game(day: day.after(:trim(0, sides)).after(:toggle(0)))
   expect text(tab, "#chance") == chance and text(tab, "#remark") == "“{words}”"
 }
 
@@ -138,8 +137,7 @@ test "after a miss, he mourns a good thread, and otherwise blames his thumbs" {
     (split.after(:trim(1, 8)), "71.9%", "And it was such a good thread, too."),
     (split, "62.5%", "Blast these thumbs. So much for the trawler's mainsail."),
   )
-  tab = open_with(day)
-  tab.click("Mute")
+  tab = open_game(day: day, is_muted: true)
   expect text(tab, "#chance") == chance
   roll_faces(tab, [8, 8])
   wait(2s)

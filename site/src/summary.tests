@@ -1,9 +1,7 @@
-import json
 import test_tabs { css, wait }
 import ./game { Game }
 import ./helpers {
-  day_threading, down_to, go_on, new_day, open_game, open_with, reload, roll, sail_open, settle,
-  strands, text,
+  day_threading, down_to, go_on, new_day, open_game, reload, roll, sail_open, settle, strands, text,
 }
 import ./needles { Kind }
 
@@ -25,7 +23,7 @@ fn at_last_needle() -> Game {
 }
 
 test "the summary lists each roll, and sets the takings against the odds" {
-  tab = open_with(at_last_needle())
+  tab = open_game(day: at_last_needle())
   go_on(tab, "Pass this needle")
   expect text(tab, ".summary h2") == "22 coins of 100" and text(tab, "#rank") == "Net Mender"
   expect text(tab, ".summary tbody td, .summary tbody th")
@@ -41,7 +39,7 @@ test "the summary lists each roll, and sets the takings against the odds" {
 }
 
 test "the same needles come back with fresh rope, and a worse day leaves the best alone" {
-  tab = open_with(at_last_needle())
+  tab = open_game(day: at_last_needle())
   eyes = text(tab, ".slot .range")
   go_on(tab, "Pass this needle")
   tab.click("Same needles again")
@@ -57,7 +55,7 @@ test "the same needles come back with fresh rope, and a worse day leaves the bes
 }
 
 test "passing the last needle by mistake can be undone" {
-  tab = open_with(at_last_needle())
+  tab = open_game(day: at_last_needle())
   go_on(tab, "Pass this needle")
   tab.click("Undo the pass")
   expect text(tab, ".chart h2") == "Pearl needle: roll 10 to 11"
@@ -77,7 +75,7 @@ test "a day isn't given up without asking, and giving up in mid-roll leaves noth
 }
 
 test "New day asks first while the last roll is still in the air" {
-  tab = open_with(at_last_needle().after(:toggle(0)))
+  tab = open_game(day: at_last_needle().after(:toggle(0)))
   tab.click("Roll the thread")
   tab.click("New day")
   tab.click("Keep playing")
@@ -94,9 +92,7 @@ test "at every stage of a day, New day asks unless the takings are on show" {
 
   for at in 1..each(1, 5) { day.make(:toggle(at)) }
 
-  tab = open_game()
-  tab.click("Mute")
-  tab.store(:unsent, "day", json.encode(day))
+  tab = open_game(day: day, is_muted: true)
   stage = each(0..4)
   if stage >= 1 { tab.click("Roll the thread") }
   if stage >= 2 { wait(2s) }
@@ -111,7 +107,7 @@ test "at every stage of a day, New day asks unless the takings are on show" {
 
 test "a saved best score that no day could earn is dropped" {
   (saved, shown) = each(("100", 100), ("101", 22), ("5000", 22), ("-1", 22), ("21", 22))
-  tab = open_with(at_last_needle())
+  tab = open_game(day: at_last_needle())
   tab.store(:unsent, "best", saved)
   reload(tab)
   go_on(tab, "Pass this needle")
@@ -120,7 +116,7 @@ test "a saved best score that no day could earn is dropped" {
 }
 
 test "a tab that missed a better day doesn't lower the best score" {
-  tab = open_with(at_last_needle())
+  tab = open_game(day: at_last_needle())
   tab.store(:unsent, "best", "64", is_heard: false)
   go_on(tab, "Pass this needle")
   expect text(tab, "#best") == "Best day: 64 coins" and tab.stored(:unsent, "best") == "64"
@@ -146,7 +142,7 @@ test "a splice has its own row, and the average and the luck go by first rolls a
   roll(edit day, [0], [6])
   day.make(:trim(0, 5))
   roll(edit day, [0], [5])
-  tab = open_with(day)
+  tab = open_game(day: day)
   expect text(tab, ".summary h2") == "16 coins of 100"
   expect text(tab, ".summary tbody td, .summary tbody th")
     == [
@@ -169,7 +165,7 @@ test "the rank and the best score count a splice's coins, and one that missed st
   roll(edit day, [0], [9])
   roll(edit day, [0], [face])
   day.pass()
-  tab = open_with(day)
+  tab = open_game(day: day)
   go_on(tab, "Pass this needle")
   expect text(tab, "#rank, #splices, #best")
     == "{rank} | Splices earned {earned} coins. | Best day: {best} coins"
@@ -178,7 +174,7 @@ test "the rank and the best score count a splice's coins, and one that missed st
 test "letting the last needle go by mistake can be undone" {
   var day = each(down_to(:pearl, [10, 5]), down_to(:quilting, [10, 5]))
   roll(edit day, [0], [6])
-  tab = open_with(day)
+  tab = open_game(day: day)
   go_on(tab, "Let it go")
   tab.click("Undo letting go")
   expect text(tab, "#gap").starts_with("You rolled 6,") and strands(tab) == "d5"
@@ -198,6 +194,6 @@ const ranked_days: List<(List<Kind>, Int, Str)> = [
 test "the takings give each day its coins and its rank" {
   set_time_limit(120s)
   (threaded, coins, rank) = ranked_days[each(0..ranked_days.size)]
-  tab = open_with(day_threading(threaded))
+  tab = open_game(day: day_threading(threaded))
   expect text(tab, ".summary h2, #rank") == "{coins} coins of 100 | {rank}"
 }

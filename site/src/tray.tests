@@ -2,7 +2,7 @@ import json
 import test_tabs { css, wait }
 import ./game { Die, Game, Outcome }
 import ./helpers {
-  down_to, first_day, go_on, new_day, open_game, open_with, roll_face, sail_open, settle, strands,
+  down_to, first_day, go_on, new_day, open_game, roll_face, sail_open, settle, store_day, strands,
   text,
 }
 
@@ -71,7 +71,7 @@ test "each die is rolled by itself, and can land on its lowest face or its highe
 
   for at in 0..9 { day.make(:split(at, 2)) }
 
-  tab = open_with(day)
+  tab = open_game(day: day)
   tab.click("Roll the thread")
   wait(2s)
   faces = tab.texts(css(".face text"))
@@ -80,11 +80,10 @@ test "each die is rolled by itself, and can land on its lowest face or its highe
 
 test "a d20 shows every face, hits about as often as the chart says, and is saved as it's shown" {
   set_time_limit(180s)
-  tab = open_game()
-  tab.click("Mute")
+  tab = open_game(is_muted: true)
   var faces = List<Int>()
   for _ in 0..200 {
-    tab.store(:unsent, "day", json.encode(new_day()))
+    store_day(tab, new_day())
     expect text(tab, "#chance") == "40%"
     tab.click("Roll the thread")
     wait(1200ms)
@@ -108,8 +107,7 @@ test "a short roll says what a splice would pay, but nothing gives it away befor
   set_time_limit(120s)
   (day, label, pay) =
     each((first_day(), "Next needle", 3), (down_to(:pearl, [10, 5]), "Count the coins", 13))
-  tab = open_with(day)
-  tab.click("Mute")
+  tab = open_game(day: day, is_muted: true)
   roll_face(tab, 6)
   expect text(tab, "#verdict") == "Steady…" and text(tab, ".tray button") == label
   expect not text(tab, ".slot small").contains("Open") and tab.count(css(".first-roll")) == 0
@@ -125,8 +123,7 @@ test "a splice's face is added to the first total, and settles the needle either
     (6, "Through the eye! You earn 3 coins.", "Spliced, 10", "3"),
     (2, "Too short by 1.", "Missed, 6", "0"),
   )
-  tab = open_with(sail_open().after(:split(0, 10)))
-  tab.click("Mute")
+  tab = open_game(day: sail_open().after(:split(0, 10)), is_muted: true)
   tab.click("Strand 1, d10")
   roll_face(tab, face)
   expect text(tab, "#purse") == "0" and text(tab, ".slot small").starts_with("Open, short by 3")
