@@ -1,5 +1,5 @@
 import test_tabs { css, wait }
-import ./helpers { double_press, go_on, new_day, open_game, roll, settle, text }
+import ./helpers { double_press, go_on, open_game, other_day, roll, settle, text }
 
 with test_tabs
 
@@ -53,7 +53,7 @@ test "a splice can be played by touch on a small phone, after the most dice that
   set_time_limit(120s)
 
   // Saddle's eye starts at 12, and eleven dice show 1.
-  var day = new_day()
+  var day = other_day()
   for _ in 0..2 { day.pass() }
 
   for at in 0..9 { day.make(:split(at, 2)) }

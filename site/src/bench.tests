@@ -1,7 +1,7 @@
 import test_tabs { css, wait }
 import ./helpers {
-  aim, down_to, first_day, go_on, new_day, open_game, phone, press_rope, roll, roll_face, rope_of,
-  strands, text,
+  aim, cut, down_to, first_day, go_on, open_game, other_day, phone, press_rope, roll, roll_face,
+  rope_of, strands, text, touch_rope, twist,
 }
 
 with test_tabs
@@ -102,10 +102,17 @@ test "the arrow keys move the cut, and Enter makes it" {
   expect strands(tab) == "d20 d8 d12 d20 d20 d20"
 }
 
+test "the arrow keys stop short of a cut that would leave under 2 sides" {
+  tab = open_game()
+  tab.focus(css(rope_of(1)))
+  for key in List.filled(12, "left") + ["enter"] { tab.press(key) }
+
+  expect strands(tab) == "d2 d18 d20 d20 d20 d20"
+}
+
 test "a finger cuts where it lifts, and a tap cuts just once" {
   tab = open_game(touch_screen: (1280, 800))
-  tab.finger_down(css(rope_of(1)), 200.0, 20.0)
-  tab.finger_move(css(rope_of(1)), 90.0, 20.0)
+  touch_rope(tab, 1, 6, slide: -110.0)
   expect text(tab, ".cut") == "d6 + d14"
   tab.finger_up()
   tab.tap(css(rope_of(3)))
@@ -114,7 +121,7 @@ test "a finger cuts where it lifts, and a tap cuts just once" {
 
 test "at any width, the rope stays where it is as the hint's words change" {
   set_time_limit(180s)
-  tab = open_game(day: new_day().after(:split(0, 2)).after(:split(1, 2)).after(:split(2, 2)))
+  tab = open_game(day: other_day().after(:split(0, 2)).after(:split(1, 2)).after(:split(2, 2)))
   for width in [320, 390, 760, 900, 901, 950, 1000, 1050, 1280] {
     tab.resize(width, 1200)
     var tops = List<F64>()
@@ -154,7 +161,7 @@ test "at any width, Reset rope is beside Undo, and neither adds a row nor crowds
 }
 
 test "the hint invites a split only while there's one left" {
-  tab = open_game(day: new_day().after(:split(4, 10)).after(:split(3, 10)))
+  tab = open_game(day: other_day().after(:split(4, 10)).after(:split(3, 10)))
   expect text(tab, "#hint").starts_with("Press a rope to split it there.")
   tab.press_in(css(rope_of(1)), "enter")
   expect text(tab, "#hint")
@@ -164,7 +171,7 @@ test "the hint invites a split only while there's one left" {
 }
 
 test "a rope's label offers no cut that it's too fine for" {
-  tab = open_game(day: new_day().after(:trim(0, 2)).after(:trim(1, 3)).after(:trim(2, 4)))
+  tab = open_game(day: other_day().after(:trim(0, 2)).after(:trim(1, 3)).after(:trim(2, 4)))
   expect [1, 2, 3].map(strand => tab.name_of(css(rope_of(strand)))) == [
     "Strand 1 is too fine to split",
     "Strand 2 is too fine to split",
@@ -197,15 +204,10 @@ test "the bench says why a splice can't be rolled, and refuses a trim that would
   tab.press("r")
   expect text(tab, "#obstacle") == "A splice is just one strand, and 2 are picked."
   expect tab.is_disabled("Roll the splice") and text(tab, "#verdict") == ""
-  tab.click("Twist")
-  for strand in [1, 2] { tab.press_in("Twist strand {strand}", "enter") }
-
+  twist(tab, [1, 2])
   expect text(tab, "#count") == "6 + d5 fits in 2 of 5 rolls"
   expect text(tab, "#obstacle") == "" and tab.is_enabled("Roll the splice")
-  tab.click("Trim")
-  tab.focus(css(rope_of(1)))
-  for key in ["right", "right", "enter"] { tab.press(key) }
-
+  cut(tab, :trim, 1, 4)
   expect text(tab, "#count") == "6 + d4 fits in 1 of 4 rolls"
   for key in ["right", "enter"] { tab.press(key) }
 

@@ -1,5 +1,7 @@
 import test_tabs { BrowserTab, css, role, wait }
-import ./helpers { down_to, new_day, number, open_game, roll, rope_of, sail_open, text }
+import ./helpers {
+  down_to, number, open_game, other_day, roll, rope_of, sail_open, sure_of_sack, text,
+}
 
 with test_tabs
 
@@ -44,7 +46,7 @@ test "an empty thread has no bars, and says what to do" {
 }
 
 test "the scale grows for a tall bar, which gives its count in a tip" {
-  tab = open_game(day: new_day().after(:trim(0, 7)).after(:split(0, 3)))
+  tab = open_game(day: other_day().after(:trim(0, 7)).after(:split(0, 3)))
   expect text(tab, ".gridline") == "30% | 15%"
   expect heights(tab, [1, 2, 4, 7, 8]) == ["0.0", "27.8", "83.3", "27.8", "0.0"]
   expect tab.attribute(css(".plot g:nth-child(3)"), "data-tip") == "Total 3: 2 of 12"
@@ -53,7 +55,7 @@ test "the scale grows for a tall bar, which gives its count in a tip" {
 }
 
 test "the finest thread of a day is counted to the last roll" {
-  var day = new_day()
+  var day = other_day()
   for _ in 0..6 { day.pass() }
 
   for at in 1..5 { day.make(:toggle(at)) }
@@ -68,7 +70,7 @@ test "the finest thread of a day is counted to the last roll" {
 }
 
 test "a roll is marked in the middle of its own bar" {
-  tab = open_game(day: new_day().after(:toggle(1)))
+  tab = open_game(day: other_day().after(:toggle(1)))
   tab.click("Roll the thread")
   wait(2s)
   total = text(tab, ".rolled").to_float() else panic("no roll is marked")
@@ -77,7 +79,7 @@ test "a roll is marked in the middle of its own bar" {
 }
 
 test "a bar's count can be read with just a keyboard" {
-  tab = open_game(day: new_day().after(:toggle(1)))
+  tab = open_game(day: other_day().after(:toggle(1)))
   tab.press_in("Split", "shift+tab")
   wait(1s)
   expect tab.texts(role(:tooltip)) == ["Total 7: 6 of 400"]
@@ -87,12 +89,7 @@ test "a bar's count can be read with just a keyboard" {
 }
 
 test "a roll's line reaches the eye, and leaves its numbers clear" {
-  var day = new_day()
-  day.pass()
-  day.make(:trim(0, 12))
-  for at in 0..5 { day.make(:split(at, 2)) }
-
-  tab = open_game(day: day)
+  tab = open_game(day: sure_of_sack())
   tab.click("Roll the thread")
   wait(2s)
   line = tab.bounding_box(css(".rolled"))
@@ -102,7 +99,7 @@ test "a roll's line reaches the eye, and leaves its numbers clear" {
 }
 
 test "a chance of 0% isn't shown in the color of success" {
-  tab = open_game(day: new_day().after(:trim(1, 6)))
+  tab = open_game(day: other_day().after(:trim(1, 6)))
   expect text(tab, "#chance:not(.hopeless)") == "40%"
   tab.click("Strand 1, d20")
   expect text(tab, "#chance.hopeless") == "0%"

@@ -1,4 +1,4 @@
-import ./helpers { new_day }
+import ./helpers { other_day }
 
 test "a die of any size shows each of its faces about as often as the others" {
   sides = each(2..=20)
@@ -13,9 +13,9 @@ test "each die takes its own draw, in order" {
 }
 
 test "a thread that's empty, too short or too long for any roll to fit isn't rolled" {
-  empty = new_day().after(:toggle(0))
-  short = new_day().after(:trim(0, 6))
-  var long = new_day()
+  empty = other_day().after(:toggle(0))
+  short = other_day().after(:trim(0, 6))
+  var long = other_day()
   for _ in 0..3 { long.pass() }
 
   // The eye is 6 to 10, and these are 11 strands.

@@ -1,7 +1,6 @@
 import json
 import random
-
-fn sample() -> Game { Game([7, 6, 12, 6, 11, 8, 10]) }
+import ./helpers { other_day }
 
 fn sizes(game: Game) -> List<Sides> { game.strands.map(strand => strand.sides) }
 
@@ -12,13 +11,13 @@ fn roll_ones(edit game: Game) {
 }
 
 test "a day begins with five d20s, three splits and the widest needle" {
-  game = sample()
+  game = other_day()
   expect sizes(game) == [20, 20, 20, 20, 20] and game.thread() == [20] and game.splits == 3
   expect game.offered() == Needle { kind: :sail, low: 7 }
 }
 
 test "a fourth split is refused, though twists and trims are free" {
-  var game = sample()
+  var game = other_day()
   for at in 0..3 { game.make(:split(at, 5)) }
 
   expect game.make(:split(4, 10)) fails Refusal.no_splits
@@ -28,7 +27,7 @@ test "a fourth split is refused, though twists and trims are free" {
 }
 
 test "a roll uses up just the thread, and unused splits carry over" {
-  var game = sample()
+  var game = other_day()
   game.make(:split(0, 12))
   game.make(:toggle(1))
   roll_ones(edit game)
@@ -38,7 +37,7 @@ test "a roll uses up just the thread, and unused splits carry over" {
 
 // Spends four of the d20s on the first needle.
 fn down_to_one_strand() -> Game {
-  var game = sample()
+  var game = other_day()
   for at in 1..4 { game.make(:toggle(at)) }
 
   roll_ones(edit game)
@@ -64,7 +63,7 @@ test "needles out of reach are skipped and bring no splits, but later ones are s
 }
 
 test "rolling all the rope ends the day" {
-  var game = sample()
+  var game = other_day()
   for at in 1..5 { game.make(:toggle(at)) }
 
   roll_ones(edit game)
@@ -125,14 +124,14 @@ test "Reset gives the day as the last roll or pass left it, whatever moves came 
 }
 
 test "Reset takes back more moves than Undo can remember" {
-  var game = sample().after(:trim(4, 2))
+  var game = other_day().after(:trim(4, 2))
   for _ in 0..1501 { game.make(:toggle(1)) }
 
-  expect json.encode(game.after_reset()) == json.encode(sample())
+  expect json.encode(game.after_reset()) == json.encode(other_day())
 }
 
 test "during a splice, Reset returns neither the rolled strand nor what was spent before the roll" {
-  var game = sample().after(:split(0, 8)).after(:toggle(1)).after(:trim(5, 4))
+  var game = other_day().after(:split(0, 8)).after(:toggle(1)).after(:trim(5, 4))
   game.roll([Die { sides: 8, face: 4 }])
   expect game.is_open() and not game.can_reset()
   reset = game.after(:toggle(0)).after(:split(0, 6)).after(:trim(2, 9)).after_reset()
@@ -141,7 +140,7 @@ test "during a splice, Reset returns neither the rolled strand nor what was spen
 }
 
 test "a saved day can't have Reset hand out rope or splits that the day never had" {
-  var game = sample().after(:trim(0, 9))
+  var game = other_day().after(:trim(0, 9))
   roll_ones(edit game)
   (day, stock) = json.encode(game.after(:trim(0, 2))).cut_text("before_moves")
   honest = try stock
@@ -170,7 +169,7 @@ test "a day that the first release saved can still be read" {
 }
 
 test "a saved day can't have more splits than it was given, less those that it has used" {
-  fresh = json.encode(sample())
+  fresh = json.encode(other_day())
   expect json.try_decode<Game>(fresh.replace(`"splits":3`, each(`"splits":4`, `"splits":500`)))
     is none
   expect json.try_decode<Game>(saved_day.replace(`"splits":23`, `"splits":24`)) is none
@@ -183,11 +182,11 @@ test "a saved day can't have skipped a needle that its rope could fit" {
 }
 
 test "a day keeps another's rolls if only moves and passes came between them" {
-  var rolled = sample(), rolled_again = sample()
+  var rolled = other_day(), rolled_again = other_day()
   roll_ones(edit rolled)
   rolled_again.roll([Die { sides: 20, face: 9 }])
   var passed = rolled.after(:split(0, 5))
   passed.pass()
   expect passed.keeps_rolls_of(rolled) and rolled.keeps_rolls_of(passed)
-  expect not sample().keeps_rolls_of(rolled) and not rolled_again.keeps_rolls_of(rolled)
+  expect not other_day().keeps_rolls_of(rolled) and not rolled_again.keeps_rolls_of(rolled)
 }

@@ -21,6 +21,14 @@ test "the key ? opens the instructions, and Escape closes them" {
   expect not tab.is_visible("How to thread a needle") and bench(tab) == fresh
 }
 
+test "the keys 1, 2 and 3 each take up their own tool" {
+  tab = open_game()
+  for (key, tool) in [("3", "Trim"), ("2", "Twist"), ("1", "Split")] {
+    tab.press(key)
+    expect text(tab, ".segmented [aria-pressed='true']") == tool
+  }
+}
+
 test "keys choose a tool, undo and roll, but can't undo or repeat a roll" {
   tab = open_game()
   tab.press("3")

@@ -3,10 +3,14 @@ import json
 import test_tabs { BrowserTab, css, open_blank_tab, wait }
 import ./game { Die, Game }
 import ./needles { Kind }
-
-pub fn new_day() -> Game { Game([7, 6, 12, 6, 11, 8, 10]) }
+import ./tools { Tool }
 
 pub fn first_day() -> Game { Game([7, 6, 9, 6, 11, 8, 10]) }
+
+// This is the first day, except that Saddle's eye starts at 12, which is as high as any can. So it
+// takes the most rope to reach, and a test can tell this day from the one that the page falls back
+// on.
+pub fn other_day() -> Game { Game([7, 6, 12, 6, 11, 8, 10]) }
 
 // Rolls just the strands at these positions, which land on these faces.
 pub fn roll(edit day: Game, positions: [Int], faces: [Int]) {
@@ -22,6 +26,16 @@ pub fn roll(edit day: Game, positions: [Int], faces: [Int]) {
 pub fn sail_open() -> Game {
   var day = first_day()
   roll(edit day, [0], [4])
+  day
+}
+
+// Sack is on offer with 6d2 picked, which can't miss.
+pub fn sure_of_sack() -> Game {
+  var day = first_day()
+  day.pass()
+  day.make(:trim(0, 12))
+  for at in 0..5 { day.make(:split(at, 2)) }
+
   day
 }
 
@@ -169,24 +183,51 @@ pub const fresh = "d20* d20 d20 d20 d20, 3 splits left"
 pub fn rope_of(strand: Int) -> Text { ".strand:nth-child({strand}) .rope" }
 
 // Strands are numbered from 1, as on the page. In a wide window each side is 15 pixels of rope.
-pub fn aim(tab: BrowserTab, strand: Int, cut: Int) {
-  tab.point_at(css(rope_of(strand)), F64(cut) * 15.0, 20.0)
+pub fn aim(tab: BrowserTab, strand: Int, after: Int) {
+  tab.point_at(css(rope_of(strand)), F64(after) * 15.0, 20.0)
 }
 
-pub fn press_rope(tab: BrowserTab, strand: Int, cut: Int = 1) {
-  aim(tab, strand, cut)
+pub fn press_rope(tab: BrowserTab, strand: Int, after: Int = 1) {
+  aim(tab, strand, after)
   tab.pointer_down()
   tab.pointer_up()
   wait(double_press)
 }
 
-// How far along a strand's rope a cut is, in pixels.
-pub fn along(tab: BrowserTab, strand: Int, cut: Int) -> F64 {
-  sides = tab.count(css("{rope_of(strand)} .lay"))
-  tab.bounding_box(css(rope_of(strand))).width * F64(cut) / F64(sides)
+fn sides_of(tab: BrowserTab, strand: Int) -> Int { tab.count(css("{rope_of(strand)} .lay")) }
+
+// Takes up Split or Trim, and uses it on a strand by keyboard.
+pub fn cut(tab: BrowserTab, tool: Tool, strand: Int, after: Int) {
+  tab.click(tool.label)
+  middle = sides_of(tab, strand) / 2
+  tab.focus(css(rope_of(strand)))
+  for _ in 0..(after - middle).abs() {
+    tab.press(if after < middle { "left" } else { "right" })
+  }
+
+  tab.press("enter")
 }
 
-pub fn tap_rope(tab: BrowserTab, strand: Int, cut: Int) {
-  tab.finger_down(css(rope_of(strand)), along(tab, strand, cut), 22.0)
+// Takes up Twist, and presses these strands by keyboard. One alone makes half a twist.
+pub fn twist(tab: BrowserTab, pressed: [Int]) {
+  tab.click("Twist")
+  for strand in pressed { tab.press_in("Twist strand {strand}", "enter") }
+}
+
+// How far along a strand's rope a cut is, in pixels.
+pub fn along(tab: BrowserTab, strand: Int, sides: Int) -> F64 {
+  tab.bounding_box(css(rope_of(strand))).width * F64(sides) / F64(sides_of(tab, strand))
+}
+
+// Leaves a finger on a rope, after this many sides. It slides there from `slide` pixels to the
+// left.
+pub fn touch_rope(tab: BrowserTab, strand: Int, after: Int, slide: F64 = 0.0, finger: Int = 1) {
+  (rope, x) = (css(rope_of(strand)), along(tab, strand, after))
+  tab.finger_down(rope, x - slide, 22.0, finger: finger)
+  if slide != 0.0 { tab.finger_move(rope, x, 22.0, finger: finger) }
+}
+
+pub fn tap_rope(tab: BrowserTab, strand: Int, after: Int, slide: F64 = 0.0) {
+  touch_rope(tab, strand, after, slide: slide)
   tab.finger_up()
 }

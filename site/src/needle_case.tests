@@ -1,5 +1,5 @@
 import test_tabs { wait }
-import ./helpers { go_on, new_day, open_game, roll, sail_open, text }
+import ./helpers { go_on, open_game, other_day, roll, sail_open, sure_of_sack, text }
 
 with test_tabs
 
@@ -12,7 +12,7 @@ test "every needle is listed with its eye and its pay" {
 
 test "each needle says what became of it, or what this roll would do to it" {
   set_time_limit(120s)
-  var day = new_day()
+  var day = other_day()
   roll(edit day, [0, 1], [7, 8])
   roll(edit day, [0, 1], [7, 5])
   day.pass()
@@ -27,7 +27,7 @@ test "each needle says what became of it, or what this roll would do to it" {
 }
 
 test "the bench doesn't save rope for a needle that's out of reach" {
-  var day = new_day()
+  var day = other_day()
   roll(edit day, [0, 1, 2, 3], [1, 1, 1, 1])
   for _ in 0..3 { day.pass() }
 
@@ -43,12 +43,7 @@ test "the bench doesn't save rope for a needle that's out of reach" {
 }
 
 test "the purse and the needles wait for the dice to land" {
-  var day = new_day()
-  day.pass()
-  day.make(:trim(0, 12))
-  for at in 0..5 { day.make(:split(at, 2)) }
-
-  tab = open_game(day: day)
+  tab = open_game(day: sure_of_sack())
   expect text(tab, "#count") == "6d2 fits in 64 of 64 rolls" and text(tab, "#chance") == "100%"
   tab.click("Roll the thread")
   expect text(tab, "#purse") == "0" and text(tab, ".slot.threaded .name") == ""

@@ -2,7 +2,7 @@
 import test_tabs { BrowserTab, css, wait }
 import ./helpers {
   along, bench, double_press, first_day, fresh, open_game, phone, rope_of, store_day, stored_day,
-  tap_rope, text,
+  tap_rope, text, touch_rope,
 }
 import ./tools { Spot, Tool }
 
@@ -31,11 +31,6 @@ fn lift(tab: BrowserTab, fingers: [Int]) {
   for finger in fingers { tab.finger_up(finger: finger) }
 }
 
-fn slide_on_first_rope(tab: BrowserTab, from: Int, to: Int) {
-  tab.finger_down(css(rope_of(1)), along(tab, 1, from), 22.0)
-  tab.finger_move(css(rope_of(1)), along(tab, 1, to), 22.0)
-}
-
 test "a pinch on a rope leaves it alone, whichever finger lifts first" {
   set_time_limit(120s)
   tab = open_game(touch_screen: phone, frame_rate: 10)
@@ -54,7 +49,7 @@ test "so does a finger that rests on it while another moves up the chart" {
   for is_chart_first in [false, true] {
     for order in [[1, 2], [2, 1]] {
       if is_chart_first { tab.finger_down(chart, 150.0, 90.0, finger: 2) }
-      tab.finger_down(css(rope_of(1)), along(tab, 1, 7), 22.0)
+      touch_rope(tab, 1, 7)
       if not is_chart_first { tab.finger_down(chart, 150.0, 90.0, finger: 2) }
       tab.finger_move(chart, 150.0, 10.0, finger: 2)
       wait(400ms)
@@ -66,7 +61,7 @@ test "so does a finger that rests on it while another moves up the chart" {
 
 test "a slide is called off for good by another finger's tap" {
   tab = open_game(touch_screen: phone, frame_rate: 10)
-  slide_on_first_rope(tab, 4, 6)
+  touch_rope(tab, 1, 6, slide: 27.0)
   expect text(tab, ".cut") == "d6 + d14" and tab.count(css(".preview, #next-chance")) == 2
   tab.finger_down(chart, 150.0, 50.0, finger: 2)
   tab.finger_up(finger: 2)
@@ -81,13 +76,7 @@ test "straight after a pinch, a tap or a slide counts" {
   tab = open_game(touch_screen: phone, frame_rate: 10)
   spread_on(tab, 2)
   lift(tab, [1, 2])
-  if each(true, false) {
-    tap_rope(tab, 1, 8)
-  } else {
-    slide_on_first_rope(tab, 4, 8)
-    tab.finger_up()
-  }
-
+  tap_rope(tab, 1, 8, slide: each(0.0, 54.0))
   expect bench(tab) == "d8* d12* d20 d20 d20 d20, 2 splits left" and text(tab, "#chance") == "62.5%"
   tab.tap("Undo")
   expect_untouched(tab)
@@ -204,13 +193,7 @@ test "no touch of several fingers works on a rope, and the next press does" (
   expect stored_day(tab) == day and tab.is_disabled("Undo")
   expect text(tab, ".held .die text") == held_die and not shows_a_move(tab)
 
-  if is_next_a_slide {
-    slide_on_first_rope(tab, 4, 8)
-    tab.finger_up()
-  } else {
-    tap_rope(tab, 1, 8)
-  }
-
+  tap_rope(tab, 1, 8, slide: if is_next_a_slide { 54.0 } else { 0.0 })
   match tool.move_at(Spot { index: 0, cut: 8 }, held) {
     some(made) => expect stored_day(tab) == day.after(made)
     none => expect text(tab, ".held .die text") == "d16"

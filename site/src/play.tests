@@ -3,8 +3,8 @@ import random
 import test_tabs { BrowserTab, TabStorageArea, css, open_blank_tab, wait }
 import ./game { Die }
 import ./helpers {
-  down_to, go_on, new_day, open_game, opening, reload, roll_face, rope_of, sail_open, settle,
-  store_day, stored_day, strands, text,
+  cut, down_to, go_on, open_game, opening, other_day, reload, roll_face, rope_of, sail_open, settle,
+  store_day, stored_day, strands, text, twist,
 }
 
 with test_tabs
@@ -18,7 +18,7 @@ test "a reload keeps the bench as it was" {
 
 test "reloading while the dice tumble doesn't give the rope back" {
   set_time_limit(120s)
-  tab = open_game(day: new_day(), is_muted: true)
+  tab = open_game(day: other_day(), is_muted: true)
   roll_face(tab, 15)
   tab.reload()
   expect strands(tab) == "d20 d20 d20 d20" and text(tab, ".chart h2") == "Sack needle: roll 6 to 12"
@@ -29,15 +29,10 @@ test "reloading while the dice tumble doesn't give the rope back" {
 test "a killed browser loses neither the day's rolls nor the best score" {
   tab = open_game(is_muted: true)
   go_on(tab, "Pass this needle")
-  tab.press("3")
-  tab.focus(css(rope_of(1)))
-  for key in ["right", "right", "enter", "1"] { tab.press(key) }
+  cut(tab, :trim, 1, 12)
 
   // The d12 becomes 6d2, which can't miss.
-  for strand in 1..=5 {
-    tab.focus(css(rope_of(strand)))
-    for key in ["left", "left", "left", "left", "enter"] { tab.press(key) }
-  }
+  for strand in 1..=5 { cut(tab, :split, strand, 2) }
 
   tab.click("Roll the thread")
   wait(2s)
@@ -51,7 +46,7 @@ test "a killed browser loses neither the day's rolls nor the best score" {
 }
 
 test "a day and a best score that an earlier release saved carry on, and don't come back later" {
-  var begun = new_day()
+  var begun = other_day()
   helpers.roll(edit begun, [0], [9])
   tab = open_blank_tab()
   tab.store(:local, "day", json.encode(begun))
@@ -75,7 +70,7 @@ test "one tab can't undo a roll that was made in another" {
 }
 
 test "a saved game that breaks the rules is replaced by a first day" {
-  honest = json.encode(new_day().after(:split(0, 5)))
+  honest = json.encode(other_day().after(:split(0, 5)))
   tab = open_game()
   tab.store(:unsent, "day", honest)
   expect strands(tab) == "d5 d15 d20 d20 d20 d20"
@@ -93,7 +88,7 @@ test "the game goes on when the browser can't save it" {
 }
 
 test "a roll that the browser can't save still stands, and is saved once there's room" {
-  tab = open_game(day: new_day())
+  tab = open_game(day: other_day())
   tab.set_storage_full(true)
   tab.click("Roll the thread")
   settle(tab)
@@ -106,7 +101,7 @@ test "a roll that the browser can't save still stands, and is saved once there's
 }
 
 test "a roll that the browser can't save is saved once there's room, without another move" {
-  tab = open_game(day: new_day())
+  tab = open_game(day: other_day())
   tab.set_storage_full(true)
   tab.click("Roll the thread")
   wait(2s)
@@ -118,7 +113,7 @@ test "a roll that the browser can't save is saved once there's room, without ano
 
 // Each of these begins at the last needle, with 6 coins earned.
 fn make_unsaved(presses: [Str]) -> BrowserTab {
-  var begun = new_day()
+  var begun = other_day()
   helpers.roll(edit begun, [0], [9])
   for _ in 0..5 { begun.pass() }
 
@@ -164,8 +159,7 @@ test "whatever couldn't be saved, the browser asks before a reload loses it" {
 
 test "trying a save again disturbs neither half a twist nor Undo" {
   tab = make_unsaved(["Strand 2, d20"])
-  tab.click("Twist")
-  tab.press_in("Twist strand 1", "enter")
+  twist(tab, [1])
   wait(5s)
   tab.set_storage_full(false)
   wait(5s)
@@ -174,7 +168,7 @@ test "trying a save again disturbs neither half a twist nor Undo" {
 
 test "trying a save again doesn't take back a roll that another tab has saved since" {
   tab = make_unsaved(["Strand 2, d20"])
-  var elsewhere = new_day()
+  var elsewhere = other_day()
   helpers.roll(edit elsewhere, [0, 1], [1, 1])
   tab.set_storage_full(false)
   store_day(tab, elsewhere, is_heard: each(true, false))
@@ -185,9 +179,9 @@ test "trying a save again doesn't take back a roll that another tab has saved si
 // A tab that's frozen, or in the back/forward cache, isn't told what the others save.
 test "a tab that missed a roll catches up at its next press, and doesn't take the roll back" {
   set_time_limit(120s)
-  tab = open_game(day: new_day())
+  tab = open_game(day: other_day())
   tab.click("Strand 2, d20")
-  var elsewhere = new_day()
+  var elsewhere = other_day()
   helpers.roll(edit elsewhere, [0], [20])
   store_day(tab, elsewhere, is_heard: false)
   go_on(tab, each("Strand 3, d20", "Pass this needle", "Undo", "Roll the thread"))
@@ -199,7 +193,7 @@ test "a tab that missed a roll catches up at its next press, and doesn't take th
 }
 
 test "a tab that still shows a finished day doesn't throw away one that's under way" {
-  var finished = new_day(), elsewhere = new_day()
+  var finished = other_day(), elsewhere = other_day()
   for _ in 0..7 { finished.pass() }
   helpers.roll(edit elsewhere, [0], [1])
   tab = open_game(day: finished)
@@ -242,9 +236,7 @@ test "a reload or another tab finds the last needle still open, and the day not 
 
   tab.click("New day")
   tab.click("Keep playing")
-  tab.click("Twist")
-  for strand in [1, 2] { tab.press_in("Twist strand {strand}", "enter") }
-
+  twist(tab, [1, 2])
   tab.click("Strand 1, d5")
   roll_face(tab, 5)
   tab.reload()
@@ -253,7 +245,7 @@ test "a reload or another tab finds the last needle still open, and the day not 
 
 test "the best score waits for the last needle to be settled" {
   set_time_limit(120s)
-  var begun = new_day()
+  var begun = other_day()
   helpers.roll(edit begun, [0], [9])
   for _ in 0..5 { begun.pass() }
 
@@ -336,7 +328,7 @@ fn saved_rolls(tab: BrowserTab) -> List<(Int, List<Die>)> {
 test "whatever two tabs do in turn, each roll stays, and both show the same rope" {
   set_time_limit(180s)
   var generator = random.new(each(0..4))
-  tabs = [open_game(day: new_day(), is_muted: true), open_game()]
+  tabs = [open_game(day: other_day(), is_muted: true), open_game()]
   var rolls = saved_rolls(tabs[0]), turn = 0
   for _ in 0..50 {
     if generator.chance(0.25) { turn = 1 - turn }
@@ -374,10 +366,10 @@ test "after a crash, a click or R as the page opens doesn't lose the latest roll
 }
 
 fn stale_days() -> List<Game> {
-  var finished = new_day()
+  var finished = other_day()
   for _ in 0..7 { finished.pass() }
 
-  [new_day().after(:split(0, 8)), sail_open().after(:toggle(0)), finished]
+  [other_day().after(:split(0, 8)), sail_open().after(:toggle(0)), finished]
 }
 
 // This presses whatever Tab reaches, so it covers a control that's added later too.

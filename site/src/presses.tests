@@ -3,7 +3,7 @@ import test_tabs { BoundingBox, BrowserTab, css, wait }
 import ./game { Game }
 import ./helpers {
   along, bench, double_press, down_to, first_day, fresh, open_game, phone, roll_face, rope_of,
-  sail_open, stored_day, tap_rope, text,
+  sail_open, stored_day, tap_rope, text, touch_rope,
 }
 import ./tools { Spot, Tool }
 
@@ -31,10 +31,10 @@ test "a finger that moves up from a rope scrolls the page, and leaves the rope a
   set_time_limit(120s)
   tab = open_game(touch_screen: (390, 664))
   tab.press_in(Tool.all[each(0..Tool.all.size)].label, "enter")
-  (rope, x) = (css(rope_of(1)), along(tab, 1, 8))
-  tab.finger_down(rope, x, 22.0)
+  rope = css(rope_of(1))
+  touch_rope(tab, 1, 8)
   top = tab.bounding_box(rope).y
-  tab.finger_move(rope, x, -78.0)
+  tab.finger_move(rope, along(tab, 1, 8), 22.0 - 100.0)
   tab.finger_up()
   wait(1s)
   expect tab.bounding_box(rope).y < top - 50.0
@@ -45,23 +45,21 @@ test "a finger that moves up from a rope scrolls the page, and leaves the rope a
 // A wobble is far enough to be a slide, and near enough that the browser still counts a click.
 type Gesture = click | tap | wobble | rest | slide | drag
 
-fn press_with(tab: BrowserTab, gesture: Gesture, strand: Int, cut: Int) {
-  target = css(rope_of(strand))
-  x = along(tab, strand, cut)
-  start = match gesture {
-    :wobble => x - 10.0
-    :slide | :drag => 2.0
-    else => x
+fn press_with(tab: BrowserTab, gesture: Gesture, strand: Int, after: Int) {
+  x = along(tab, strand, after)
+  slide = match gesture {
+    :wobble => 10.0
+    :slide | :drag => x - 2.0
+    else => 0.0
   }
 
   if gesture is :click | :drag {
-    tab.point_at(target, start, 22.0)
+    tab.point_at(css(rope_of(strand)), x - slide, 22.0)
     tab.pointer_down()
-    tab.point_at(target, x, 22.0)
+    tab.point_at(css(rope_of(strand)), x, 22.0)
     tab.pointer_up()
   } else {
-    tab.finger_down(target, start, 22.0)
-    if start != x { tab.finger_move(target, x, 22.0) }
+    touch_rope(tab, strand, after, slide: slide)
     if gesture == :rest { wait(600ms) }
     tab.finger_up()
   }

@@ -1,10 +1,10 @@
 import ./game { Die }
-import ./helpers { new_day, sail_open }
+import ./helpers { other_day, sail_open }
 import ./needles { EyeStart }
 import ./rope { Sides }
 
 test "the giant's advice follows the odds" {
-  day = new_day()
+  day = other_day()
   expect on_bench(day, :split).words.contains("Press the red rope")
   expect on_bench(day.after(:toggle(0)), :split).words.starts_with("6 coins to mend")
   expect on_bench(day.after(:toggle(1)), :split).words.starts_with("That runs long")
@@ -16,7 +16,7 @@ test "the giant's advice follows the odds" {
 }
 
 test "he doesn't suggest a split when there are none left" {
-  var day = new_day()
+  var day = other_day()
   for at in [4, 3, 2] { day.make(:split(at, 10)) }
 
   expect on_bench(day, :split).words == "It'll take some luck, but it could go through."

@@ -2,27 +2,15 @@
 import json
 import test_tabs { BrowserTab, TabStorageArea, css, wait }
 import ./helpers {
-  bench, first_day, fresh, go_on, open_game, reload, roll_face, rope_of, sail_open, store_day,
-  stored_day, strands, text,
+  bench, cut, first_day, fresh, go_on, open_game, reload, roll_face, sail_open, store_day,
+  stored_day, strands, text, twist,
 }
 
 with test_tabs
 
-// Takes up a tool, and uses it on a strand by keyboard.
-fn cut(tab: BrowserTab, tool: Str, strand: Int, after: Int) {
-  tab.click(tool)
-  sides = Int(stored_day(tab).strands[strand - 1].sides)
-  tab.focus(css(rope_of(strand)))
-  for _ in 0..(after - sides / 2).abs() {
-    tab.press(if after < sides / 2 { "left" } else { "right" })
-  }
-
-  tab.press("enter")
-}
-
 fn split_and_trim(tab: BrowserTab) {
-  cut(tab, "Split", 1, 8)
-  cut(tab, "Trim", 2, 6)
+  cut(tab, :split, 1, 8)
+  cut(tab, :trim, 2, 6)
 }
 
 test "Reset returns trimmed rope and spent splits, keeps the tool, and is one step for Undo" {
@@ -50,10 +38,8 @@ test "Reset is disabled once moves cancel out, but not while a split is spent" {
   expect tab.is_enabled("Reset rope")
   tab.click("Strand 2, d20")
   expect tab.is_disabled("Reset rope")
-  cut(tab, "Split", 1, 10)
-  tab.click("Twist")
-  for strand in [1, 2] { tab.press_in("Twist strand {strand}", "enter") }
-
+  cut(tab, :split, 1, 10)
+  twist(tab, [1, 2])
   expect bench(tab) == "d20* d20 d20 d20 d20, 2 splits left"
   tab.click("Reset rope")
   expect bench(tab) == fresh
@@ -62,15 +48,15 @@ test "Reset is disabled once moves cancel out, but not while a split is spent" {
 test "Reset leaves an earlier needle's work, roll and coins" {
   set_time_limit(120s)
   tab = open_game(day: first_day(), is_muted: true)
-  cut(tab, "Split", 1, 8)
+  cut(tab, :split, 1, 8)
   tab.click("Strand 2, d12")
   roll_face(tab, 7)
   wait(2s)
   go_on(tab, "Next needle")
   expect text(tab, ".chart h2") == "Sack needle: roll 6 to 12" and tab.is_disabled("Reset rope")
   tab.click("Strand 1, d12")
-  cut(tab, "Split", 1, 6)
-  cut(tab, "Trim", 6, 4)
+  cut(tab, :split, 1, 6)
+  cut(tab, :trim, 6, 4)
   expect bench(tab) == "d6* d6* d20 d20 d20 d4, 4 splits left"
   expect text(tab, "#cost") == "This thread uses 12 of your 76 sides of rope."
   tab.click("Reset rope")
@@ -80,9 +66,9 @@ test "Reset leaves an earlier needle's work, roll and coins" {
 
 test "Reset leaves a pass, and applies to the passed needle once Undo has brought that back" {
   tab = open_game(day: first_day(), is_muted: true)
-  cut(tab, "Trim", 1, 14)
+  cut(tab, :trim, 1, 14)
   go_on(tab, "Pass this needle")
-  cut(tab, "Split", 1, 7)
+  cut(tab, :split, 1, 7)
   tab.click("Reset rope")
   expect bench(tab) == "d14* d20 d20 d20 d20, 6 splits left"
   expect text(tab, "#cost") == "This thread uses 14 of your 94 sides of rope."
@@ -121,10 +107,7 @@ test "in a day that was saved before there was a Reset, it goes back to the benc
   reload(tab)
   expect bench(tab) == "d14* d20 d20 d20 d20, 6 splits left" and tab.is_disabled("Reset rope")
   expect text(tab, ".slot small").starts_with("Passed | On offer")
-  tab.click("Trim")
-  tab.focus(css(rope_of(1)))
-  for key in ["right", "right", "enter"] { tab.press(key) }
-
+  cut(tab, :trim, 1, 9)
   reload(tab)
   expect strands(tab) == "d9 d20 d20 d20 d20"
   tab.click("Reset rope")
@@ -133,12 +116,10 @@ test "in a day that was saved before there was a Reset, it goes back to the benc
 
 test "Reset calls off half a twist, but half a twist alone doesn't enable it" {
   tab = open_game(day: first_day(), is_muted: true)
-  tab.click("Twist")
-  tab.press_in("Twist strand 1", "enter")
+  twist(tab, [1])
   expect tab.is_disabled("Reset rope")
-  cut(tab, "Split", 1, 8)
-  tab.click("Twist")
-  tab.press_in("Twist strand 6", "enter")
+  cut(tab, :split, 1, 8)
+  twist(tab, [6])
   expect tab.count(css(".held")) == 1
   tab.click("Reset rope")
   expect tab.count(css(".held")) == 0 and tab.attribute("Twist", "aria-pressed") == "true"
@@ -147,13 +128,13 @@ test "Reset calls off half a twist, but half a twist alone doesn't enable it" {
 test "during a splice Reset goes back to the first roll, even after letting go is undone" {
   set_time_limit(120s)
   tab = open_game(day: first_day(), is_muted: true)
-  cut(tab, "Trim", 5, 9)
+  cut(tab, :trim, 5, 9)
   roll_face(tab, 4)
   wait(2s)
   go_on(tab, "Back to the bench")
   expect tab.is_disabled("Reset rope")
   tab.click("Strand 1, d20")
-  cut(tab, "Split", 1, 10)
+  cut(tab, :split, 1, 10)
   go_on(tab, "Let it go")
   for press in ["Undo", "Reset rope"] { tab.click(press) }
 
@@ -164,7 +145,7 @@ test "the takings have no Reset, but undoing the last pass brings it back" {
   tab = open_game(day: first_day(), is_muted: true)
   for _ in 0..6 { go_on(tab, "Pass this needle") }
 
-  cut(tab, "Trim", 1, 10)
+  cut(tab, :trim, 1, 10)
   go_on(tab, "Pass this needle")
   expect not tab.is_visible("Reset rope")
   tab.click("Undo the pass")

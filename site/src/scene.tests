@@ -1,7 +1,7 @@
 import test_tabs { css, wait }
 import ./helpers {
-  day_threading, down_to, first_day, go_on, new_day, open_game, roll, roll_face, roll_faces,
-  strands, text,
+  day_threading, down_to, first_day, go_on, open_game, roll, roll_face, roll_faces, strands,
+  sure_of_sack, text,
 }
 import ./needles { Kind }
 import ./tools { Tool }
@@ -17,12 +17,7 @@ test "the giant aims a long thread above the eye, and worries about it" {
 }
 
 test "he celebrates only once the dice have landed" {
-  var day = new_day()
-  day.pass()
-  day.make(:trim(0, 12))
-  for at in 0..5 { day.make(:split(at, 2)) }
-
-  tab = open_game(day: day)
+  tab = open_game(day: sure_of_sack())
   tab.click("Roll the thread")
   expect text(tab, "#remark") == "“Nobody breathe…”" and tab.count(css(".sparkle")) == 0
   wait(2s)
@@ -110,12 +105,7 @@ test "he suggests another die for a short thread only if he has one" {
 }
 
 test "he's sure of a thread that can't miss" {
-  var day = first_day()
-  day.pass()
-  day.make(:trim(0, 12))
-  for at in 0..5 { day.make(:split(at, 2)) }
-
-  tab = open_game(day: day)
+  tab = open_game(day: sure_of_sack())
   expect text(tab, "#chance") == "100%" and text(tab, "#remark") == "“Even I can't miss with that.”"
 }
 

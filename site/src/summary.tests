@@ -1,14 +1,15 @@
 import test_tabs { css, wait }
 import ./game { Game }
 import ./helpers {
-  day_threading, down_to, go_on, new_day, open_game, reload, roll, sail_open, settle, strands, text,
+  day_threading, down_to, go_on, open_game, other_day, reload, roll, sail_open, settle, strands,
+  text,
 }
 import ./needles { Kind }
 
 with test_tabs
 
 fn at_last_needle() -> Game {
-  var day = new_day()
+  var day = other_day()
   day.make(:split(0, 10))
   roll(edit day, [0, 1], [4, 10])
   day.pass()
@@ -87,7 +88,7 @@ test "at every stage of a day, New day asks unless the takings are on show" {
   set_time_limit(120s)
 
   // A roll ends the day if it's for the last needle, or if it uses all the rope.
-  var day = new_day()
+  var day = other_day()
   for _ in 0..each(0, 6) { day.pass() }
 
   for at in 1..each(1, 5) { day.make(:toggle(at)) }

@@ -2,7 +2,7 @@ import json
 import test_tabs { css, wait }
 import ./game { Die, Game, Outcome }
 import ./helpers {
-  down_to, first_day, go_on, new_day, open_game, roll_face, sail_open, settle, store_day, strands,
+  down_to, first_day, go_on, open_game, other_day, roll_face, sail_open, settle, store_day, strands,
   text,
 }
 
@@ -66,7 +66,7 @@ test "a pass keeps the rope, brings more splits and can be undone" {
 }
 
 test "each die is rolled by itself, and can land on its lowest face or its highest" {
-  var day = new_day()
+  var day = other_day()
   for _ in 0..4 { day.pass() }
 
   for at in 0..9 { day.make(:split(at, 2)) }
@@ -83,7 +83,7 @@ test "a d20 shows every face, hits about as often as the chart says, and is save
   tab = open_game(is_muted: true)
   var faces = List<Int>()
   for _ in 0..200 {
-    store_day(tab, new_day())
+    store_day(tab, other_day())
     expect text(tab, "#chance") == "40%"
     tab.click("Roll the thread")
     wait(1200ms)
