@@ -27,6 +27,8 @@ for (const signal of ["SIGINT", "SIGTERM"]) process.on(signal, () => process.exi
 const profile = mkdtempSync(join(tmpdir(), "giant-"))
 process.on("exit", () => rmSync(profile, { recursive: true, force: true, maxRetries: 10 }))
 
+export const fresh = "d20* d20 d20 d20 d20, 3 splits left"
+
 export async function launch() {
   const browser = spawn(
     process.env.CHROME ?? process.env.CHROME_PATH ?? "chromium",
@@ -77,6 +79,10 @@ export async function launch() {
 
   const box = selector => read(`document.querySelector("${selector}").getBoundingClientRect().toJSON()`)
 
+  // `touchPoints` has every finger that's down, and `timestamp` is in seconds.
+  const touch = (type, touchPoints = [], timestamp) =>
+    send("Input.dispatchTouchEvent", { type, touchPoints, timestamp })
+
   const choose = tool =>
     read(`[...document.querySelectorAll("button")].find(it => it.textContent === "${tool}").click()`)
 
@@ -93,5 +99,5 @@ export async function launch() {
 
   const { targetId } = await send("Target.createTarget", { url: "about:blank" })
   sessionId = (await send("Target.attachToTarget", { targetId, flatten: true })).sessionId
-  return { send, read, open, openOnPhone, box, choose, bench, kill }
+  return { send, read, open, openOnPhone, box, touch, choose, bench, kill }
 }

@@ -2,11 +2,10 @@
 // Pinches a phone's page. A page test can't see a zoom, move two fingers as one, or flick them.
 import assert from "node:assert/strict"
 import { setTimeout as sleep } from "node:timers/promises"
-import { launch } from "./chromium.mjs"
+import { fresh, launch } from "./chromium.mjs"
 
 const tab = await launch()
-const touch = (type, touchPoints = [], timestamp) =>
-  tab.send("Input.dispatchTouchEvent", { type, touchPoints, timestamp })
+const { touch } = tab
 const zoom = () => tab.read(`visualViewport.scale`)
 
 async function pointOn(selector, share) {
@@ -26,7 +25,7 @@ async function spread(left, right) {
 
 async function expectUntouched(what) {
   await sleep(600)
-  assert.equal(await tab.bench(), "d20* d20 d20 d20 d20, 3 splits left", what)
+  assert.equal(await tab.bench(), fresh, what)
   const traces = ".held, .take-back :enabled, .cut, .preview, #next-chance"
   assert.equal(await tab.read(`document.querySelectorAll("${traces}").length`), 0, what)
 }

@@ -2,28 +2,25 @@
 // Flicks a phone's page, and stops it with a finger on a rope. A page test's page never glides.
 import assert from "node:assert/strict"
 import { setTimeout as sleep } from "node:timers/promises"
-import { launch } from "./chromium.mjs"
+import { fresh, launch } from "./chromium.mjs"
 
 const tab = await launch()
-const fresh = "d20* d20 d20 d20 d20, 3 splits left"
-
-const touch = (type, point, timestamp) =>
-  tab.send("Input.dispatchTouchEvent", { type, touchPoints: point ? [point] : [], timestamp })
+const { touch } = tab
 
 // The times are given, so that the flick is as fast on a slow machine.
 async function flick() {
   const start = Date.now() / 1000 - 0.05
-  await touch("touchStart", { x: 200, y: 450 }, start)
+  await touch("touchStart", [{ x: 200, y: 450 }], start)
   for (let step = 1; step <= 4; step++) {
-    await touch("touchMove", { x: 200, y: 450 - 50 * step }, start + step * 0.01)
+    await touch("touchMove", [{ x: 200, y: 450 - 50 * step }], start + step * 0.01)
   }
-  await touch("touchEnd", null, start + 0.05)
+  await touch("touchEnd", [], start + 0.05)
 }
 
 async function press(point, { slide = 0, hold = 0 }) {
-  await touch("touchStart", point)
+  await touch("touchStart", [point])
   for (let step = 1; slide && step <= 4; step++) {
-    await touch("touchMove", { x: point.x + (slide * step) / 4, y: point.y })
+    await touch("touchMove", [{ x: point.x + (slide * step) / 4, y: point.y }])
   }
   await sleep(hold)
   await touch("touchEnd")
@@ -34,8 +31,7 @@ async function pinchRope() {
   await tab.read(`scrollTo(0, 200)`)
   await sleep(300)
   const { x, y } = await tab.box(".strand:first-child .rope")
-  const touchPoints = [1, 2].map(id => ({ x: x + 80 * id, y: y + 22, id }))
-  await tab.send("Input.dispatchTouchEvent", { type: "touchStart", touchPoints })
+  await touch("touchStart", [1, 2].map(id => ({ x: x + 80 * id, y: y + 22, id })))
   await touch("touchEnd")
   await tab.read(`scrollTo(0, 0)`)
   await sleep(300)
