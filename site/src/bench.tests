@@ -1,7 +1,7 @@
 import test_tabs { css, wait }
 import ./helpers {
   aim, cut, down_to, first_day, go_on, open_game, other_day, phone, press_rope, roll, roll_face,
-  rope_of, strands, text, touch_rope, twist,
+  rope_of, strands, text, twist,
 }
 
 with test_tabs
@@ -82,18 +82,6 @@ test "a split that can't be made says why" {
   expect text(tab, "#hint") == "You're out of splits for this needle. You can still trim or twist."
 }
 
-test "a press cuts nothing if it ends away from its rope, or began elsewhere" {
-  tab = open_game()
-  aim(tab, 1, 8)
-  tab.pointer_down()
-  tab.point_at(css("#splits"), 5.0, 5.0)
-  tab.pointer_up()
-  tab.pointer_down()
-  aim(tab, 1, 8)
-  tab.pointer_up()
-  expect strands(tab) == "d20 d20 d20 d20 d20"
-}
-
 test "the arrow keys move the cut, and Enter makes it" {
   tab = open_game()
   tab.focus("Split strand 2 after 10 of its 20 sides")
@@ -108,15 +96,6 @@ test "the arrow keys stop short of a cut that would leave under 2 sides" {
   for key in List.filled(12, "left") + ["enter"] { tab.press(key) }
 
   expect strands(tab) == "d2 d18 d20 d20 d20 d20"
-}
-
-test "a finger cuts where it lifts, and a tap cuts just once" {
-  tab = open_game(touch_screen: (1280, 800))
-  touch_rope(tab, 1, 6, slide: -110.0)
-  expect text(tab, ".cut") == "d6 + d14"
-  tab.finger_up()
-  tab.tap(css(rope_of(3)))
-  expect strands(tab) == "d6 d14 d10 d10 d20 d20 d20"
 }
 
 test "at any width, the rope stays where it is as the hint's words change" {
@@ -227,4 +206,20 @@ test "the last needle's advice is to keep rope for a splice, until the first rol
   wait(2s)
   go_on(tab, "Back to the bench")
   expect text(tab, "#left") == "It's the last needle, so there's no need to save any."
+}
+
+test "the bench doesn't save rope for a needle that's out of reach" {
+  var day = other_day()
+  roll(edit day, [0, 1, 2, 3], [1, 1, 1, 1])
+  for _ in 0..3 { day.pass() }
+
+  day.make(:trim(0, 9))
+  day.make(:split(0, 2))
+  day.make(:toggle(1))
+  tab = open_game(day: day)
+  expect text(tab, ".slot small")
+    .ends_with("On offer | Out of reach | Lost if you roll | Out of reach")
+  expect text(tab, "#left") == "That leaves 2 for 1 more needle."
+  go_on(tab, "Pass this needle")
+  expect text(tab, "#left") == "It's the last needle, but a splice would need spare rope."
 }

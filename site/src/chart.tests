@@ -1,7 +1,5 @@
 import test_tabs { BrowserTab, css, role, wait }
-import ./helpers {
-  down_to, number, open_game, other_day, roll, rope_of, sail_open, sure_of_sack, text,
-}
+import ./helpers { number, open_game, other_day, rope_of, sail_open, sure_of_sack, text }
 
 with test_tabs
 
@@ -131,15 +129,4 @@ test "a splice's bars, counts and preview are of the first total plus what's pic
   expect text(tab, "#count") == "4 + d10 fits in 8 of 10 rolls"
   expect drawn(tab) == List.filled_by(10, at => at + 5)
   expect text(tab, ".axis .eye b") == "7 | 8 | 9 | 10 | 11 | 12 | 13 | 14"
-}
-
-test "the later needles' warnings go by the rope that a splice would leave" {
-  var day = down_to(:quilting, [14, 6, 4])
-  roll(edit day, [0], [9])
-  tab = open_game(day: day)
-  expect text(tab, ".slot small").ends_with("Open, short by 2 | To come | To come")
-  tab.click("Strand 2, d4")
-  expect text(tab, "#count") == "9 + d4 fits in 3 of 4 rolls"
-  expect text(tab, ".slot small").ends_with("Lost if you roll | Lost if you roll")
-  expect text(tab, "#left") == "That leaves 6 for 2 more needles."
 }

@@ -1,5 +1,5 @@
 import test_tabs { css, wait }
-import ./helpers { aim, bench, first_day, fresh, open_game, roll_face, settle, strands, text }
+import ./helpers { bench, first_day, fresh, open_game, roll_face, settle, strands, text }
 
 with test_tabs
 
@@ -40,18 +40,6 @@ test "keys choose a tool, undo and roll, but can't undo or repeat a roll" {
 
   settle(tab)
   expect strands(tab) == "d20 d20 d20 d20"
-}
-
-test "a key that interrupts a press calls off its cut" {
-  (key, left) = each(("escape", "d20 d20 d20 d20 d20"), ("r", "d20 d20 d20 d20"))
-  tab = open_game()
-  aim(tab, 2, 8)
-  tab.pointer_down()
-  tab.press(key)
-  tab.point_at(css(".worktop"), 560.0, 95.0)
-  tab.pointer_up()
-  tab.reload()
-  expect strands(tab) == left
 }
 
 test "a splice can be let go, brought back, picked and rolled with just a keyboard" {

@@ -1,5 +1,5 @@
 import test_tabs { wait }
-import ./helpers { go_on, open_game, other_day, roll, sail_open, sure_of_sack, text }
+import ./helpers { down_to, open_game, other_day, roll, sail_open, sure_of_sack, text }
 
 with test_tabs
 
@@ -26,22 +26,6 @@ test "each needle says what became of it, or what this roll would do to it" {
   expect text(tab, "#chance") == "0%" and tab.is_disabled("Roll the thread")
 }
 
-test "the bench doesn't save rope for a needle that's out of reach" {
-  var day = other_day()
-  roll(edit day, [0, 1, 2, 3], [1, 1, 1, 1])
-  for _ in 0..3 { day.pass() }
-
-  day.make(:trim(0, 9))
-  day.make(:split(0, 2))
-  day.make(:toggle(1))
-  tab = open_game(day: day)
-  expect text(tab, ".slot small")
-    .ends_with("On offer | Out of reach | Lost if you roll | Out of reach")
-  expect text(tab, "#left") == "That leaves 2 for 1 more needle."
-  go_on(tab, "Pass this needle")
-  expect text(tab, "#left") == "It's the last needle, but a splice would need spare rope."
-}
-
 test "the purse and the needles wait for the dice to land" {
   tab = open_game(day: sure_of_sack())
   expect text(tab, "#count") == "6d2 fits in 64 of 64 rolls" and text(tab, "#chance") == "100%"
@@ -62,4 +46,15 @@ test "an open needle and a spliced one stand out, and show the half that they pa
   expect text(tab, ".slot .coin").starts_with("3 coins | 8 coins | 5 coins | 13 coins")
   expect text(tab, ".slot.spliced .name") == "Sail" and text(tab, ".slot.open .name") == "Saddle"
   expect text(tab, "#purse") == "11"
+}
+
+test "the later needles' warnings go by the rope that a splice would leave" {
+  var day = down_to(:quilting, [14, 6, 4])
+  roll(edit day, [0], [9])
+  tab = open_game(day: day)
+  expect text(tab, ".slot small").ends_with("Open, short by 2 | To come | To come")
+  tab.click("Strand 2, d4")
+  expect text(tab, "#count") == "9 + d4 fits in 3 of 4 rolls"
+  expect text(tab, ".slot small").ends_with("Lost if you roll | Lost if you roll")
+  expect text(tab, "#left") == "That leaves 6 for 2 more needles."
 }

@@ -2,12 +2,45 @@
 import test_tabs { BoundingBox, BrowserTab, css, wait }
 import ./game { Game }
 import ./helpers {
-  along, bench, double_press, down_to, first_day, fresh, open_game, phone, roll_face, rope_of,
-  sail_open, stored_day, tap_rope, text, touch_rope,
+  aim, along, bench, double_press, down_to, first_day, fresh, open_game, phone, roll_face, rope_of,
+  sail_open, stored_day, strands, tap_rope, text, touch_rope,
 }
 import ./tools { Spot, Tool }
 
 with test_tabs
+
+test "a press cuts nothing if it ends away from its rope, or began elsewhere" {
+  tab = open_game()
+  aim(tab, 1, 8)
+  tab.pointer_down()
+  tab.point_at(css("#splits"), 5.0, 5.0)
+  tab.pointer_up()
+  tab.pointer_down()
+  aim(tab, 1, 8)
+  tab.pointer_up()
+  expect strands(tab) == "d20 d20 d20 d20 d20"
+}
+
+test "a key that interrupts a press calls off its cut" {
+  (key, left) = each(("escape", "d20 d20 d20 d20 d20"), ("r", "d20 d20 d20 d20"))
+  tab = open_game()
+  aim(tab, 2, 8)
+  tab.pointer_down()
+  tab.press(key)
+  tab.point_at(css(".worktop"), 560.0, 95.0)
+  tab.pointer_up()
+  tab.reload()
+  expect strands(tab) == left
+}
+
+test "a finger cuts where it lifts, and a tap cuts just once" {
+  tab = open_game(touch_screen: (1280, 800))
+  touch_rope(tab, 1, 6, slide: -110.0)
+  expect text(tab, ".cut") == "d6 + d14"
+  tab.finger_up()
+  tab.tap(css(rope_of(3)))
+  expect strands(tab) == "d6 d14 d10 d10 d20 d20 d20"
+}
 
 test "a tap that splits a rope doesn't also pick the die that takes its place" {
   tab = open_game(touch_screen: (820, 1180))

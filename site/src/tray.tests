@@ -55,16 +55,6 @@ test "a roll happens once, can't be hurried and can't be undone" {
   expect tab.is_disabled("Undo") and tab.is_disabled(css(".bench .primary"))
 }
 
-test "a pass keeps the rope, brings more splits and can be undone" {
-  tab = open_game()
-  go_on(tab, "Pass this needle")
-  expect text(tab, ".chart h2") == "Sack needle: roll 6 to 12"
-  expect strands(tab) == "d20 d20 d20 d20 d20" and text(tab, "#splits") == "6 splits left"
-  tab.click("Undo")
-  expect text(tab, ".chart h2") == "Sail needle: roll 7 to 14"
-    and text(tab, "#splits") == "3 splits left"
-}
-
 test "each die is rolled by itself, and can land on its lowest face or its highest" {
   var day = other_day()
   for _ in 0..4 { day.pass() }

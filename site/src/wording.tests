@@ -1,7 +1,6 @@
+import ./game { Die }
 import ./helpers { down_to, roll }
 import ./needles { Kind }
-import ./game { Die }
-import ./needles { Needle }
 
 test "the verdict says which side of the eye a roll missed on, and by how much" {
   needle = Needle { kind: :silk, low: 9 }
