@@ -38,7 +38,8 @@ fn Outcome.dice_used(self) -> Int {
 
 pub type Refusal = day_is_over | impossible | no_splits | needle_out_of_reach
 
-// The part of a day that moves can change.
+// The part of a day that moves can change. A Game has the present one as two fields of its own,
+// since that's how days are saved.
 pub data Stock { strands: List<Strand>, splits: Size }
 
 // `outcomes` has one item for each needle that's done with, so the next needle is the one on offer.
@@ -66,48 +67,48 @@ pub type Game {
   claim every at, outcome in @outcomes {
     if outcome is :spliced(first_roll, _) { 0 < total(first_roll) < @needles[at].low }
   }
-  // Rope never grows past what a needle came up with, so one that was skipped stays out of reach.
-  claim every at, outcome in @outcomes {
-    if outcome is :out_of_reach { not @needles[at].is_in_reach(@strands) }
-  }
-  // However the rope is worked, nobody gets to roll more of it than the day began with.
-  claim total_sides(@strands)
-      + @open_roll.sum(die => die.sides)
-      + @outcomes.sum(outcome => outcome.sides_used())
-    <= starting_sides
-  // A day begins with three splits, and gains three for each needle that's offered and settled.
-  claim @splits <= splits_given(@outcomes)
-  // Each strand beyond the first five, whether it's left or has been rolled, cost one of those.
-  claim @strands.size + @open_roll.size + @outcomes.sum(outcome => outcome.dice_used()) + @splits
-    <= starting_strands + splits_given(@outcomes)
+  // The present stock and the one that Reset goes back to have the same limits, so Reset can't hand
+  // out rope that's been rolled.
+  claim Stock { strands: @strands, splits: @splits }.is_within_limits(
+    @needles, @outcomes, @open_roll,
+  )
+  claim if @before_moves is some(stock) { stock.is_within_limits(@needles, @outcomes, @open_roll) }
   // Reset has something to take back just when it has a stock to go to, and never costs anything.
   claim if @before_moves is some(stock) {
     @outcomes.size < @needles.size
-      and (stock.strands != @strands or stock.splits != @splits)
+      and stock != Stock { strands: @strands, splits: @splits }
       and total_sides(stock.strands) >= total_sides(@strands)
       and stock.splits >= @splits
-  }
-  // That stock is held to the same limits, so Reset can't hand out rope that's been rolled.
-  claim if @before_moves is some(stock) {
-    total_sides(stock.strands)
-          + @open_roll.sum(die => die.sides)
-          + @outcomes.sum(outcome => outcome.sides_used())
-        <= starting_sides
-      and stock.splits <= splits_given(@outcomes)
-      and stock.strands.size
-          + @open_roll.size
-          + @outcomes.sum(outcome => outcome.dice_used())
-          + stock.splits
-        <= starting_strands + splits_given(@outcomes)
-      and every at, outcome in @outcomes {
-        if outcome is :out_of_reach { not @needles[at].is_in_reach(stock.strands) }
-      }
   }
   // What's done stays done, and the needles never change.
   claim every method {
     @outcomes.starts_with(old @outcomes) and @needles == old @needles
   }
   claim every method { keeps_rolls(old self, self) }
+
+// Whether a day's rolls and passes could have left this much.
+spec fn Stock.is_within_limits(
+  self,
+  day_needles: [Needle],
+  outcomes: [Outcome],
+  open_roll: [Die],
+) -> Bool {
+  require outcomes.size <= day_needles.size
+
+  sides_rolled = open_roll.sum(die => die.sides) + outcomes.sum(outcome => outcome.sides_used())
+  dice_rolled = open_roll.size + outcomes.sum(outcome => outcome.dice_used())
+
+  // However the rope is worked, nobody gets to roll more of it than the day began with.
+  total_sides(@strands) + sides_rolled <= starting_sides
+    // A day begins with three splits, and gains three for each needle that's offered and settled.
+    and @splits <= splits_given(outcomes)
+    // Each strand beyond the first five, whether it's left or has been rolled, cost one of those.
+    and @strands.size + dice_rolled + @splits <= starting_strands + splits_given(outcomes)
+    // Rope never grows past what a needle came up with, so one that was skipped stays out of reach.
+    and every at, outcome in outcomes {
+      if outcome is :out_of_reach { total_sides(@strands) < day_needles[at].low }
+    }
+}
 
 spec fn splits_given(outcomes: [Outcome]) -> Int {
   3 + 3 * outcomes.count(outcome => outcome is not :out_of_reach)

@@ -181,6 +181,18 @@ test "a saved day can't have skipped a needle that its rope could fit" {
   expect json.try_decode<Game>(spent.replace(`"passed"]`, `"out_of_reach"]`)) is none
 }
 
+test "nor can Reset bring back rope that would fit a needle that was skipped" {
+  var game = down_to_one_strand().after(:trim(0, 6))
+  game.pass()
+  (day, stock) = json.encode(game.after(:toggle(0))).cut_text("before_moves")
+  honest = try stock
+
+  // Saddle was skipped, and its eye starts at 12.
+  (sides, is_read) = each((11, true), (12, false))
+  forged = honest.replace(`"sides":6`, "\"sides\":{sides}")
+  expect (json.try_decode<Game>("{day}before_moves{forged}") is not none) == is_read
+}
+
 test "a day keeps another's rolls if only moves and passes came between them" {
   var rolled = other_day(), rolled_again = other_day()
   roll_ones(edit rolled)
