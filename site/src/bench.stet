@@ -60,7 +60,7 @@ view FirstRoll(day: Game, needle: Needle) {
       }
     </div>
     <p id="gap">
-      <b>"You rolled {day.start()}, short by {needle.low - day.start()}."</b>
+      <b>"You rolled {day.start()}, short by {day.gap()}."</b>
       " {wording.splice_offer(needle)}"
     </p>
     <p id="obstacle" role="status">{wording.splice_obstacle(day) else ""}</p>

@@ -162,6 +162,14 @@ pub fn Game.start(self) -> Size {
   total(@open_roll)
 }
 
+// How far the open needle's first roll fell short of its eye.
+pub fn Game.gap(self) -> Int {
+  require @is_open()
+  claim result == @needles[@outcomes.size].low - @open_roll.sum(die => die.face) and result > 0
+
+  @needles[@outcomes.size].low - @start()
+}
+
 pub fn Game.thread(self) -> List<Sides> {
   claim result.sum() <= odds.most_sides_counted
 

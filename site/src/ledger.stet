@@ -59,14 +59,22 @@ pub fn attempts(day: Game) -> List<Attempt> {
   for at, outcome in day.outcomes {
     invariant found.sum(attempt => attempt.coins()) == earned_before(day, at)
 
-    needle = day.needles[at]
-    if outcome is :rolled(dice) | :spliced(dice, _) { found.push(Attempt { needle, dice }) }
-    if outcome is :spliced(dice, splice) {
-      found.push(Attempt { needle, dice: [splice], start: game.total(dice) })
-    }
+    found.append(attempts_at(day.needles[at], outcome))
   }
 
   found
+}
+
+// The rolls for one needle, of which the last settled it.
+fn attempts_at(needle: Needle, outcome: Outcome) -> List<Attempt> {
+  match outcome {
+    :rolled(dice) => [Attempt { needle, dice }]
+    :spliced(dice, splice) => [
+      Attempt { needle, dice },
+      Attempt { needle, dice: [splice], start: game.total(dice) },
+    ]
+    :passed | :out_of_reach => []
+  }
 }
 
 // A perfect day pays 100.
@@ -139,7 +147,7 @@ pub fn standing(day: Game, at: Int) -> Standing {
 
   if day.outcomes.get(at) is some(outcome) { return final_standing(needle, outcome) }
   if at == day.outcomes.size {
-    return if day.is_open() { :open(needle.low - day.start()) } else { :offered }
+    return if day.is_open() { :open(day.gap()) } else { :offered }
   }
 
   if not needle.is_in_reach(day.strands) { return :out_of_reach }
@@ -162,16 +170,8 @@ pub fn needles_to_come(day: Game) -> Int {
 }
 
 fn final_standing(needle: Needle, outcome: Outcome) -> Standing {
-  match outcome {
-    :passed => :passed
-    :out_of_reach => :out_of_reach
-    :rolled(dice) => {
-      attempt = Attempt { needle, dice }
-      if attempt.fit() == :through { :threaded(attempt.total()) } else { :missed(attempt.total()) }
-    }
-    :spliced(dice, splice) => {
-      total = game.total(dice) + splice.face
-      if needle.fit(total) == :through { :spliced(total) } else { :missed(total) }
-    }
-  }
+  if outcome is :passed { return :passed }
+  last = attempts_at(needle, outcome).last() else return :out_of_reach
+  if last.fit() != :through { return :missed(last.total()) }
+  if last.is_splice() { :spliced(last.total()) } else { :threaded(last.total()) }
 }

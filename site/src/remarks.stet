@@ -82,7 +82,7 @@ fn on_thread(day: Game, needle: Needle) -> Remark {
 // A splice is one strand, so he suggests neither another die nor a split, which would leave two.
 fn on_splice(day: Game, needle: Needle) -> Remark {
   if day.thread().is_empty() {
-    return say(:calm, "Short by {needle.low - day.start()}. Is half pay worth another strand?")
+    return say(:calm, "Short by {day.gap()}. Is half pay worth another strand?")
   }
 
   if day.thread().size > 1 {
