@@ -235,6 +235,14 @@ test "a double tap on a rope cuts it once" {
   expect bench(tab) == "d8* d12* d20 d20 d20 d20, 2 splits left"
 }
 
+test "a slide counts where it lifts, so a quick tap there cuts nothing more" {
+  tab = open_game(touch_screen: phone)
+  tap_rope(tab, 1, 16, slide: 60.0)
+  wait(150ms)
+  tap_rope(tab, 1, 15)
+  expect bench(tab) == "d16* d4* d20 d20 d20 d20, 2 splits left"
+}
+
 // Each kind of press that the rule of double presses covers.
 type First = pass | last_pass | let_go | leave_tray | count_coins | split | trim | twist
 
